@@ -65,3 +65,31 @@ pub fn Extents.of(pieces: [Extent]) -> Extents {
 
   all
 }
+
+pub fn Extents.union(self, other: Extents) -> Extents {
+  claim every at: Int { result.has(at) == (@has(at) or other.has(at)) }
+
+  Extents.of(@list + other.list)
+}
+
+pub fn Extents.intersection(self, other: Extents) -> Extents {
+  claim every at: Int { result.has(at) == (@has(at) and other.has(at)) }
+
+  var both = Extents {}, mine = 0, theirs = 0
+  while mine < @list.size and theirs < other.list.size {
+    invariant both.end()
+      <= max(@list.get(mine)?.start else max_length, other.list.get(theirs)?.start else max_length)
+    invariant every at: Int {
+      (@has(at) and other.has(at))
+        == (both.has(at)
+          or (is_covered(@list[mine..], at) and is_covered(other.list[theirs..], at)))
+    }
+
+    (a, b) = (@list[mine], other.list[theirs])
+    (start, end) = (max(a.start, b.start), min(a.end, b.end))
+    if start < end { both.add(Extent { start, end }) }
+    if a.end <= b.end { mine += 1 } else { theirs += 1 }
+  }
+
+  both
+}
