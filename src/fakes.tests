@@ -1,0 +1,14 @@
+// Stands in for the kernel's maps, which a disk in memory doesn't have.
+import glue
+import ./extents { Extent, Extents }
+import ./kernel { FileMap, Kernel, Target }
+
+// A file that isn't in `data` has no holes.
+pub shared type FakeKernel { pub data: Map<Text, List<Extent>> = Map() }
+
+pub FakeKernel is Kernel {
+  fn map(self, target: Target) -> FileMap fails glue.LibraryError {
+    data = @data.get(target.path.utf8_lossy()) else Extents.whole(target.length).list
+    FileMap { data, preallocated: [], knows_preallocated: true }
+  }
+}

@@ -1,0 +1,55 @@
+// The tree that's being copied. It's only ever read.
+import file_details
+import glue
+import io
+import system
+import unix { Metadata }
+import ./extents { Offset }
+import ./kernel { Kernel, Target }
+import ./layout { Layout }
+
+pub type Source { pub readonly folder: io.Folder, pub readonly real_path: Text }
+
+// The system couldn't say where a file's data is.
+pub data Unmapped { reason: Text }
+
+pub fn open(path: Path) -> Source {
+  Source { folder: io.Folder.open_to_read(path), real_path: io.real_path(path) }
+}
+
+// The space that a file takes on its disk, in bytes.
+pub fn occupied(file: Metadata) -> i128 { i128(file.blocks) * 512 }
+
+// Finds the data and the holes of the file at `path`, without reading it.
+pub fn Source.map(self, path: Str, file: Metadata, length: Offset) -> Layout {
+  claim if succeeds { result.length == length }
+
+  target = Target {
+    top: system.raw_name_bytes(@real_path),
+    path: system.raw_name_bytes(path),
+    device: file.device,
+    inode: file.inode,
+    length,
+  }
+
+  found = Kernel.map(target) catch glue.LibraryError { message } {
+    fail Unmapped { reason: message }
+  }
+
+  // Where preallocated space looks like a hole, a file that has space for every byte has no holes.
+  if not found.knows_preallocated and occupied(file) >= length {
+    return Layout.new(length, found.data, extents.Extents.whole(length).list)
+  }
+
+  Layout.new(length, found.data, found.preallocated)
+}
+
+// The time of the last change counts too, since a program can put the modification time back.
+pub fn check_unchanged(file: io.File, was: Metadata) {
+  now = file_details.metadata_of(file)
+  is_same = now.is_same_file(was)
+    and now.size == was.size
+    and now.modified == was.modified
+    and now.changed == was.changed
+  if not is_same { fail file.error(:changed) }
+}
