@@ -4,11 +4,17 @@ import ./extents { Extent, Extents }
 import ./kernel { FileMap, Kernel, Target }
 
 // A file that isn't in `data` has no holes.
-pub shared type FakeKernel { pub data: Map<Text, List<Extent>> = Map() }
+pub shared type FakeKernel {
+  pub data: Map<Text, List<Extent>> = Map(),
+  pub failing: Text = "",  // the path of a file that can't be mapped
+}
 
 pub FakeKernel is Kernel {
   fn map(self, target: Target) -> FileMap fails glue.LibraryError {
-    data = @data.get(target.path.utf8_lossy()) else Extents.whole(target.length).list
+    path = target.path.utf8_lossy()
+    if path == @failing { fail glue.LibraryError { message: "Input/output error" } }
+
+    data = @data.get(path) else Extents.whole(target.length).list
     FileMap { data, preallocated: [], knows_preallocated: true }
   }
 }

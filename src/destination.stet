@@ -1,0 +1,81 @@
+// The folder that the copy goes into. A file is built there as a draft, and gets its real name only
+// when it's whole.
+import file_details
+import io
+import unix { FileInfo }
+
+// There's one draft at a time, so one name will do, and the next run knows what a crash left.
+pub const draft_name = ".holecopy-draft"
+
+pub type Destination {
+  pub readonly folder: io.Folder,
+  pub readonly is_new: Bool,  // this run made the folder
+  lock: io.Lock,
+}
+
+pub table Refusal | message: Str {
+  overlaps        | "the source and the destination can't be the same, or one inside the other"
+  in_use          | "another run is using the destination"
+}
+
+fn is_within(real_path: Str, real_folder: Str) -> Bool {
+  "{real_path}/".starts_with("{real_folder.trim_suffix("/")}/")
+}
+
+fn real_parent(path: Path) -> Text {
+  parent = match FileInfo.open_parent(path, :read) {
+    :ok(folder) => folder
+    :failed(reason) => fail io.error(path, reason)
+  }
+
+  match FileInfo.real_path_of(parent) {
+    :ok(text) => text
+    :failed(reason) => fail io.error(path, reason)
+  }
+}
+
+// io.is_within would need the right to edit the source, which this program doesn't have.
+fn overlaps(path: Path, real_source: Str) -> Bool {
+  if not io.exists(path) { return is_within(real_parent(path), real_source) }
+
+  real_path = io.real_path(path)
+  is_within(real_path, real_source) or is_within(real_source, real_path)
+}
+
+// Returns false if it was there already.
+fn make_if_missing(path: Path) -> Bool {
+  file_details.make_folder(path, 0o700) catch io.Error { reason: :exists, .. } { return false }
+  true
+}
+
+// Makes the folder if it's missing, and keeps other runs out until the result is dropped.
+pub fn open(path: Path, real_source: Str) -> Destination {
+  if overlaps(path, real_source) { fail Refusal.overlaps }
+
+  is_new = make_if_missing(path)
+  folder = io.Folder.open_to_edit(path)
+  lock = folder.lock(wait: 0s) catch io.Error { reason: :busy, .. } { fail Refusal.in_use }
+  var opened = Destination { folder, is_new, lock }
+  opened.remove_draft()
+  opened
+}
+
+pub fn Destination.remove_draft(self) { @folder.remove(draft_name, durable: false) }
+
+// Calls `make`, and then removes whatever draft it has left.
+pub fn Destination.drafting<T: Owned, E>(self, make: fn() -> T fails E | io.Error) -> T {
+  made = make() catch e {
+    // The first failure is the one to report, and the next run removes the draft anyway.
+    @remove_draft() catch _ {}
+    fail e
+  }
+
+  @remove_draft()
+  made
+}
+
+// Only this user can read it until it gets the source's permissions.
+pub fn Destination.new_draft(self) -> io.File { @folder.create_new(draft_name, none, mode: 0o600) }
+
+// The new name is durable once its folder has been synced.
+pub fn Destination.publish(self, path: Str) { @folder.rename_new(draft_name, path, durable: false) }

@@ -1,0 +1,67 @@
+// Walks the source and decides all that the copy will do, before any of it is done.
+import file_details
+import io
+import unix { Metadata }
+import ./extents { Offset }
+import ./layout { Layout }
+import ./source { Source }
+
+pub type Work = folder | file(FileWork)
+
+pub data FileWork { layout: Layout }
+
+// `path` is the same below the source and below the destination.
+pub data Step { path: Text, original: Metadata, work: Work }
+
+pub data Plan {
+  steps: List<Step> = [],     // A folder comes before what it holds.
+  skipped: List<Text> = [],   // the paths of pipes, sockets and devices
+  problems: List<Text> = [],  // Any of these stops the copy from starting.
+}
+
+pub fn path_below(folder: Str, name: Str) -> Text {
+  if folder.is_empty() { name } else { "{folder}/{name}" }
+}
+
+type Planner { source: read Source, plan: Plan = Plan {} }
+
+fn Planner.add_file(edit self, path: Str, original: Metadata) {
+  length = Offset.of(original.size) else fail @source.folder.error(path, :too_large)
+  file = @source.folder.open(path)
+  layout = @source.map(path, original, length)
+  source.check_unchanged(file, original)
+  @plan.steps.push(Step { path, original, work: :file(FileWork { layout }) })
+}
+
+fn Planner.add_entry(edit self, path: Str) {
+  original =
+    file_details.metadata_in(@source.folder, path) else fail @source.folder.error(path, :missing)
+
+  match original.kind {
+    :file => @add_file(path, original)
+    :folder => {
+      @plan.steps.push(Step { path, original, work: :folder })
+      @add_contents(path)
+    }
+    :link | :pipe | :socket | :char_device | :block_device | :unknown => @plan.skipped.push(path)
+  }
+}
+
+// Carries on past a problem, so that the user hears of them all at once.
+fn Planner.add_contents(edit self, folder: Str) fails io.Error {
+  for name in @source.folder.list_names(folder) {
+    path = path_below(folder, name)
+    @add_entry(path) catch e {
+      @plan.problems.push(match e {
+        io.Error(error) => error.unquoted()
+        source.Unmapped(error) => "{@source.folder.name_of(path)}: can't be mapped: {error.reason}"
+      })
+    }
+  }
+}
+
+pub fn make(from: Source) -> Plan {
+  var planner = Planner { source: from }
+  planner.add_contents("")
+  take planner.plan
+}

@@ -1,0 +1,33 @@
+import system { FakeDisk }
+import ./fakes { FakeKernel }
+import ./kernel { Kernel }
+import ./samples { extents_of }
+
+with Kernel = FakeKernel {}, Fs, Disk, FileInfo, FileControl = FakeDisk.new()
+
+fn planned() -> Plan { make(source.open("s")) }
+
+fn Plan.file(self, path: Str) -> FileWork {
+  :file(work) = (@steps.first_where(step => step.path == path) else panic("no such step")).work
+    else panic("not a file")
+  work
+}
+
+test "a plan has every folder before its contents, and each file's holes" {
+  Fs.files["s/b/disk"] = [0, 0, 5, 0]
+  Fs.files["s/a"] = []
+  Kernel.data["b/disk"] = extents_of([(2, 3)]).list
+  file_details.make_pipe("s/pipe", 0o600)
+
+  plan = planned()
+  expect plan.steps.map(step => step.path) == ["a", "b", "b/disk"]
+  expect plan.file("b/disk").layout == Layout.new(4, extents_of([(2, 3)]).list, [])
+  expect plan.skipped == ["pipe"] and plan.problems.is_empty()
+}
+
+test "every file that can't be read or mapped is a problem" {
+  for name in ["a", "b", "c"] { Fs.files["s/{name}"] = [1] }
+  file_details.chmod("s/a", 0)
+  Kernel.failing = "b"
+  expect planned().problems == ["s/a: access is denied", "s/b: can't be mapped: Input/output error"]
+}
