@@ -28,6 +28,7 @@ type Planner { source: read Source, plan: Plan = Plan {} }
 fn Planner.add_file(edit self, path: Str, original: Metadata) {
   length = Offset.of(original.size) else fail @source.folder.error(path, :too_large)
   file = @source.folder.open(path)
+  source.wait_until_changes_show(original)
   layout = @source.map(path, original, length)
   source.check_unchanged(file, original)
   @plan.steps.push(Step { path, original, work: :file(FileWork { layout }) })

@@ -3,6 +3,7 @@ import file_details
 import glue
 import io
 import system
+import tasks
 import unix { Metadata }
 import ./extents { Offset }
 import ./kernel { Kernel, Target }
@@ -42,6 +43,14 @@ pub fn Source.map(self, path: Str, file: Metadata, length: Offset) -> Layout {
   }
 
   Layout.new(length, found.data, found.preallocated)
+}
+
+// A write leaves a file's times alone if it comes in the same tick of the disk's clock as the one
+// before. So a file that has just changed is only looked at once that tick is over.
+pub fn wait_until_changes_show(file: Metadata) {
+  tick = if file.changed.subsecond_nanos == 0 { 2s } else { 20ms }
+  age = Clock.now() - file.changed.moment()
+  if 0s <= age < tick { _ = tasks.sleep(tick - age) }
 }
 
 // The time of the last change counts too, since a program can put the modification time back.

@@ -1,0 +1,28 @@
+import system { FakeDisk }
+import ./fakes { FakeKernel }
+import ./kernel { Kernel }
+
+with Kernel = FakeKernel {}, Fs, Disk, FileInfo, FileControl = FakeDisk.new()
+
+// Copies s to d, and calls `meanwhile` between the plan and the copy.
+fn copy_tree<E>(meanwhile: fn() fails E) -> Outcome {
+  from = source.open("s")
+  to = destination.open("d", from.real_path)
+  planned = plan.make(from)
+  meanwhile()
+  run(from, to, planned)
+}
+
+test "a file that has changed since the plan isn't copied, and the others are" {
+  for name in ["a", "b"] { Fs.files["s/{name}"] = [1, 0] }
+  outcome = copy_tree(() => io.open_to_write("s/a").write_at(1, [2]))
+  expect outcome.failures == [io.error("s/a", :changed)]
+  expect io.list_names("d") == ["b"]
+}
+
+test "a disk that fills up gets no half file, and the failure names the real one" {
+  Fs.files["s/a"] = List.filled(100, u8(1))
+  outcome = copy_tree(() => { Fs.free_bytes = 50 })
+  expect outcome.failures == [io.error("d/a", :full)]
+  expect io.list_names("d").is_empty()
+}

@@ -1,0 +1,73 @@
+"""Helpers for the scripts that run the built program, $PROGRAM, in an empty folder."""
+import errno
+import os
+import subprocess
+import sys
+
+KIB, MIB, GIB, TIB = 1 << 10, 1 << 20, 1 << 30, 1 << 40
+
+
+def run(*arguments, code=0):
+    done = subprocess.run([os.environ["PROGRAM"], *arguments], capture_output=True, text=True)
+    assert done.returncode == code, (arguments, done.returncode, done.stdout, done.stderr)
+    return done
+
+
+def make(path, length, pieces=()):
+    """Makes a file that's all hole, apart from the (offset, bytes) pieces."""
+    os.makedirs(os.path.dirname(path), exist_ok=True)
+    with open(path, "wb") as file:
+        file.truncate(length)
+        for offset, data in pieces:
+            os.pwrite(file.fileno(), data, offset)
+        os.fsync(file.fileno())
+
+
+def occupied(path):
+    return os.stat(path).st_blocks * 512
+
+
+def data_ranges(path):
+    ranges, end = [], 0
+    with open(path, "rb") as file:
+        while True:
+            try:
+                start = os.lseek(file.fileno(), end, os.SEEK_DATA)
+            except OSError as error:
+                assert error.errno == errno.ENXIO
+                return ranges
+            end = os.lseek(file.fileno(), start, os.SEEK_HOLE)
+            ranges.append((start, end))
+
+
+def expect_same_bytes(first, second):
+    """Compares every place where either file has data. The rest is zeros in both."""
+    assert os.path.getsize(first) == os.path.getsize(second), second
+    with open(first, "rb") as a, open(second, "rb") as b:
+        for start, end in data_ranges(first) + data_ranges(second):
+            for at in range(start, end, MIB):
+                size = min(MIB, end - at)
+                assert os.pread(a.fileno(), size, at) == os.pread(b.fileno(), size, at), (second, at)
+
+
+def skip_unless_holes_work():
+    make("./probe", MIB, [(64 * KIB, b"x")])
+    works = data_ranges("./probe") == [(64 * KIB, 68 * KIB)]
+    os.remove("./probe")
+    if not works:
+        with open(os.environ["SKIP_FILE"], "w") as reason:
+            reason.write("this needs a file system with holes and 4 KiB blocks")
+        sys.exit(0)
+
+
+def run_tests(names):
+    """Runs each function whose name starts with test_, in a folder of its own."""
+    top = os.getcwd()
+    for name, test in list(names.items()):
+        if name.startswith("test_"):
+            os.mkdir(name)
+            os.chdir(name)
+            test()
+            os.chdir(top)
+            subprocess.run(["chmod", "-R", "u+rwx", name], check=True)
+            subprocess.run(["rm", "-r", name], check=True)

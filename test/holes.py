@@ -1,0 +1,42 @@
+#!/usr/bin/env -S python3 -B
+"""Checks the holes in real copies, by asking the kernel."""
+import os
+from common import *
+
+skip_unless_holes_work()
+
+
+def test_holes_are_kept_as_found():
+    files = {
+        "empty": (0, []),
+        "only-a-hole": (GIB + 1, []),
+        "hole-at-the-end": (TIB + 5, [(0, b"boot")]),
+        "byte-at-the-end": (TIB + 5, [(TIB + 4, b"!")]),
+        "written-zeros": (8 * MIB, [(MIB, bytes(2 * MIB))]),
+        "no-holes": (3 * MIB + 1, [(0, os.urandom(3 * MIB + 1))]),
+        "deep/er/many": (GIB, [(i * 64 * KIB, b"x") for i in range(2000)]),
+        os.fsdecode(b"odd \xff\nname"): (MIB, [(9000, b"x")]),
+    }
+    for name, (length, pieces) in files.items():
+        make(f"s/{name}", length, pieces)
+    run("s", "d")
+    for name in files:
+        expect_same_bytes(f"s/{name}", f"d/{name}")
+        assert data_ranges(f"s/{name}") == data_ranges(f"d/{name}"), name
+
+
+def test_preallocated_space_is_not_a_hole():
+    make("s/all", 16 * MIB, [(MIB, b"x")])
+    make("s/parts", GIB, [(0, b"x")])
+    with open("s/all", "r+b") as whole, open("s/parts", "r+b") as parts:
+        os.posix_fallocate(whole.fileno(), 0, 16 * MIB)
+        for i in range(1, 601):  # These take the kernel more than one call to list.
+            os.posix_fallocate(parts.fileno(), i * MIB, 64 * KIB)
+    run("s", "d")
+    assert occupied("d/all") >= 16 * MIB
+    assert 600 * 64 * KIB <= occupied("d/parts") < 600 * 65 * KIB
+    for name in ["all", "parts"]:
+        expect_same_bytes(f"s/{name}", f"d/{name}")
+
+
+run_tests(globals())
