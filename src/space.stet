@@ -1,0 +1,106 @@
+// Estimates the room that a copy needs, and decides whether it fits.
+import ./extents { Extent, Extents }
+import ./layout { Layout }
+
+pub type BlockSize = Int where 1 <= it <= 0xffff_ffff  // Linux reports it in 32 bits.
+
+// How the destination stores files.
+pub data Geometry { block_size: BlockSize, keeps_holes: Bool }
+
+// File systems don't say what their own records take, so these are generous guesses.
+const bytes_per_name = 512
+const bytes_per_extent = 64
+const data_bytes_per_record_byte = 1024
+
+spec fn touches(list: [Extent], size: BlockSize, block: Int) -> Bool {
+  any extent in list {
+    extent.start < (block + 1) * size and block * size < extent.end
+  }
+}
+
+// How many of the first `count` blocks have a byte of some extent in them.
+spec fn touched_among(list: [Extent], size: BlockSize, count: Int) -> Int {
+  if count <= 0 { return 0 }
+  touched_among(list, size, count - 1) + if touches(list, size, count - 1) { 1 } else { 0 }
+}
+
+proof fn count_run(list: [Extent], size: BlockSize, from: Int, to: Int, is_touched: Bool) {
+  require 0 <= from <= to
+  require every block in from..to { touches(list, size, block) == is_touched }
+  claim touched_among(list, size, to)
+    == touched_among(list, size, from) + if is_touched { to - from } else { 0 }
+
+  if from < to { count_run(list, size, from, to - 1, is_touched) }
+}
+
+// A block that two extents share counts once.
+fn blocks_touched(set: Extents, size: BlockSize) -> Int {
+  claim result == touched_among(set.list, size, set.end().ceil_div(size))
+
+  var total = 0, next_block = 0
+  for index, extent in set.list {
+    invariant next_block == if index == 0 { 0 } else { set.list[index - 1].end.ceil_div(size) }
+    invariant total == touched_among(set.list, size, next_block)
+
+    first = max(extent.start / size, next_block)
+    past = extent.end.ceil_div(size)
+    proof count_run(set.list, size, next_block, first, false)
+    proof count_run(set.list, size, first, past, true)
+    total += past - first
+    next_block = past
+  }
+
+  total
+}
+
+// The room for a file's contents alone.
+pub fn content_bytes(layout: Layout, disk: Geometry) -> Int {
+  spec size = disk.block_size
+  claim if disk.keeps_holes {
+    result
+      == size * touched_among(layout.allocated.list, size, layout.allocated.end().ceil_div(size))
+  } else {
+    result % size == 0 and layout.length <= result < layout.length + size
+  }
+
+  if not disk.keeps_holes { return layout.length.round_up(disk.block_size) }
+
+  blocks_touched(layout.allocated, disk.block_size) * disk.block_size
+}
+
+// The room for a file's contents, and for the file system's records of it.
+pub fn file_bytes(layout: Layout, disk: Geometry) -> i128 {
+  claim if not disk.keeps_holes { result >= layout.length }
+  claim result >= content_bytes(layout, disk)
+
+  contents = content_bytes(layout, disk)
+  extent_count = layout.allocated.list.size
+  index = if extent_count > 1 {
+    (extent_count * bytes_per_extent).round_up(disk.block_size)
+  } else {
+    0
+  }
+
+  i128(contents) + contents / data_bytes_per_record_byte + index + bytes_per_name
+}
+
+pub fn folder_bytes(disk: Geometry) -> i128 { disk.block_size + bytes_per_name }
+
+// A file system may run out of inodes before it runs out of bytes.
+pub data Need { bytes: i128, inodes: Int }
+
+// Either is none if the file system doesn't say.
+pub data Free { bytes: Int?, inodes: Int? }
+
+pub type Verdict = fits | too_few_bytes(free: Int) | too_few_inodes(free: Int)
+
+pub fn judge(need: Need, free: Free) -> Verdict {
+  claim (result is :fits)
+    == ((free.bytes is none or need.bytes <= (free.bytes else 0))
+      and (free.inodes is none or need.inodes <= (free.inodes else 0)))
+
+  if free.bytes is some(bytes) and need.bytes > bytes { return :too_few_bytes(bytes) }
+  if free.inodes is some(inodes) and need.inodes > inodes { return :too_few_inodes(inodes) }
+
+  :fits
+}
