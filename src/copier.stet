@@ -22,14 +22,8 @@ fn copy_file(from: Source, to: Destination, step: Step, work: FileWork) {
 fn run_step(from: Source, to: Destination, step: Step) {
   match step.work {
     :folder => to.folder.make_folders(step.path, durable: false)
-    :file(work) => to.drafting(() => copy_file(from, to, step, work))
+    :file(work) => to.drafting(step.path, () => copy_file(from, to, step, work))
   }
-}
-
-// The user knows a file by its own name, and not by its draft's.
-fn renamed(error: io.Error, to: Destination, path: Str) -> io.Error {
-  is_about_draft = error.path == to.folder.name_of(destination.draft_name)
-  if is_about_draft { to.folder.error(path, error.reason) } else { error }
 }
 
 // A step that fails doesn't stop the others.
@@ -37,7 +31,7 @@ pub fn run(from: Source, to: Destination, plan: Plan) -> Outcome {
   var outcome = Outcome {}, folders: List<Text> = [""]
   for step in plan.steps {
     run_step(from, to, step) catch e {
-      outcome.failures.push(renamed(e, to, step.path))
+      outcome.failures.push(e)
       continue
     }
 

@@ -62,12 +62,13 @@ pub fn open(path: Path, real_source: Str) -> Destination {
 
 pub fn Destination.remove_draft(self) { @folder.remove(draft_name, durable: false) }
 
-// Calls `make`, and then removes whatever draft it has left.
-pub fn Destination.drafting<T: Owned, E>(self, make: fn() -> T fails E | io.Error) -> T {
+// Calls `make`, and then removes whatever draft it has left. The user knows nothing of drafts, so a
+// failure of the draft is reported under `path`.
+pub fn Destination.drafting<T: Owned>(self, path: Str, make: fn() -> T fails io.Error) -> T {
   made = make() catch e {
     // The first failure is the one to report, and the next run removes the draft anyway.
     @remove_draft() catch _ {}
-    fail e
+    fail if e.path == @folder.name_of(draft_name) { @folder.error(path, e.reason) } else { e }
   }
 
   @remove_draft()

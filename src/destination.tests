@@ -32,7 +32,7 @@ test "a draft that a crash left is removed" {
 test "a draft doesn't take the place of a file, and is removed when it fails" {
   Fs.files["d/disk"] = [1]
   to = open("d", "/here/s")
-  expect to.drafting(() => {
+  expect to.drafting("disk", () => {
     to.new_draft().add([2])
     to.publish("disk")
   }) fails io.Error { reason: :exists, .. }

@@ -1,0 +1,52 @@
+// Finds out how the destination stores files, by trying one there.
+import file_details
+import io
+import unix { FileInfo }
+import ./destination { Destination }
+import ./extents { Offset }
+import ./source { occupied }
+import ./space { BlockSize, Free, Geometry }
+
+const sample_blocks = 16
+
+// The sample has data in only two of its blocks. A disk that says it takes no space at all can't be
+// believed, and full lengths are the safe guess.
+fn shows_holes(sample_bytes: i128, block_size: BlockSize) -> Bool {
+  0 < sample_bytes < sample_blocks / 2 * block_size
+}
+
+fn measure(sample: io.File) -> Geometry {
+  empty = file_details.metadata_of(sample)
+  sample.write_at(0, [1])
+  sample.sync()
+
+  // Some disks hand out space in larger units than the block size that they report.
+  first_byte_takes = occupied(file_details.metadata_of(sample)) - occupied(empty)
+  block_size =
+    BlockSize.of(max(i128(empty.block_size), first_byte_takes)) else fail sample.error(:unsupported)
+
+  sample.resize(sample_blocks * block_size)
+  sample.write_at(sample_blocks / 2 * block_size, [1])
+  sample.sync()
+  keeps_holes = shows_holes(occupied(file_details.metadata_of(sample)), block_size)
+  Geometry { block_size, keeps_holes }
+}
+
+pub fn geometry(to: Destination) -> Geometry { to.drafting("", () => measure(to.new_draft())) }
+
+// Fails with :too_large if the file for `path` couldn't be this long. Only try this on a disk that
+// keeps holes, since any other would write the whole length.
+pub fn try_length(to: Destination, path: Str, length: Offset) {
+  to.drafting(path, () => to.new_draft().resize(length))
+}
+
+// The bytes are those that anyone may use, so even root leaves the disk's reserve alone.
+pub fn free_room(path: Path) -> Free {
+  match FileInfo.disk_space(path) {
+    :ok(disk) => Free {
+      bytes: if disk.total > 0 { disk.available } else { none },
+      inodes: if disk.files > 0 { disk.files_free } else { none },
+    }
+    :failed(reason) => fail io.error(path, reason)
+  }
+}
