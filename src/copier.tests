@@ -1,6 +1,7 @@
 import system { FakeDisk }
 import ./fakes { FakeKernel }
 import ./kernel { Kernel }
+import ./space { Geometry }
 
 with Kernel = FakeKernel {}, Fs, Disk, FileInfo, FileControl = FakeDisk.new()
 
@@ -8,7 +9,7 @@ with Kernel = FakeKernel {}, Fs, Disk, FileInfo, FileControl = FakeDisk.new()
 fn copy_tree<E>(meanwhile: fn() fails E) -> Outcome {
   from = source.open("s")
   to = destination.open("d", from.real_path)
-  planned = plan.make(from)
+  planned = plan.make(from, to, Geometry { block_size: 4, keeps_holes: true })
   meanwhile()
   run(from, to, planned)
 }

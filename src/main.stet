@@ -1,30 +1,49 @@
-// holecopy SOURCE DEST
+// holecopy [OPTIONS] SOURCE DEST
 import cli
 import io
 import system
 import ./copier
-import ./destination
-import ./plan
-import ./source
+import ./destination { Destination }
+import ./plan { Plan }
+import ./probe
+import ./source { Source }
+import ./space { Free }
 
 // Copies the folder SOURCE to DEST, keeping the holes in its files.
-data Options { source: cli.File, destination: cli.File }
+data Options {
+  source: cli.File,
+  destination: cli.File,
+  dry_run: Bool,  // say whether the copy would fit, and copy nothing
+}
 
-Options is cli.Cli { source as "SOURCE", destination as "DEST" }
+Options is cli.Cli {
+  source as "SOURCE", destination as "DEST", dry_run as "-n --dry-run"
+}
 
 table Ending | exit_code: u8 {
-  done       | 0
+  copied     | 0
+  would_fit  | 0
   incomplete | 1
   refused    | 2
+  no_room    | 3
 }
 
 fn warn(message: Str) { Log.line("holecopy: {system.unquoted_line(message)}") }
 
-fn run(source_path: Path, destination_path: Path) -> Ending {
-  from = source.open(source_path)
-  to = destination.open(destination_path, from.real_path)
+fn copy_if_it_fits(
+  from: Source,
+  to: Destination,
+  planned: Plan,
+  free: Free,
+  options: Options,
+) -> Ending {
+  claim if options.dry_run { copier.run never called }
+  claim before copier.run(_, _, started) {
+    identical(started, planned)
+      and planned.problems.is_empty()
+      and space.judge(planned.need(), free) is :fits
+  }
 
-  planned = plan.make(from)
   for path in planned.skipped {
     warn("{from.folder.name_of(path)}: skipped, as it isn't a file or a folder")
   }
@@ -32,20 +51,51 @@ fn run(source_path: Path, destination_path: Path) -> Ending {
   for problem in planned.problems { warn(problem) }
   if not planned.problems.is_empty() { return :refused }
 
+  if space.judge(planned.need(), free) is not :fits {
+    warn("the copy won't fit")
+    return :no_room
+  }
+
+  if options.dry_run { return :would_fit }
+
   outcome = copier.run(from, to, planned)
   for failure in outcome.failures { warn(failure.unquoted()) }
-  if outcome.failures.is_empty() { :done } else { :incomplete }
+  if outcome.failures.is_empty() { :copied } else { :incomplete }
+}
+
+fn give_up(error: io.Error) -> Ending {
+  warn(error.unquoted())
+  if error.reason is :full { :no_room } else { :refused }
+}
+
+fn run(source_path: Path, destination_path: Path, options: Options) -> Ending {
+  from = source.open(source_path)
+  to = destination.open(destination_path, from.real_path)
+  ending = {
+    planned = plan.make(from, to, probe.geometry(to))
+    copy_if_it_fits(from, to, planned, probe.free_room(destination_path), options)
+  } catch e {
+    give_up(e)
+  }
+
+  // The folder had to be there to be probed, but nothing has been copied into it.
+  if to.is_new and ending is :would_fit | :refused | :no_room {
+    _ = io.remove_folder_if_empty(destination_path)
+  }
+
+  ending
 }
 
 fn main() -> u8 {
   options = cli.read<Options>("holecopy") catch e { return cli.report(e) }
-  ending = run(options.source.path(), options.destination.path()) catch e {
+  ending = run(options.source.path(), options.destination.path(), options) catch e {
     match e {
-      io.Error(error) => warn(error.unquoted())
-      destination.Refusal(refusal) => warn(refusal.message)
+      io.Error(error) => give_up(error)
+      destination.Refusal(refusal) => {
+        warn(refusal.message)
+        :refused
+      }
     }
-
-    Ending.refused
   }
 
   ending.exit_code

@@ -2,9 +2,12 @@
 import file_details
 import io
 import unix { Metadata }
+import ./destination { Destination }
 import ./extents { Offset }
 import ./layout { Layout }
+import ./probe
 import ./source { Source }
+import ./space { Geometry, Need }
 
 pub type Work = folder | file(FileWork)
 
@@ -14,22 +17,54 @@ pub data FileWork { layout: Layout }
 pub data Step { path: Text, original: Metadata, work: Work }
 
 pub data Plan {
+  disk: Geometry,
   steps: List<Step> = [],     // A folder comes before what it holds.
   skipped: List<Text> = [],   // the paths of pipes, sockets and devices
   problems: List<Text> = [],  // Any of these stops the copy from starting.
+}
+
+pub fn Step.bytes_needed(self, disk: Geometry) -> i128 {
+  match @work {
+    :folder => space.folder_bytes(disk)
+    :file(work) => space.file_bytes(work.layout, disk)
+  }
+}
+
+pub fn Plan.need(self) -> Need {
+  Need { bytes: @steps.sum(step => step.bytes_needed(@disk)), inodes: @steps.size }
 }
 
 pub fn path_below(folder: Str, name: Str) -> Text {
   if folder.is_empty() { name } else { "{folder}/{name}" }
 }
 
-type Planner { source: read Source, plan: Plan = Plan {} }
+type Planner {
+  source: read Source,
+  destination: read Destination,
+  plan: Plan,
+  longest_tried: Offset = 0,
+}
+
+// A disk may have the room for a file, and still not allow its length.
+fn Planner.check_length(edit self, path: Str, length: Offset) {
+  if not @plan.disk.keeps_holes or length <= @longest_tried { return }
+
+  probe.try_length(@destination, path, length)
+  @longest_tried = length
+}
 
 fn Planner.add_file(edit self, path: Str, original: Metadata) {
   length = Offset.of(original.size) else fail @source.folder.error(path, :too_large)
+  @check_length(path, length)
+
   file = @source.folder.open(path)
   source.wait_until_changes_show(original)
-  layout = @source.map(path, original, length)
+  layout = if @plan.disk.keeps_holes {
+    @source.map(path, original, length)
+  } else {
+    Layout.full(length)
+  }
+
   source.check_unchanged(file, original)
   @plan.steps.push(Step { path, original, work: :file(FileWork { layout }) })
 }
@@ -61,8 +96,8 @@ fn Planner.add_contents(edit self, folder: Str) fails io.Error {
   }
 }
 
-pub fn make(from: Source) -> Plan {
-  var planner = Planner { source: from }
+pub fn make(from: Source, to: Destination, disk: Geometry) -> Plan {
+  var planner = Planner { source: from, destination: to, plan: Plan { disk } }
   planner.add_contents("")
   take planner.plan
 }

@@ -5,7 +5,9 @@ import ./samples { extents_of }
 
 with Kernel = FakeKernel {}, Fs, Disk, FileInfo, FileControl = FakeDisk.new()
 
-fn planned() -> Plan { make(source.open("s")) }
+fn planned(keeps_holes: Bool = true) -> Plan {
+  make(source.open("s"), destination.open("d", "/here/s"), Geometry { block_size: 4, keeps_holes })
+}
 
 fn Plan.file(self, path: Str) -> FileWork {
   :file(work) = (@steps.first_where(step => step.path == path) else panic("no such step")).work
@@ -30,4 +32,18 @@ test "every file that can't be read or mapped is a problem" {
   file_details.chmod("s/a", 0)
   Kernel.failing = "b"
   expect planned().problems == ["s/a: access is denied", "s/b: can't be mapped: Input/output error"]
+}
+
+test "a destination without holes needs room for every byte" {
+  Fs.files["s/disk"] = List.filled(1000, u8(0))
+  Kernel.data["disk"] = []
+  expect planned().need() == Need { bytes: 512, inodes: 1 }
+  expect planned(keeps_holes: false).need() == Need { bytes: 1512, inodes: 1 }
+}
+
+test "a file that's too long for the destination is a problem" {
+  Fs.files["s/a"] = [1, 2]
+  Fs.files["s/b"] = [1, 2, 3]
+  Fs.max_file_size = 2
+  expect planned().problems == ["d/b: it's too large"]
 }

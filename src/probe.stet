@@ -15,6 +15,12 @@ fn shows_holes(sample_bytes: i128, block_size: BlockSize) -> Bool {
   0 < sample_bytes < sample_blocks / 2 * block_size
 }
 
+fn add_holes(sample: io.File, block_size: BlockSize) {
+  sample.resize(sample_blocks * block_size)
+  sample.write_at(sample_blocks / 2 * block_size, [1])
+  sample.sync()
+}
+
 fn measure(sample: io.File) -> Geometry {
   empty = file_details.metadata_of(sample)
   sample.write_at(0, [1])
@@ -25,9 +31,11 @@ fn measure(sample: io.File) -> Geometry {
   block_size =
     BlockSize.of(max(i128(empty.block_size), first_byte_takes)) else fail sample.error(:unsupported)
 
-  sample.resize(sample_blocks * block_size)
-  sample.write_at(sample_blocks / 2 * block_size, [1])
-  sample.sync()
+  // A nearly full disk that fills the sample in may still have room for a small copy.
+  add_holes(sample, block_size) catch io.Error { reason: :full, .. } {
+    return Geometry { block_size, keeps_holes: false }
+  }
+
   keeps_holes = shows_holes(occupied(file_details.metadata_of(sample)), block_size)
   Geometry { block_size, keeps_holes }
 }
