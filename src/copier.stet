@@ -1,13 +1,15 @@
 // Carries out a plan.
+import file_details
 import io
 import ./destination { Destination }
 import ./plan { FileWork, Plan, Step }
+import ./report { Row }
 import ./source { Source }
 import ./transfer
 
-pub data Outcome { failures: List<io.Error> = [] }
+pub data Outcome { copied: List<Row> = [], failures: List<io.Error> = [] }
 
-fn copy_file(from: Source, to: Destination, step: Step, work: FileWork) {
+fn copy_file(from: Source, to: Destination, step: Step, work: FileWork) -> Row {
   // The plan's layout only describes the file as it was then.
   original = from.folder.open(step.path)
   source.check_unchanged(original, step.original)
@@ -16,13 +18,15 @@ fn copy_file(from: Source, to: Destination, step: Step, work: FileWork) {
   transfer.copy_contents(original, draft, work.layout)
   source.check_unchanged(original, step.original)
   draft.sync()
+  copied = report.sizes_of(file_details.metadata_of(draft))
   to.publish(step.path)
+  Row { path: step.path, original: report.sizes_of(step.original), copied }
 }
 
-fn run_step(from: Source, to: Destination, step: Step) {
+fn run_step(from: Source, to: Destination, step: Step, edit copied: List<Row>) {
   match step.work {
     :folder => to.folder.make_folders(step.path, durable: false)
-    :file(work) => to.drafting(step.path, () => copy_file(from, to, step, work))
+    :file(work) => copied.push(to.drafting(step.path, () => copy_file(from, to, step, work)))
   }
 }
 
@@ -30,7 +34,7 @@ fn run_step(from: Source, to: Destination, step: Step) {
 pub fn run(from: Source, to: Destination, plan: Plan) -> Outcome {
   var outcome = Outcome {}, folders: List<Text> = [""]
   for step in plan.steps {
-    run_step(from, to, step) catch e {
+    run_step(from, to, step, edit outcome.copied) catch e {
       outcome.failures.push(e)
       continue
     }

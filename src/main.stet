@@ -6,6 +6,7 @@ import ./copier
 import ./destination { Destination }
 import ./plan { Plan }
 import ./probe
+import ./report { Units }
 import ./source { Source }
 import ./space { Free }
 
@@ -14,10 +15,11 @@ data Options {
   source: cli.File,
   destination: cli.File,
   dry_run: Bool,  // say whether the copy would fit, and copy nothing
+  bytes: Bool,    // give sizes exactly, in bytes
 }
 
 Options is cli.Cli {
-  source as "SOURCE", destination as "DEST", dry_run as "-n --dry-run"
+  source as "SOURCE", destination as "DEST", dry_run as "-n --dry-run", bytes as "-b --bytes"
 }
 
 table Ending | exit_code: u8 {
@@ -51,14 +53,22 @@ fn copy_if_it_fits(
   for problem in planned.problems { warn(problem) }
   if not planned.problems.is_empty() { return :refused }
 
-  if space.judge(planned.need(), free) is not :fits {
-    warn("the copy won't fit")
+  units: Units = if options.bytes { :exact } else { :rounded }
+  need = planned.need()
+  Console.print("{report.forecast(planned.disk, need, free, units)}\n")
+  if space.judge(need, free) is not :fits {
+    Console.print(report.estimates(planned, units))
+    warn("the copy won't fit, so nothing was copied")
     return :no_room
   }
 
-  if options.dry_run { return :would_fit }
+  if options.dry_run {
+    Console.print(report.estimates(planned, units))
+    return :would_fit
+  }
 
   outcome = copier.run(from, to, planned)
+  Console.print(report.results(outcome.copied, units))
   for failure in outcome.failures { warn(failure.unquoted()) }
   if outcome.failures.is_empty() { :copied } else { :incomplete }
 }

@@ -63,3 +63,27 @@ test "a dry run leaves the destination as it was" with scenarios {
     expect has_folder("d") and read_file("d/a") is none
   })
 }
+
+test "the report has both sides' sizes" with scenarios {
+  with_tool(() => {
+    main_host().edit_disk(disk => disk.free_bytes = 1_000_000)
+    expect run_command("-n s d").stdout == """
+      Destination: block size 4.0 KiB, can't keep holes, so files take their full lengths
+      Room: 13.5 KiB needed, 976.6 KiB free: it fits
+
+        SOURCE    SOURCE      COPY      COPY
+      APPARENT  OCCUPIED  APPARENT  ESTIMATE  FILE
+           5 B     512 B       5 B   4.0 KiB  a
+           4 B     512 B       4 B   4.0 KiB  sub/b
+           9 B   1.0 KiB       9 B   8.0 KiB  (total of 2 files)
+
+      """
+    expect run_command("--bytes s d").stdout.ends_with("""
+      APPARENT  OCCUPIED  APPARENT  OCCUPIED  FILE
+             5       512         5       512  a
+             4       512         4       512  sub/b
+             9      1024         9      1024  (total of 2 files)
+
+      """)
+  })
+}

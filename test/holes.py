@@ -39,4 +39,25 @@ def test_preallocated_space_is_not_a_hole():
         expect_same_bytes(f"s/{name}", f"d/{name}")
 
 
+def test_the_report_matches_the_disk():
+    make("s/disk", TIB + 1, [(0, b"x"), (GIB - 1, b"xy")])
+    line = [str(TIB + 1), str(occupied("s/disk")), str(TIB + 1), str(12 * KIB), "disk"]
+    estimate = run("--bytes", "--dry-run", "s", "d").stdout
+    assert "block size 4096, keeps holes" in estimate
+    assert estimate.splitlines()[5].split() == line
+    assert not os.path.exists("d")
+
+    result = run("--bytes", "s", "d").stdout
+    line[3] = str(occupied("d/disk"))
+    assert result.splitlines()[5].split() == line
+
+
+def test_the_estimate_covers_what_the_copy_takes():
+    make("s/scattered", GIB, [(i * 8 * KIB, b"x") for i in range(5000)])
+    make("s/a/b/solid", 9 * MIB, [(0, os.urandom(9 * MIB))])
+    needed = int(run("--bytes", "s", "d").stdout.splitlines()[1].split()[1])
+    taken = sum(occupied(f"d/{path}") for path in ["scattered", "a", "a/b", "a/b/solid"])
+    assert taken <= needed < taken * 1.05, (taken, needed)
+
+
 run_tests(globals())

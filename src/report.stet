@@ -1,0 +1,88 @@
+// Words what the user is told.
+import printf
+import unicode
+import unix { Metadata }
+import ./plan { Plan }
+import ./source
+import ./space { Free, Geometry, Need }
+
+pub data Sizes { apparent: i128, occupied: i128 }
+
+pub fn sizes_of(file: Metadata) -> Sizes {
+  Sizes { apparent: file.size, occupied: source.occupied(file) }
+}
+
+pub data Row { path: Text, original: Sizes, copied: Sizes }
+
+pub type Units = exact | rounded
+
+// A total may be more than an Int holds, and is then given exactly.
+fn Units.show(self, bytes: i128) -> Text {
+  if self is :rounded and Int.of(bytes) is some(small) {
+    printf.format_size(small, :binary)
+  } else {
+    "{bytes}"
+  }
+}
+
+pub fn forecast(disk: Geometry, need: Need, free: Free, units: Units) -> Text {
+  holes = if disk.keeps_holes {
+    "keeps holes"
+  } else {
+    "can't keep holes, so files take their full lengths"
+  }
+
+  free_bytes = if free.bytes is some(bytes) { units.show(bytes) } else { "unknown" }
+  verdict = match space.judge(need, free) {
+    :fits => if free.bytes is none { "it may fit" } else { "it fits" }
+    :too_few_bytes(bytes) => "it won't fit, by {units.show(need.bytes - bytes)}"
+    :too_few_inodes(inodes) => "it won't fit, as it needs {need.inodes} inodes, with {inodes} free"
+  }
+
+  """
+    Destination: block size {units.show(disk.block_size)}, {holes}
+    Room: {units.show(need.bytes)} needed, {free_bytes} free: {verdict}
+    """
+}
+
+fn total(sizes: [Sizes]) -> Sizes {
+  Sizes { apparent: sizes.sum(each => each.apparent), occupied: sizes.sum(each => each.occupied) }
+}
+
+fn Row.cells(self, units: Units) -> List<Text> {
+  sizes = [@original.apparent, @original.occupied, @copied.apparent, @copied.occupied]
+  sizes.map(bytes => units.show(bytes)) + [printf.replace_control_chars(@path)]
+}
+
+fn table_of(rows: [Row], last_size: Str, units: Units) -> Text {
+  totals = Row {
+    path: "(total of {rows.size.with_noun("file", "files")})",
+    original: total(rows.map(row => row.original)),
+    copied: total(rows.map(row => row.copied)),
+  }
+
+  headings: List<List<Text>> = [
+    ["SOURCE", "SOURCE", "COPY", "COPY"],
+    ["APPARENT", "OCCUPIED", "APPARENT", last_size, "FILE"],
+  ]
+  lines = headings + rows.map(row => row.cells(units)) + [totals.cells(units)]
+  unicode.format_table(lines, [:right, :right, :right, :right]).trim_end()
+}
+
+// The sizes that the copies would have.
+pub fn estimates(plan: Plan, units: Units) -> Text {
+  rows = plan.steps.filter_map(step => {
+    :file(work) = step.work else return none
+    copied = Sizes {
+      apparent: work.layout.length,
+      occupied: space.content_bytes(work.layout, plan.disk),
+    }
+
+    Row { path: step.path, original: sizes_of(step.original), copied }
+  })
+
+  table_of(rows, "ESTIMATE", units)
+}
+
+// The sizes that the copies were found to have.
+pub fn results(rows: [Row], units: Units) -> Text { table_of(rows, "OCCUPIED", units) }

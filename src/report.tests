@@ -1,0 +1,21 @@
+test "the forecast says what's short" {
+  disk = Geometry { block_size: 4096, keeps_holes: true }
+  need = Need { bytes: 3 << 30, inodes: 5 }
+  expect forecast(disk, need, Free { bytes: 1 << 30, inodes: none }, :rounded) == """
+    Destination: block size 4.0 KiB, keeps holes
+    Room: 3.0 GiB needed, 1.0 GiB free: it won't fit, by 2.0 GiB
+    """
+  expect forecast(disk, need, Free { bytes: 4 << 30, inodes: 4 }, :exact).ends_with(
+    "3221225472 needed, 4294967296 free: it won't fit, as it needs 5 inodes, with 4 free"
+  )
+  expect forecast(disk, need, Free { bytes: none, inodes: none }, :exact)
+    .ends_with("unknown free: it may fit")
+}
+
+test "a total may be past 64 bits, and a name can't break the table" {
+  huge = Sizes { apparent: 1 << 61, occupied: 0 }
+  lines =
+    results(List.filled(8, Row { path: "a\nb", original: huge, copied: huge }), :rounded).lines()
+  expect lines.size == 11
+  expect lines[10].words().first() == "18446744073709551616"
+}
