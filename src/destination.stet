@@ -3,6 +3,7 @@
 import file_details
 import io
 import unix { FileInfo }
+import ./problem { Problem }
 
 // There's one draft at a time, so one name will do, and the next run knows what a crash left.
 pub const draft_name = ".holecopy-draft"
@@ -11,11 +12,6 @@ pub type Destination {
   pub readonly folder: io.Folder,
   pub readonly is_new: Bool,  // this run made the folder
   lock: io.Lock,
-}
-
-pub table Refusal | message: Str {
-  overlaps        | "the source and the destination can't be the same, or one inside the other"
-  in_use          | "another run is using the destination"
 }
 
 fn is_within(real_path: Str, real_folder: Str) -> Bool {
@@ -50,11 +46,18 @@ fn make_if_missing(path: Path) -> Bool {
 
 // Makes the folder if it's missing, and keeps other runs out until the result is dropped.
 pub fn open(path: Path, real_source: Str) -> Destination {
-  if overlaps(path, real_source) { fail Refusal.overlaps }
+  if overlaps(path, real_source) {
+    fail Problem {
+      message: "the source and the destination can't be the same, or one inside the other",
+    }
+  }
 
   is_new = make_if_missing(path)
   folder = io.Folder.open_to_edit(path)
-  lock = folder.lock(wait: 0s) catch io.Error { reason: :busy, .. } { fail Refusal.in_use }
+  lock = folder.lock(wait: 0s) catch io.Error { reason: :busy, .. } {
+    fail problem.at(folder, "", "another run is using it")
+  }
+
   var opened = Destination { folder, is_new, lock }
   opened.remove_draft()
   opened

@@ -13,13 +13,13 @@ test "the source can't be the destination, or inside it, or around it" {
   expect open(
     each("top/s", "top/s/old", "top/s/new", "top", "link/new"),
     "/here/top/s",
-  ) fails Refusal.overlaps
+  ) fails Problem { .. }
   expect not io.exists("top/s/new")
 }
 
 test "one run at a time has the destination" {
   first = open("d", "/here/s")
-  expect open("d", "/here/s") fails Refusal.in_use
+  expect open("d", "/here/s") fails Problem { message: "d: another run is using it" }
   expect first.is_new
 }
 

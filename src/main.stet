@@ -6,6 +6,7 @@ import ./copier
 import ./destination { Destination }
 import ./plan { Plan }
 import ./probe
+import ./problem { Problem }
 import ./report { Units }
 import ./source { Source }
 import ./space { Free }
@@ -101,7 +102,7 @@ fn main() -> u8 {
   ending = run(options.source.path(), options.destination.path(), options) catch e {
     match e {
       io.Error(error) => give_up(error)
-      destination.Refusal(refusal) => {
+      Problem(refusal) => {
         warn(refusal.message)
         :refused
       }

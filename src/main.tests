@@ -25,7 +25,8 @@ test "operands that make no sense are refused" with scenarios {
     expect run_command("missing d") == refused("missing: no such file or folder")
     expect run_command("s/a d") == refused("s/a: it isn't a folder")
     expect run_command("s no/d") == refused("no/d: no such file or folder")
-    expect run_command("s s/d") == refused(destination.Refusal.overlaps.message)
+    expect run_command("s s/d")
+      == refused("the source and the destination can't be the same, or one inside the other")
     expect run_command("s").exit_code == 2
   })
 }

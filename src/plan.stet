@@ -1,11 +1,11 @@
 // Walks the source and decides all that the copy will do, before any of it is done.
 import file_details
-import io
 import unix { Metadata }
 import ./destination { Destination }
 import ./extents { Offset }
 import ./layout { Layout }
 import ./probe
+import ./problem
 import ./source { Source }
 import ./space { Geometry, Need }
 
@@ -84,20 +84,18 @@ fn Planner.add_entry(edit self, path: Str) {
 }
 
 // Carries on past a problem, so that the user hears of them all at once.
-fn Planner.add_contents(edit self, folder: Str) fails io.Error {
+fn Planner.add_contents(edit self, folder: Str) {
   for name in @source.folder.list_names(folder) {
     path = path_below(folder, name)
-    @add_entry(path) catch e {
-      @plan.problems.push(match e {
-        io.Error(error) => error.unquoted()
-        source.Unmapped(error) => "{@source.folder.name_of(path)}: can't be mapped: {error.reason}"
-      })
-    }
+    if problem.attempt(() => @add_entry(path)) is some(message) { @plan.problems.push(message) }
   }
 }
 
 pub fn make(from: Source, to: Destination, disk: Geometry) -> Plan {
   var planner = Planner { source: from, destination: to, plan: Plan { disk } }
-  planner.add_contents("")
+  if problem.attempt(() => planner.add_contents("")) is some(message) {
+    planner.plan.problems.push(message)
+  }
+
   take planner.plan
 }

@@ -1,18 +1,13 @@
 // The tree that's being copied. It's only ever read.
 import file_details
-import glue
 import io
-import system
 import tasks
 import unix { Metadata }
 import ./extents { Offset }
-import ./kernel { Kernel, Target }
+import ./kernel
 import ./layout { Layout }
 
 pub type Source { pub readonly folder: io.Folder, pub readonly real_path: Text }
-
-// The system couldn't say where a file's data is.
-pub data Unmapped { reason: Text }
 
 pub fn open(path: Path) -> Source {
   Source { folder: io.Folder.open_to_read(path), real_path: io.real_path(path) }
@@ -25,17 +20,7 @@ pub fn occupied(file: Metadata) -> i128 { i128(file.blocks) * 512 }
 pub fn Source.map(self, path: Str, file: Metadata, length: Offset) -> Layout {
   claim if succeeds { result.length == length }
 
-  target = Target {
-    top: system.raw_name_bytes(@real_path),
-    path: system.raw_name_bytes(path),
-    device: file.device,
-    inode: file.inode,
-    length,
-  }
-
-  found = Kernel.map(target) catch glue.LibraryError { message } {
-    fail Unmapped { reason: message }
-  }
+  found = kernel.map(@folder, @real_path, path, file, length)
 
   // Where preallocated space looks like a hole, a file that has space for every byte has no holes.
   if not found.knows_preallocated and occupied(file) >= length {

@@ -1,6 +1,6 @@
 import system { FakeDisk }
 import ./fakes { FakeKernel }
-import ./kernel { FileMap }
+import ./kernel { FileMap, Kernel }
 import ./samples { extents_of }
 
 with Kernel = FakeKernel {}, Fs, Disk, FileInfo, FileControl = FakeDisk.new()

@@ -1,0 +1,62 @@
+// Reads the file in which a folder says what's to be done with holes.
+
+pub const file_name = ".holecopy"
+
+pub type Policy = keep | fill
+
+pub Policy is Shown, FromText {
+  misfit = "must be keep or fill"
+
+  fn text(self) -> Text { @word() }
+
+  fn read(text: Str) -> Policy? {
+    match text.words().list() {
+      ["keep"] => :keep
+      ["fill"] => :fill
+      else => none
+    }
+  }
+}
+
+pub fn Policy.word(self) -> Str {
+  match self {
+    :keep => "keep"
+    :fill => "fill"
+  }
+}
+
+// Subfolders inherit `policy`. `marked` names the files in this folder that are fully allocated.
+pub data FolderRules { policy: Policy, marked: Set<Text> = Set() }
+
+pub fn FolderRules.policy_for(self, name: Str) -> Policy {
+  claim result == if @marked.has(name) { :fill } else { @policy }
+
+  if @marked.has(name) { :fill } else { @policy }
+}
+
+pub table Mistake | message: Str {
+  unknown_line    | "expected keep, fill, or allocated NAME"
+  second_policy   | "a folder has only one policy"
+}
+
+pub data BadLine { number: Int, mistake: Mistake }
+
+pub fn parse(text: Str, inherited: Policy) -> FolderRules {
+  var own: Policy? = none, marked = Set<Text>()
+  for index, whole_line in text.trim_prefix("\u{feff}").lines() {
+    line = whole_line.trim()
+    if line.is_empty() or line.starts_with("#") { continue }
+
+    // A name is the whole rest of its line, since it may have spaces or a # in it.
+    if line.strip_prefix("allocated ") is some(name) {
+      _ = marked.add(name.trim())
+      continue
+    }
+
+    policy = Policy.read(line) else fail BadLine { number: index + 1, mistake: :unknown_line }
+    if own is not none { fail BadLine { number: index + 1, mistake: :second_policy } }
+    own = policy
+  }
+
+  FolderRules { policy: own else inherited, marked }
+}

@@ -1,0 +1,17 @@
+test "a folder that names no policy inherits one" {
+  expect parse("", :fill).policy == :fill
+  expect parse("# a comment\n\nallocated a\n", :fill).policy == :fill
+  expect parse("\u{feff} keep \r\n", :fill).policy == :keep
+}
+
+test "a mark beats the folder's policy, wherever it's written" {
+  rules = parse("allocated  my disk #2.img\nkeep\nallocated b", :keep)
+  expect rules.policy_for("my disk #2.img") == :fill and rules.policy_for("b") == :fill
+  expect rules.policy_for("my") == :keep
+}
+
+test "a line that isn't understood is refused, since it may have been meant as a mark" {
+  line = each("alocated a", "allocated", "allocated ", "fill a", "Fill")
+  expect parse("# disks\n{line}", :keep) fails BadLine { number: 2, mistake: :unknown_line }
+  expect parse("keep\n\nfill", :keep) fails BadLine { number: 3, mistake: :second_policy }
+}
