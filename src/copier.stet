@@ -3,11 +3,12 @@ import file_details
 import io
 import ./destination { Destination }
 import ./plan { FileWork, Plan, Step }
+import ./problem
 import ./report { Row }
 import ./source { Source }
 import ./transfer
 
-pub data Outcome { copied: List<Row> = [], failures: List<io.Error> = [] }
+pub data Outcome { copied: List<Row> = [], failures: List<Text> = [] }
 
 fn copy_file(from: Source, to: Destination, step: Step, work: FileWork) -> Row {
   // The plan's layout only describes the file as it was then.
@@ -18,9 +19,22 @@ fn copy_file(from: Source, to: Destination, step: Step, work: FileWork) -> Row {
   transfer.copy_contents(original, draft, work.layout)
   source.check_unchanged(original, step.original)
   draft.sync()
+  if work.policy is :fill and to.has_holes(draft, work.layout.length) {
+    fail problem.at(
+      to.folder,
+      step.path,
+      "it has to be fully allocated, but the disk left holes in it",
+    )
+  }
+
   copied = report.sizes_of(file_details.metadata_of(draft))
   to.publish(step.path)
-  Row { path: step.path, original: report.sizes_of(step.original), copied }
+  Row {
+    path: step.path,
+    policy: work.policy.word(),
+    original: report.sizes_of(step.original),
+    copied,
+  }
 }
 
 fn run_step(from: Source, to: Destination, step: Step, edit copied: List<Row>) {
@@ -34,8 +48,8 @@ fn run_step(from: Source, to: Destination, step: Step, edit copied: List<Row>) {
 pub fn run(from: Source, to: Destination, plan: Plan) -> Outcome {
   var outcome = Outcome {}, folders: List<Text> = [""]
   for step in plan.steps {
-    run_step(from, to, step, edit outcome.copied) catch e {
-      outcome.failures.push(e)
+    if problem.attempt(() => run_step(from, to, step, edit outcome.copied)) is some(message) {
+      outcome.failures.push(message)
       continue
     }
 
@@ -43,7 +57,7 @@ pub fn run(from: Source, to: Destination, plan: Plan) -> Outcome {
   }
 
   for path in reverse folders {
-    to.folder.sync(path) catch e { outcome.failures.push(e) }
+    to.folder.sync(path) catch e { outcome.failures.push(e.unquoted()) }
   }
 
   outcome

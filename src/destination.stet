@@ -3,6 +3,8 @@
 import file_details
 import io
 import unix { FileInfo }
+import ./extents { Extents, Offset }
+import ./kernel
 import ./problem { Problem }
 
 // There's one draft at a time, so one name will do, and the next run knows what a crash left.
@@ -11,6 +13,7 @@ pub const draft_name = ".holecopy-draft"
 pub type Destination {
   pub readonly folder: io.Folder,
   pub readonly is_new: Bool,  // this run made the folder
+  real_path: Text,
   lock: io.Lock,
 }
 
@@ -58,7 +61,7 @@ pub fn open(path: Path, real_source: Str) -> Destination {
     fail problem.at(folder, "", "another run is using it")
   }
 
-  var opened = Destination { folder, is_new, lock }
+  var opened = Destination { folder, is_new, real_path: io.real_path(path), lock }
   opened.remove_draft()
   opened
 }
@@ -67,11 +70,19 @@ pub fn Destination.remove_draft(self) { @folder.remove(draft_name, durable: fals
 
 // Calls `make`, and then removes whatever draft it has left. The user knows nothing of drafts, so a
 // failure of the draft is reported under `path`.
-pub fn Destination.drafting<T: Owned>(self, path: Str, make: fn() -> T fails io.Error) -> T {
-  made = make() catch e {
+pub fn Destination.drafting<T: Owned>(
+  self,
+  path: Str,
+  make: fn() -> T fails io.Error | Problem,
+) -> T {
+  made = make() catch failure {
     // The first failure is the one to report, and the next run removes the draft anyway.
     @remove_draft() catch _ {}
-    fail if e.path == @folder.name_of(draft_name) { @folder.error(path, e.reason) } else { e }
+    if failure is io.Error(e) and e.path == @folder.name_of(draft_name) {
+      fail @folder.error(path, e.reason)
+    }
+
+    fail failure
   }
 
   @remove_draft()
@@ -80,6 +91,12 @@ pub fn Destination.drafting<T: Owned>(self, path: Str, make: fn() -> T fails io.
 
 // Only this user can read it until it gets the source's permissions.
 pub fn Destination.new_draft(self) -> io.File { @folder.create_new(draft_name, none, mode: 0o600) }
+
+// Some file systems make holes of the zeros that are written to them.
+pub fn Destination.has_holes(self, draft: io.File, length: Offset) -> Bool {
+  found = kernel.map(@folder, @real_path, draft_name, file_details.metadata_of(draft), length)
+  Extents.of(found.data) != Extents.whole(length)
+}
 
 // The new name is durable once its folder has been synced.
 pub fn Destination.publish(self, path: Str) { @folder.rename_new(draft_name, path, durable: false) }

@@ -5,6 +5,7 @@ import system
 import ./copier
 import ./destination { Destination }
 import ./plan { Plan }
+import ./policy { Policy }
 import ./probe
 import ./problem { Problem }
 import ./report { Units }
@@ -15,8 +16,9 @@ import ./space { Free }
 data Options {
   source: cli.File,
   destination: cli.File,
-  dry_run: Bool,  // say whether the copy would fit, and copy nothing
-  bytes: Bool,    // give sizes exactly, in bytes
+  policy: Policy = :keep,  // keep or fill, where no .holecopy file says
+  dry_run: Bool,           // say whether the copy would fit, and copy nothing
+  bytes: Bool,             // give sizes exactly, in bytes
 }
 
 Options is cli.Cli {
@@ -70,24 +72,33 @@ fn copy_if_it_fits(
 
   outcome = copier.run(from, to, planned)
   Console.print(report.results(outcome.copied, units))
-  for failure in outcome.failures { warn(failure.unquoted()) }
+  for failure in outcome.failures { warn(failure) }
   if outcome.failures.is_empty() { :copied } else { :incomplete }
 }
 
-fn give_up(error: io.Error) -> Ending {
-  warn(error.unquoted())
-  if error.reason is :full { :no_room } else { :refused }
+// Runs work that can only fail before anything is copied.
+fn ending_of(work: fn() -> Ending fails io.Error | Problem) -> Ending {
+  work() catch failure {
+    match failure {
+      io.Error(error) => {
+        warn(error.unquoted())
+        if error.reason is :full { :no_room } else { :refused }
+      }
+      Problem(found) => {
+        warn(found.message)
+        :refused
+      }
+    }
+  }
 }
 
 fn run(source_path: Path, destination_path: Path, options: Options) -> Ending {
   from = source.open(source_path)
   to = destination.open(destination_path, from.real_path)
-  ending = {
-    planned = plan.make(from, to, probe.geometry(to))
+  ending = ending_of(() => {
+    planned = plan.make(from, to, probe.geometry(to), options.policy)
     copy_if_it_fits(from, to, planned, probe.free_room(destination_path), options)
-  } catch e {
-    give_up(e)
-  }
+  })
 
   // The folder had to be there to be probed, but nothing has been copied into it.
   if to.is_new and ending is :would_fit | :refused | :no_room {
@@ -99,15 +110,5 @@ fn run(source_path: Path, destination_path: Path, options: Options) -> Ending {
 
 fn main() -> u8 {
   options = cli.read<Options>("holecopy") catch e { return cli.report(e) }
-  ending = run(options.source.path(), options.destination.path(), options) catch e {
-    match e {
-      io.Error(error) => give_up(error)
-      Problem(refusal) => {
-        warn(refusal.message)
-        :refused
-      }
-    }
-  }
-
-  ending.exit_code
+  ending_of(() => run(options.source.path(), options.destination.path(), options)).exit_code
 }

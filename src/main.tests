@@ -73,17 +73,17 @@ test "the report has both sides' sizes" with scenarios {
       Room: 13.5 KiB needed, 976.6 KiB free: it fits
 
         SOURCE    SOURCE      COPY      COPY
-      APPARENT  OCCUPIED  APPARENT  ESTIMATE  FILE
-           5 B     512 B       5 B   4.0 KiB  a
-           4 B     512 B       4 B   4.0 KiB  sub/b
-           9 B   1.0 KiB       9 B   8.0 KiB  (total of 2 files)
+      APPARENT  OCCUPIED  APPARENT  ESTIMATE  POLICY  FILE
+           5 B     512 B       5 B   4.0 KiB  keep    a
+           4 B     512 B       4 B   4.0 KiB  keep    sub/b
+           9 B   1.0 KiB       9 B   8.0 KiB          (total of 2 files)
 
       """
     expect run_command("--bytes s d").stdout.ends_with("""
-      APPARENT  OCCUPIED  APPARENT  OCCUPIED  FILE
-             5       512         5       512  a
-             4       512         4       512  sub/b
-             9      1024         9      1024  (total of 2 files)
+      APPARENT  OCCUPIED  APPARENT  OCCUPIED  POLICY  FILE
+             5       512         5       512  keep    a
+             4       512         4       512  keep    sub/b
+             9      1024         9      1024          (total of 2 files)
 
       """)
   })

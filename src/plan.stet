@@ -4,14 +4,17 @@ import unix { Metadata }
 import ./destination { Destination }
 import ./extents { Offset }
 import ./layout { Layout }
+import ./policy { Policy }
 import ./probe
 import ./problem
-import ./source { Source }
+import ./source { Source, path_below }
 import ./space { Geometry, Need }
 
 pub type Work = folder | file(FileWork)
 
-pub data FileWork { layout: Layout }
+pub type FileWork { pub readonly policy: Policy, pub readonly layout: Layout }
+  // A file that's marked, or whose folder is filled in, is written from end to end.
+  claim if @policy is :fill { @layout.is_full() }
 
 // `path` is the same below the source and below the destination.
 pub data Step { path: Text, original: Metadata, work: Work }
@@ -34,10 +37,6 @@ pub fn Plan.need(self) -> Need {
   Need { bytes: @steps.sum(step => step.bytes_needed(@disk)), inodes: @steps.size }
 }
 
-pub fn path_below(folder: Str, name: Str) -> Text {
-  if folder.is_empty() { name } else { "{folder}/{name}" }
-}
-
 type Planner {
   source: read Source,
   destination: read Destination,
@@ -53,47 +52,64 @@ fn Planner.check_length(edit self, path: Str, length: Offset) {
   @longest_tried = length
 }
 
-fn Planner.add_file(edit self, path: Str, original: Metadata) {
+fn Planner.lay_out(
+  self,
+  path: Str,
+  original: Metadata,
+  length: Offset,
+  file_policy: Policy,
+) -> Layout {
+  claim if succeeds { result.length == length }
+  claim if succeeds and (file_policy is :fill or not @plan.disk.keeps_holes) { result.is_full() }
+
+  if not @plan.disk.keeps_holes { return Layout.full(length) }
+
+  match file_policy {
+    :fill => Layout.full(length)
+    :keep => @source.map(path, original, length)
+  }
+}
+
+fn Planner.add_file(edit self, path: Str, original: Metadata, file_policy: Policy) {
   length = Offset.of(original.size) else fail @source.folder.error(path, :too_large)
   @check_length(path, length)
 
   file = @source.folder.open(path)
   source.wait_until_changes_show(original)
-  layout = if @plan.disk.keeps_holes {
-    @source.map(path, original, length)
-  } else {
-    Layout.full(length)
-  }
-
+  work = FileWork { policy: file_policy, layout: @lay_out(path, original, length, file_policy) }
   source.check_unchanged(file, original)
-  @plan.steps.push(Step { path, original, work: :file(FileWork { layout }) })
+  @plan.steps.push(Step { path, original, work: :file(work) })
 }
 
-fn Planner.add_entry(edit self, path: Str) {
+fn Planner.add_entry(edit self, path: Str, entry_policy: Policy) {
   original =
     file_details.metadata_in(@source.folder, path) else fail @source.folder.error(path, :missing)
 
   match original.kind {
-    :file => @add_file(path, original)
+    :file => @add_file(path, original, entry_policy)
     :folder => {
       @plan.steps.push(Step { path, original, work: :folder })
-      @add_contents(path)
+      @add_contents(path, entry_policy)
     }
     :link | :pipe | :socket | :char_device | :block_device | :unknown => @plan.skipped.push(path)
   }
 }
 
 // Carries on past a problem, so that the user hears of them all at once.
-fn Planner.add_contents(edit self, folder: Str) {
-  for name in @source.folder.list_names(folder) {
+fn Planner.add_contents(edit self, folder: Str, inherited: Policy) {
+  names = @source.folder.list_names(folder)
+  rules = @source.rules(folder, names, inherited)
+  for name in names {
     path = path_below(folder, name)
-    if problem.attempt(() => @add_entry(path)) is some(message) { @plan.problems.push(message) }
+    if problem.attempt(() => @add_entry(path, rules.policy_for(name))) is some(message) {
+      @plan.problems.push(message)
+    }
   }
 }
 
-pub fn make(from: Source, to: Destination, disk: Geometry) -> Plan {
+pub fn make(from: Source, to: Destination, disk: Geometry, top_policy: Policy) -> Plan {
   var planner = Planner { source: from, destination: to, plan: Plan { disk } }
-  if problem.attempt(() => planner.add_contents("")) is some(message) {
+  if problem.attempt(() => planner.add_contents("", top_policy)) is some(message) {
     planner.plan.problems.push(message)
   }
 

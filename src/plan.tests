@@ -1,3 +1,4 @@
+import io
 import system { FakeDisk }
 import ./fakes { FakeKernel }
 import ./kernel { Kernel }
@@ -6,7 +7,12 @@ import ./samples { extents_of }
 with Kernel = FakeKernel {}, Fs, Disk, FileInfo, FileControl = FakeDisk.new()
 
 fn planned(keeps_holes: Bool = true) -> Plan {
-  make(source.open("s"), destination.open("d", "/here/s"), Geometry { block_size: 4, keeps_holes })
+  make(
+    source.open("s"),
+    destination.open("d", "/here/s"),
+    Geometry { block_size: 4, keeps_holes },
+    :keep,
+  )
 }
 
 fn Plan.file(self, path: Str) -> FileWork {
@@ -46,4 +52,40 @@ test "a file that's too long for the destination is a problem" {
   Fs.files["s/b"] = [1, 2, 3]
   Fs.max_file_size = 2
   expect planned().problems == ["d/b: it's too large"]
+}
+
+test "the nearest policy applies, and a mark applies to one file" {
+  for path in ["a", "m", "full/a", "full/in/a", "full/kept/a", "full/kept/m", "other/m"] {
+    Fs.files["s/{path}"] = [0]
+    Kernel.data[path] = []
+  }
+
+  io.save("s/.holecopy", "allocated m")
+  io.save("s/full/.holecopy", "fill")
+  io.save("s/full/kept/.holecopy", "keep\nallocated m")
+
+  plan = planned()
+  for path in ["m", "full/a", "full/in/a", "full/kept/m"] {
+    expect plan.file(path).layout == Layout.full(1)
+  }
+
+  for path in ["a", "full/kept/a", "other/m"] {
+    expect plan.file(path).layout == Layout.new(1, [], [])
+  }
+}
+
+test "a mark has to name a file in its own folder" {
+  Fs.files["s/sub/disk"] = []
+  name = each("dsk", "sub", "sub/disk", "..")
+  io.save("s/.holecopy", "allocated {name}")
+  expect planned().problems == ["s/.holecopy: {name} is marked, but isn't a file in this folder"]
+}
+
+test "a policy file that can't be read or understood is a problem" {
+  for folder in ["a", "b"] { Fs.files["s/{folder}/.holecopy"] = copy "fil".bytes }
+  file_details.chmod("s/a/.holecopy", 0)
+  expect planned().problems == [
+    "s/a/.holecopy: access is denied",
+    "s/b/.holecopy: line 1: {policy.Mistake.unknown_line.message}",
+  ]
 }

@@ -12,7 +12,7 @@ pub fn sizes_of(file: Metadata) -> Sizes {
   Sizes { apparent: file.size, occupied: source.occupied(file) }
 }
 
-pub data Row { path: Text, original: Sizes, copied: Sizes }
+pub data Row { path: Text, policy: Text, original: Sizes, copied: Sizes }
 
 pub type Units = exact | rounded
 
@@ -51,19 +51,20 @@ fn total(sizes: [Sizes]) -> Sizes {
 
 fn Row.cells(self, units: Units) -> List<Text> {
   sizes = [@original.apparent, @original.occupied, @copied.apparent, @copied.occupied]
-  sizes.map(bytes => units.show(bytes)) + [printf.replace_control_chars(@path)]
+  sizes.map(bytes => units.show(bytes)) + [@policy, printf.replace_control_chars(@path)]
 }
 
 fn table_of(rows: [Row], last_size: Str, units: Units) -> Text {
   totals = Row {
     path: "(total of {rows.size.with_noun("file", "files")})",
+    policy: "",
     original: total(rows.map(row => row.original)),
     copied: total(rows.map(row => row.copied)),
   }
 
   headings: List<List<Text>> = [
     ["SOURCE", "SOURCE", "COPY", "COPY"],
-    ["APPARENT", "OCCUPIED", "APPARENT", last_size, "FILE"],
+    ["APPARENT", "OCCUPIED", "APPARENT", last_size, "POLICY", "FILE"],
   ]
   lines = headings + rows.map(row => row.cells(units)) + [totals.cells(units)]
   unicode.format_table(lines, [:right, :right, :right, :right]).trim_end()
@@ -78,7 +79,7 @@ pub fn estimates(plan: Plan, units: Units) -> Text {
       occupied: space.content_bytes(work.layout, plan.disk),
     }
 
-    Row { path: step.path, original: sizes_of(step.original), copied }
+    Row { path: step.path, policy: work.policy.word(), original: sizes_of(step.original), copied }
   })
 
   table_of(rows, "ESTIMATE", units)

@@ -14,8 +14,10 @@ test "the forecast says what's short" {
 
 test "a total may be past 64 bits, and a name can't break the table" {
   huge = Sizes { apparent: 1 << 61, occupied: 0 }
-  lines =
-    results(List.filled(8, Row { path: "a\nb", original: huge, copied: huge }), :rounded).lines()
+  lines = results(
+    List.filled(8, Row { path: "a\nb", policy: "keep", original: huge, copied: huge }),
+    :rounded,
+  ).lines()
   expect lines.size == 11
   expect lines[10].words().first() == "18446744073709551616"
 }

@@ -1,16 +1,44 @@
 // The tree that's being copied. It's only ever read.
 import file_details
 import io
+import system
 import tasks
 import unix { Metadata }
 import ./extents { Offset }
 import ./kernel
 import ./layout { Layout }
+import ./policy { FolderRules, Policy }
+import ./problem
 
 pub type Source { pub readonly folder: io.Folder, pub readonly real_path: Text }
 
 pub fn open(path: Path) -> Source {
   Source { folder: io.Folder.open_to_read(path), real_path: io.real_path(path) }
+}
+
+pub fn path_below(folder: Str, name: Str) -> Text {
+  if folder.is_empty() { name } else { "{folder}/{name}" }
+}
+
+// Reads the policy file of a folder that holds `names`.
+pub fn Source.rules(self, folder: Str, names: [Text], inherited: Policy) -> FolderRules {
+  if not names.has(policy.file_name) { return FolderRules { policy: inherited } }
+
+  path = path_below(folder, policy.file_name)
+  text = system.decode_file_name(@folder.read(path))
+  rules = policy.parse(text, inherited) catch bad {
+    fail problem.at(@folder, path, "line {bad.number}: {bad.mistake.message}")
+  }
+
+  // After a typo or a rename, the file that was meant would quietly gain holes.
+  for name in rules.marked {
+    is_file = names.has(name) and @folder.stat(path_below(folder, name))?.kind == :file
+    if not is_file {
+      fail problem.at(@folder, path, "{name} is marked, but isn't a file in this folder")
+    }
+  }
+
+  rules
 }
 
 // The space that a file takes on its disk, in bytes.

@@ -23,6 +23,10 @@ def make(path, length, pieces=()):
         os.fsync(file.fileno())
 
 
+def write(path, text):
+    make(path, 0, [(0, text.encode())])
+
+
 def occupied(path):
     return os.stat(path).st_blocks * 512
 

@@ -41,7 +41,7 @@ def test_preallocated_space_is_not_a_hole():
 
 def test_the_report_matches_the_disk():
     make("s/disk", TIB + 1, [(0, b"x"), (GIB - 1, b"xy")])
-    line = [str(TIB + 1), str(occupied("s/disk")), str(TIB + 1), str(12 * KIB), "disk"]
+    line = [str(TIB + 1), str(occupied("s/disk")), str(TIB + 1), str(12 * KIB), "keep", "disk"]
     estimate = run("--bytes", "--dry-run", "s", "d").stdout
     assert "block size 4096, keeps holes" in estimate
     assert estimate.splitlines()[5].split() == line
@@ -58,6 +58,28 @@ def test_the_estimate_covers_what_the_copy_takes():
     needed = int(run("--bytes", "s", "d").stdout.splitlines()[1].split()[1])
     taken = sum(occupied(f"d/{path}") for path in ["scattered", "a", "a/b", "a/b/solid"])
     assert taken <= needed < taken * 1.05, (taken, needed)
+
+
+def test_filled_and_marked_files_have_no_holes():
+    length = 20 * MIB + 3
+    for name in ["plain", "marked", "full/a", "full/b/c"]:
+        make(f"s/{name}", length, [(MIB, b"x")])
+    write("s/.holecopy", "allocated marked\n")
+    write("s/full/.holecopy", "fill\n")
+    run("s", "d")
+    run("--policy", "fill", "s", "all")
+    assert occupied("d/plain") == 4 * KIB
+    for path in ["d/marked", "d/full/a", "d/full/b/c", "all/plain"]:
+        expect_same_bytes("s/plain", path)
+        assert data_ranges(path) == [(0, length)] and occupied(path) >= length, path
+
+
+def test_a_copy_that_cannot_fit_is_refused():
+    disk = os.statvfs(".")
+    for name in range(disk.f_blocks * disk.f_frsize // TIB + 1):
+        make(f"s/{name}", TIB)
+    assert "won't fit" in run("--policy", "fill", "s", "d", code=3).stdout
+    assert not os.path.exists("d")
 
 
 run_tests(globals())
