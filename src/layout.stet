@@ -42,3 +42,18 @@ pub fn Layout.full(length: Offset) -> Layout {
 pub spec fn Layout.is_full(self) -> Bool {
   every at in 0..@length { @data.has(at) }
 }
+
+// Makes a hole of everything that isn't in `kept`.
+pub fn Layout.only(self, kept: Extents) -> Layout {
+  claim result.length == @length
+  claim every at: Int { result.data.has(at) == (@data.has(at) and kept.has(at)) }
+  claim every at: Int {
+    result.allocated.has(at) == (@allocated.has(at) and kept.has(at))
+  }
+
+  Layout {
+    length: @length,
+    data: @data.intersection(kept),
+    allocated: @allocated.intersection(kept),
+  }
+}
