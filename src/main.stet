@@ -16,7 +16,7 @@ import ./space { Free }
 data Options {
   source: cli.File,
   destination: cli.File,
-  policy: Policy = :keep,  // keep or fill, where no .holecopy file says
+  policy: Policy = :keep,  // keep, dig, "dig SIZE" or fill, where no .holecopy file says
   dry_run: Bool,           // say whether the copy would fit, and copy nothing
   bytes: Bool,             // give sizes exactly, in bytes
 }

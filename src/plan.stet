@@ -1,5 +1,6 @@
 // Walks the source and decides all that the copy will do, before any of it is done.
 import file_details
+import io
 import unix { Metadata }
 import ./destination { Destination }
 import ./extents { Offset }
@@ -9,6 +10,7 @@ import ./probe
 import ./problem
 import ./source { Source, path_below }
 import ./space { Geometry, Need }
+import ./zeros
 
 pub type Work = folder | file(FileWork)
 
@@ -54,6 +56,7 @@ fn Planner.check_length(edit self, path: Str, length: Offset) {
 
 fn Planner.lay_out(
   self,
+  file: io.File,
   path: Str,
   original: Metadata,
   length: Offset,
@@ -67,6 +70,9 @@ fn Planner.lay_out(
   match file_policy {
     :fill => Layout.full(length)
     :keep => @source.map(path, original, length)
+    // A run that's shorter than a block could never become a hole.
+    :dig(min_run) =>
+      zeros.dig(file, @source.map(path, original, length), max(min_run, @plan.disk.block_size))
   }
 }
 
@@ -76,7 +82,11 @@ fn Planner.add_file(edit self, path: Str, original: Metadata, file_policy: Polic
 
   file = @source.folder.open(path)
   source.wait_until_changes_show(original)
-  work = FileWork { policy: file_policy, layout: @lay_out(path, original, length, file_policy) }
+  work = FileWork {
+    policy: file_policy,
+    layout: @lay_out(file, path, original, length, file_policy),
+  }
+
   source.check_unchanged(file, original)
   @plan.steps.push(Step { path, original, work: :file(work) })
 }

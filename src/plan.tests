@@ -1,4 +1,3 @@
-import io
 import system { FakeDisk }
 import ./fakes { FakeKernel }
 import ./kernel { Kernel }
@@ -88,4 +87,12 @@ test "a policy file that can't be read or understood is a problem" {
     "s/a/.holecopy: access is denied",
     "s/b/.holecopy: line 1: {policy.Mistake.unknown_line.message}",
   ]
+}
+
+test "digging lowers the estimate, but not for a marked file or a disk without holes" {
+  for name in ["dug", "marked"] { Fs.files["s/{name}"] = [1, 0, 0, 0, 1, 0, 0, 0, 0] }
+  io.save("s/.holecopy", "dig 1\nallocated marked")
+  expect planned().file("dug").layout == Layout.new(9, extents_of([(0, 5)]).list, [])
+  expect planned().file("marked").layout == Layout.full(9)
+  expect planned(keeps_holes: false).file("dug").layout == Layout.full(9)
 }

@@ -1,17 +1,25 @@
 // Reads the file in which a folder says what's to be done with holes.
+import settings { SizeBase }
+import ./zeros { RunLength }
 
 pub const file_name = ".holecopy"
 
-pub type Policy = keep | fill
+const default_min_run = 64 << 10
+
+pub type Policy = keep | dig(min_run: RunLength) | fill
 
 pub Policy is Shown, FromText {
-  misfit = "must be keep or fill"
+  misfit = "must be keep, dig, \"dig SIZE\" or fill"
 
-  fn text(self) -> Text { @word() }
+  fn text(self) -> Text {
+    if self is :dig(min_run) { "dig {min_run}" } else { @word() }
+  }
 
   fn read(text: Str) -> Policy? {
     match text.words().list() {
       ["keep"] => :keep
+      ["dig"] => :dig(default_min_run)
+      ["dig", size] => :dig(try RunLength.of(try SizeBase.binary.parse_size(size)))
       ["fill"] => :fill
       else => none
     }
@@ -21,6 +29,7 @@ pub Policy is Shown, FromText {
 pub fn Policy.word(self) -> Str {
   match self {
     :keep => "keep"
+    :dig(_) => "dig"
     :fill => "fill"
   }
 }
@@ -35,7 +44,7 @@ pub fn FolderRules.policy_for(self, name: Str) -> Policy {
 }
 
 pub table Mistake | message: Str {
-  unknown_line    | "expected keep, fill, or allocated NAME"
+  unknown_line    | "expected keep, dig, dig SIZE, fill or allocated NAME"
   second_policy   | "a folder has only one policy"
 }
 

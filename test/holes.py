@@ -1,6 +1,8 @@
 #!/usr/bin/env -S python3 -B
 """Checks the holes in real copies, by asking the kernel."""
+import filecmp
 import os
+import random
 from common import *
 
 skip_unless_holes_work()
@@ -72,6 +74,38 @@ def test_filled_and_marked_files_have_no_holes():
     for path in ["d/marked", "d/full/a", "d/full/b/c", "all/plain"]:
         expect_same_bytes("s/plain", path)
         assert data_ranges(path) == [(0, length)] and occupied(path) >= length, path
+
+
+def test_long_runs_of_zeros_become_holes():
+    short, long = bytes(60 * KIB), bytes(64 * KIB)
+    block = b"x" * (4 * KIB)
+    contents = block + short + block + long + block + bytes(3 * MIB)
+    for name in ["dug", "marked", "coarse/dug"]:
+        make(f"s/{name}", len(contents), [(0, contents)])
+    write("s/.holecopy", "dig\nallocated marked\n")
+    write("s/coarse/.holecopy", "dig 1M\n")
+    run("s", "d")
+    assert data_ranges("d/dug") == [(0, 68 * KIB), (132 * KIB, 136 * KIB)]
+    assert data_ranges("d/coarse/dug") == [(0, 136 * KIB)]
+    assert data_ranges("d/marked") == [(0, len(contents))]
+    for name in ["dug", "marked", "coarse/dug"]:
+        expect_same_bytes(f"s/{name}", f"d/{name}")
+
+
+def test_random_files_keep_their_bytes_under_every_policy():
+    rng = random.Random(1)
+    for name in range(40):
+        length = rng.randrange(1, 3 * MIB)
+        pieces = []
+        for _ in range(rng.randrange(8)):
+            at = rng.randrange(length)
+            size = min(rng.choice([1, 4096, 70_000, MIB + 1]), length - at)
+            pieces.append((at, rng.choice([bytes(size), rng.randbytes(size)])))
+        make(f"s/{name}", length, pieces)
+    for policy in ["keep", "dig", "dig 1", "fill"]:
+        run("--policy", policy, "s", policy)
+        for name in range(40):
+            assert filecmp.cmp(f"s/{name}", f"{policy}/{name}", shallow=False), (policy, name)
 
 
 def test_a_copy_that_cannot_fit_is_refused():
