@@ -10,7 +10,7 @@ import ./transfer
 
 pub data Outcome { copied: List<Row> = [], failures: List<Text> = [] }
 
-fn copy_file(from: Source, to: Destination, step: Step, work: FileWork) -> Row {
+fn copy_file(from: Source, to: Destination, step: Step, work: FileWork, may_replace: Bool) -> Row {
   // The plan's layout only describes the file as it was then.
   original = from.folder.open(step.path)
   source.check_unchanged(original, step.original)
@@ -28,7 +28,7 @@ fn copy_file(from: Source, to: Destination, step: Step, work: FileWork) -> Row {
   }
 
   copied = report.sizes_of(file_details.metadata_of(draft))
-  to.publish(step.path)
+  to.publish(step.path, may_replace)
   Row {
     path: step.path,
     policy: work.policy.word(),
@@ -37,10 +37,11 @@ fn copy_file(from: Source, to: Destination, step: Step, work: FileWork) -> Row {
   }
 }
 
-fn run_step(from: Source, to: Destination, step: Step, edit copied: List<Row>) {
+fn run_step(from: Source, to: Destination, step: Step, may_replace: Bool, edit copied: List<Row>) {
   match step.work {
     :folder => to.folder.make_folders(step.path, durable: false)
-    :file(work) => copied.push(to.drafting(step.path, () => copy_file(from, to, step, work)))
+    :file(work) =>
+      copied.push(to.drafting(step.path, () => copy_file(from, to, step, work, may_replace)))
   }
 }
 
@@ -48,7 +49,9 @@ fn run_step(from: Source, to: Destination, step: Step, edit copied: List<Row>) {
 pub fn run(from: Source, to: Destination, plan: Plan) -> Outcome {
   var outcome = Outcome {}, folders: List<Text> = [""]
   for step in plan.steps {
-    if problem.attempt(() => run_step(from, to, step, edit outcome.copied)) is some(message) {
+    if problem.attempt(
+      () => run_step(from, to, step, plan.request.may_replace, edit outcome.copied)
+    ) is some(message) {
       outcome.failures.push(message)
       continue
     }

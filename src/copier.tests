@@ -10,7 +10,7 @@ with Kernel = FakeKernel {}, Fs, Disk, FileInfo, FileControl = FakeDisk.new()
 fn copy_tree<E>(meanwhile: fn() fails E) -> Outcome {
   from = source.open("s")
   to = destination.open("d", from.real_path)
-  planned = plan.make(from, to, Geometry { block_size: 4, keeps_holes: true }, :keep)
+  planned = plan.make(from, to, Geometry { block_size: 4, keeps_holes: true }, plan.Request {})
   meanwhile()
   run(from, to, planned)
 }

@@ -99,4 +99,10 @@ pub fn Destination.has_holes(self, draft: io.File, length: Offset) -> Bool {
 }
 
 // The new name is durable once its folder has been synced.
-pub fn Destination.publish(self, path: Str) { @folder.rename_new(draft_name, path, durable: false) }
+pub fn Destination.publish(self, path: Str, may_replace: Bool) {
+  if may_replace {
+    @folder.rename(draft_name, path, durable: false)
+  } else {
+    @folder.rename_new(draft_name, path, durable: false)
+  }
+}

@@ -34,7 +34,7 @@ test "a draft doesn't take the place of a file, and is removed when it fails" {
   to = open("d", "/here/s")
   expect to.drafting("disk", () => {
     to.new_draft().add([2])
-    to.publish("disk")
+    to.publish("disk", may_replace: false)
   }) fails io.Error { reason: :exists, .. }
 
   expect io.read("d/disk") == [1] and io.list_names("d") == ["disk"]

@@ -17,6 +17,7 @@ data Options {
   source: cli.File,
   destination: cli.File,
   policy: Policy = :keep,  // keep, dig, "dig SIZE" or fill, where no .holecopy file says
+  replace: Bool,           // replace files that DEST already has
   dry_run: Bool,           // say whether the copy would fit, and copy nothing
   bytes: Bool,             // give sizes exactly, in bytes
 }
@@ -96,7 +97,8 @@ fn run(source_path: Path, destination_path: Path, options: Options) -> Ending {
   from = source.open(source_path)
   to = destination.open(destination_path, from.real_path)
   ending = ending_of(() => {
-    planned = plan.make(from, to, probe.geometry(to), options.policy)
+    request = plan.Request { policy: options.policy, may_replace: options.replace }
+    planned = plan.make(from, to, probe.geometry(to), request)
     copy_if_it_fits(from, to, planned, probe.free_room(destination_path), options)
   })
 

@@ -88,3 +88,15 @@ test "the report has both sides' sizes" with scenarios {
       """)
   })
 }
+
+test "nothing is replaced, or copied at all, without --replace" with scenarios {
+  with_tool(() => {
+    write_file("d/sub/b", "old")
+    write_file("d/other", "mine")
+    expect run_command("s d") == refused("d/sub/b: it's already there, and --replace wasn't given")
+    expect read_file("d/sub/b") == "old" and read_file("d/a") is none
+
+    expect run_command("--replace s d").exit_code == 0
+    expect read_file("d/sub/b") == "\0two" and read_file("d/other") == "mine"
+  })
+}

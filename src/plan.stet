@@ -2,6 +2,7 @@
 import file_details
 import io
 import unix { Metadata }
+import ./clashes
 import ./destination { Destination }
 import ./extents { Offset }
 import ./layout { Layout }
@@ -9,7 +10,7 @@ import ./policy { Policy }
 import ./probe
 import ./problem
 import ./source { Source, path_below }
-import ./space { Geometry, Need }
+import ./space { Change, Geometry, Need }
 import ./zeros
 
 pub type Work = folder | file(FileWork)
@@ -18,25 +19,47 @@ pub type FileWork { pub readonly policy: Policy, pub readonly layout: Layout }
   // A file that's marked, or whose folder is filled in, is written from end to end.
   claim if @policy is :fill { @layout.is_full() }
 
-// `path` is the same below the source and below the destination.
-pub data Step { path: Text, original: Metadata, work: Work }
+// `path` is the same below the source and below the destination, where `existing` has it now.
+pub data Step { path: Text, original: Metadata, existing: Metadata?, work: Work }
+
+// What the user asked for. `policy` applies where no folder names one.
+pub data Request { policy: Policy = :keep, may_replace: Bool = false }
 
 pub data Plan {
   disk: Geometry,
+  request: Request,
   steps: List<Step> = [],     // A folder comes before what it holds.
   skipped: List<Text> = [],   // the paths of pipes, sockets and devices
   problems: List<Text> = [],  // Any of these stops the copy from starting.
 }
 
-pub fn Step.bytes_needed(self, disk: Geometry) -> i128 {
-  match @work {
+// What the step frees. A file that has another name keeps its room.
+fn Step.released(self) -> Metadata? {
+  old_entry = try @existing
+  if old_entry.kind is not :folder and old_entry.links == 1 { old_entry } else { none }
+}
+
+fn Step.bytes(self, disk: Geometry) -> Change {
+  takes = match @work {
     :folder => space.folder_bytes(disk)
     :file(work) => space.file_bytes(work.layout, disk)
   }
+
+  Change {
+    takes,
+    frees: if @released() is some(old_entry) { source.occupied(old_entry) } else { 0 },
+  }
+}
+
+fn Step.inodes(self) -> Change {
+  Change { takes: 1, frees: if @released() is none { 0 } else { 1 } }
 }
 
 pub fn Plan.need(self) -> Need {
-  Need { bytes: @steps.sum(step => step.bytes_needed(@disk)), inodes: @steps.size }
+  Need {
+    bytes: space.peak(@steps.map(step => step.bytes(@disk))),
+    inodes: space.peak(@steps.map(step => step.inodes())),
+  }
 }
 
 type Planner {
@@ -76,7 +99,7 @@ fn Planner.lay_out(
   }
 }
 
-fn Planner.add_file(edit self, path: Str, original: Metadata, file_policy: Policy) {
+fn Planner.file_work(edit self, path: Str, original: Metadata, file_policy: Policy) -> FileWork {
   length = Offset.of(original.size) else fail @source.folder.error(path, :too_large)
   @check_length(path, length)
 
@@ -88,21 +111,38 @@ fn Planner.add_file(edit self, path: Str, original: Metadata, file_policy: Polic
   }
 
   source.check_unchanged(file, original)
-  @plan.steps.push(Step { path, original, work: :file(work) })
+  work
+}
+
+// Returns what the destination has at `path`, and fails if that's in the way.
+fn Planner.find_existing(self, path: Str, original: Metadata) -> Metadata? {
+  if path == destination.draft_name {
+    fail problem.at(@source.folder, path, "this name is kept for unfinished copies")
+  }
+
+  existing = try file_details.metadata_in(@destination.folder, path)
+  device = file_details.metadata_of(@destination.folder).device
+  if clashes.find(original, existing, device, @plan.request.may_replace) is some(clash) {
+    fail problem.at(@destination.folder, path, clash.message)
+  }
+
+  existing
 }
 
 fn Planner.add_entry(edit self, path: Str, entry_policy: Policy) {
   original =
     file_details.metadata_in(@source.folder, path) else fail @source.folder.error(path, :missing)
+  if original.kind is not :file | :folder { return @plan.skipped.push(path) }
 
-  match original.kind {
-    :file => @add_file(path, original, entry_policy)
-    :folder => {
-      @plan.steps.push(Step { path, original, work: :folder })
-      @add_contents(path, entry_policy)
-    }
-    :link | :pipe | :socket | :char_device | :block_device | :unknown => @plan.skipped.push(path)
+  existing = @find_existing(path, original)
+  work: Work = if original.kind is :folder {
+    :folder
+  } else {
+    :file(@file_work(path, original, entry_policy))
   }
+
+  @plan.steps.push(Step { path, original, existing, work })
+  if original.kind is :folder { @add_contents(path, entry_policy) }
 }
 
 // Carries on past a problem, so that the user hears of them all at once.
@@ -117,11 +157,9 @@ fn Planner.add_contents(edit self, folder: Str, inherited: Policy) {
   }
 }
 
-pub fn make(from: Source, to: Destination, disk: Geometry, top_policy: Policy) -> Plan {
-  var planner = Planner { source: from, destination: to, plan: Plan { disk } }
-  if problem.attempt(() => planner.add_contents("", top_policy)) is some(message) {
-    planner.plan.problems.push(message)
-  }
-
+pub fn make(from: Source, to: Destination, disk: Geometry, request: Request) -> Plan {
+  var planner = Planner { source: from, destination: to, plan: Plan { disk, request } }
+  _ = planner.find_existing("", file_details.metadata_of(from.folder))
+  planner.add_contents("", request.policy)
   take planner.plan
 }

@@ -5,12 +5,12 @@ import ./samples { extents_of }
 
 with Kernel = FakeKernel {}, Fs, Disk, FileInfo, FileControl = FakeDisk.new()
 
-fn planned(keeps_holes: Bool = true) -> Plan {
+fn planned(keeps_holes: Bool = true, may_replace: Bool = false) -> Plan {
   make(
     source.open("s"),
     destination.open("d", "/here/s"),
     Geometry { block_size: 4, keeps_holes },
-    :keep,
+    Request { may_replace },
   )
 }
 
@@ -77,7 +77,8 @@ test "a mark has to name a file in its own folder" {
   Fs.files["s/sub/disk"] = []
   name = each("dsk", "sub", "sub/disk", "..")
   io.save("s/.holecopy", "allocated {name}")
-  expect planned().problems == ["s/.holecopy: {name} is marked, but isn't a file in this folder"]
+  expect problem.attempt(() => { _ = planned() })
+    == "s/.holecopy: {name} is marked, but isn't a file in this folder"
 }
 
 test "a policy file that can't be read or understood is a problem" {
@@ -95,4 +96,16 @@ test "digging lowers the estimate, but not for a marked file or a disk without h
   expect planned().file("dug").layout == Layout.new(9, extents_of([(0, 5)]).list, [])
   expect planned().file("marked").layout == Layout.full(9)
   expect planned(keeps_holes: false).file("dug").layout == Layout.full(9)
+}
+
+test "an old file's room is counted on, unless another name keeps it" {
+  for path in ["s/a", "s/b", "d/a"] { Fs.files[path] = List.filled(512, u8(1)) }
+  expect planned(may_replace: true).need() == Need { bytes: 1536, inodes: 1 }
+  file_details.make_hard_link("d/a", "kept")
+  expect planned(may_replace: true).need() == Need { bytes: 2048, inodes: 2 }
+}
+
+test "the draft's name can't be copied to" {
+  Fs.files["s/.holecopy-draft"] = []
+  expect planned().problems == ["s/.holecopy-draft: this name is kept for unfinished copies"]
 }

@@ -86,8 +86,34 @@ pub fn file_bytes(layout: Layout, disk: Geometry) -> i128 {
 
 pub fn folder_bytes(disk: Geometry) -> i128 { disk.block_size + bytes_per_name }
 
+// What a step takes while it's made, and what it frees afterward by replacing something.
+pub data Change { takes: i128, frees: i128 }
+
+spec fn in_use_during(changes: [Change], step: Int) -> Int {
+  changes[..step].sum(change => change.takes - change.frees) + changes[step].takes
+}
+
+// The most that's in use at once, when the steps are taken in order.
+pub fn peak(changes: [Change]) -> i128 {
+  claim every step in 0..changes.size { in_use_during(changes, step) <= result }
+  claim result == 0 or any step in 0..changes.size { in_use_during(changes, step) == result }
+
+  var in_use = i128(0), most = i128(0)
+  for index, change in changes {
+    invariant in_use == changes[..index].sum(done => done.takes - done.frees)
+    invariant every step in 0..index { in_use_during(changes, step) <= most }
+    invariant most == 0 or any step in 0..index { in_use_during(changes, step) == most }
+
+    prove in_use + change.takes == in_use_during(changes, index)
+    most = max(most, in_use + change.takes)
+    in_use += change.takes - change.frees
+  }
+
+  most
+}
+
 // A file system may run out of inodes before it runs out of bytes.
-pub data Need { bytes: i128, inodes: Int }
+pub data Need { bytes: i128, inodes: i128 }
 
 // Either is none if the file system doesn't say.
 pub data Free { bytes: Int?, inodes: Int? }

@@ -38,3 +38,10 @@ test "a copy may take the last byte and the last inode, and no more" {
   expect judge(need, Free { bytes: none, inodes: 2 }) == :too_few_inodes(2)
   expect judge(need, Free { bytes: none, inodes: none }) == :fits
 }
+
+test "an old file's room is only free once its replacement is whole" {
+  expect peak([]) == 0
+  expect peak([Change { takes: 5, frees: 0 }, Change { takes: 7, frees: 0 }]) == 12
+  expect peak([Change { takes: 5, frees: 100 }, Change { takes: 7, frees: 0 }]) == 5
+  expect peak([Change { takes: 7, frees: 0 }, Change { takes: 5, frees: 100 }]) == 12
+}
