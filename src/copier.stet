@@ -1,67 +1,109 @@
 // Carries out a plan.
 import file_details
 import io
+import unix { Metadata }
 import ./destination { Destination }
+import ./permissions
 import ./plan { FileWork, Plan, Step }
 import ./problem
 import ./report { Row }
 import ./source { Source }
 import ./transfer
 
-pub data Outcome { copied: List<Row> = [], failures: List<Text> = [] }
+pub data Outcome {
+  copied: List<Row> = [],
+  inexact: List<Text> = [],  // the paths whose permissions or times couldn't be kept
+  failures: List<Text> = [],
+}
 
-fn copy_file(from: Source, to: Destination, step: Step, work: FileWork, may_replace: Bool) -> Row {
+type Copier {
+  from: read Source,
+  to: read Destination,
+  may_replace: Bool,
+  outcome: Outcome = Outcome {},
+}
+
+// What's known of a file that has been copied.
+data Copied { metadata: Metadata, has_permissions: Bool }
+
+fn Copier.copy_file(self, step: Step, work: FileWork) -> Copied {
   // The plan's layout only describes the file as it was then.
-  original = from.folder.open(step.path)
+  original = @from.folder.open(step.path)
   source.check_unchanged(original, step.original)
 
-  draft = to.new_draft()
+  draft = @to.new_draft()
   transfer.copy_contents(original, draft, work.layout)
   source.check_unchanged(original, step.original)
+  has_permissions = permissions.pass_on(original, draft, step.original)
   draft.sync()
-  if work.policy is :fill and to.has_holes(draft, work.layout.length) {
+  if work.policy is :fill and @to.has_holes(draft, work.layout.length) {
     fail problem.at(
-      to.folder,
+      @to.folder,
       step.path,
       "it has to be fully allocated, but the disk left holes in it",
     )
   }
 
-  copied = report.sizes_of(file_details.metadata_of(draft))
-  to.publish(step.path, may_replace)
-  Row {
-    path: step.path,
-    policy: work.policy.word(),
-    original: report.sizes_of(step.original),
-    copied,
+  metadata = file_details.metadata_of(draft)
+  @to.publish(step.path, @may_replace)
+  Copied { metadata, has_permissions }
+}
+
+fn Copier.run_step(edit self, step: Step) {
+  match step.work {
+    // It's private until it's finished.
+    :folder => @to.folder.make_folders(step.path, mode: 0o700, durable: false)
+    :file(work) => {
+      copied = @to.drafting(step.path, () => @copy_file(step, work))
+      if not copied.has_permissions { @outcome.inexact.push(step.path) }
+      @outcome.copied.push(Row {
+        path: step.path,
+        policy: work.policy.word(),
+        original: report.sizes_of(step.original),
+        copied: report.sizes_of(copied.metadata),
+      })
+    }
   }
 }
 
-fn run_step(from: Source, to: Destination, step: Step, may_replace: Bool, edit copied: List<Row>) {
-  match step.work {
-    :folder => to.folder.make_folders(step.path, durable: false)
-    :file(work) =>
-      copied.push(to.drafting(step.path, () => copy_file(from, to, step, work, may_replace)))
+// Returns false if the permissions should have been passed on, and couldn't be.
+fn seal_folder(original: io.Folder, folder: io.Folder, takes_permissions: Bool) -> Bool {
+  is_exact = not takes_permissions
+    or permissions.pass_on(original, folder, file_details.metadata_of(original))
+  folder.sync()
+  is_exact
+}
+
+fn Copier.finish_folder(edit self, path: Str, takes_permissions: Bool) {
+  is_exact = {
+    if path.is_empty() {
+      seal_folder(@from.folder, @to.folder, takes_permissions)
+    } else {
+      seal_folder(@from.folder.subfolder(path), @to.folder.subfolder(path), takes_permissions)
+    }
+  } catch e {
+    return @outcome.failures.push(e.unquoted())
   }
+
+  if not is_exact { @outcome.inexact.push(path) }
 }
 
 // A step that fails doesn't stop the others.
 pub fn run(from: Source, to: Destination, plan: Plan) -> Outcome {
-  var outcome = Outcome {}, folders: List<Text> = [""]
+  var copier = Copier { from, to, may_replace: plan.request.may_replace }, folders = List<Step>()
   for step in plan.steps {
-    if problem.attempt(
-      () => run_step(from, to, step, plan.request.may_replace, edit outcome.copied)
-    ) is some(message) {
-      outcome.failures.push(message)
-      continue
+    if problem.attempt(() => copier.run_step(step)) is some(message) {
+      copier.outcome.failures.push(message)
+    } else if step.work is :folder {
+      folders.push(step)
     }
-
-    if step.work is :folder { folders.push(step.path) }
   }
 
-  for path in reverse folders {
-    to.folder.sync(path) catch e { outcome.failures.push(e.unquoted()) }
+  // Folders are finished last, since adding a file to one changes its time.
+  for step in reverse folders {
+    copier.finish_folder(step.path, step.existing is none or copier.may_replace)
   }
 
-  outcome
+  copier.finish_folder("", to.is_new)
+  take copier.outcome
 }

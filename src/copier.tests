@@ -37,3 +37,45 @@ test "a marked file isn't kept if the disk makes holes in it" {
     == ["d/disk: it has to be fully allocated, but the disk left holes in it"]
   expect io.list_names("d") == [".holecopy"]
 }
+
+fn metadata(path: Path) -> Metadata {
+  file_details.metadata(path, follow: false) else panic("it's missing")
+}
+
+test "files and folders keep their owners, permissions and times" {
+  Fs.files["s/shared/disk"] = [1]
+  then = system.FileTime.from_seconds(1_000_000, 5)
+  top = io.Folder.open_to_edit("s")
+  file_details.set_metadata(top, "shared/disk", mode: 0o4640, modified: then, user: 7, group: 8)
+  file_details.set_metadata(top, "shared", mode: 0o1577, modified: then)
+  file_details.set_metadata(top, mode: 0o750)
+
+  outcome = copy_tree(() => {})
+  expect outcome.failures.is_empty() and outcome.inexact.is_empty()
+  expect metadata("d/shared/disk") is Metadata { mode: 0o640, user: 7, group: 8, .. }
+  expect metadata("d/shared").mode == 0o1777 and metadata("d").mode == 0o750
+  expect metadata("d/shared/disk").modified == then and metadata("d/shared").modified == then
+}
+
+test "a folder that was there keeps its own permissions" {
+  Fs.files["s/sub/disk"] = [1]
+  io.make_private_folders("d/sub")
+  expect copy_tree(() => {}).failures.is_empty()
+  expect metadata("d").mode == 0o700 and metadata("d/sub").mode == 0o700
+}
+
+test "a file whose group can't be kept is copied, and isn't opened to another group" {
+  Fs.files["s/disk"] = [1]
+  file_details.set_metadata(io.Folder.open_to_edit("s"), "disk", mode: 0o640, user: 7, group: 8)
+  Fs.user = 7
+  outcome = copy_tree(() => {})
+  expect outcome.failures.is_empty() and outcome.inexact.has("disk")
+  expect io.read("d/disk") == [1] and metadata("d/disk").mode == 0o600
+}
+
+test "a disk with no permissions of its own, such as exFAT, gets its files" {
+  Fs.files["s/sub/disk"] = [1]
+  Fs.fixed_mode = 0o777
+  expect copy_tree(() => {}).failures.is_empty()
+  expect io.read("d/sub/disk") == [1]
+}

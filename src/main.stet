@@ -73,6 +73,10 @@ fn copy_if_it_fits(
 
   outcome = copier.run(from, to, planned)
   Console.print(report.results(outcome.copied, units))
+  for path in outcome.inexact {
+    warn("{to.folder.name_of(path)}: its permissions or time couldn't be kept")
+  }
+
   for failure in outcome.failures { warn(failure) }
   if outcome.failures.is_empty() { :copied } else { :incomplete }
 }
