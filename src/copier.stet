@@ -53,6 +53,10 @@ fn Copier.run_step(edit self, step: Step) {
   match step.work {
     // It's private until it's finished.
     :folder => @to.folder.make_folders(step.path, mode: 0o700, durable: false)
+    :link(target) => @to.drafting(step.path, () => {
+      @to.new_draft_link(target)
+      @to.publish(step.path, @may_replace)
+    })
     :file(work) => {
       copied = @to.drafting(step.path, () => @copy_file(step, work))
       if not copied.has_permissions { @outcome.inexact.push(step.path) }

@@ -79,3 +79,17 @@ test "a disk with no permissions of its own, such as exFAT, gets its files" {
   expect copy_tree(() => {}).failures.is_empty()
   expect io.read("d/sub/disk") == [1]
 }
+
+test "a link is copied as a link, and not followed" {
+  Fs.files["s/disk"] = [1]
+  file_details.make_symlink("../outside", "s/link")
+  expect copy_tree(() => {}).failures.is_empty()
+  expect file_details.link_target("d/link") == "../outside".bytes
+}
+
+test "a link that's planted in the destination doesn't lead the copy elsewhere" {
+  Fs.files["s/sub/disk"] = [1]
+  io.make_folders("outside")
+  expect not copy_tree(() => file_details.make_symlink("../outside", "d/sub")).failures.is_empty()
+  expect io.list_names("outside").is_empty()
+}

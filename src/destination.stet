@@ -2,7 +2,7 @@
 // when it's whole.
 import file_details
 import io
-import unix { FileInfo }
+import unix { FileControl, FileInfo }
 import ./extents { Extents, Offset }
 import ./kernel
 import ./problem { Problem }
@@ -91,6 +91,13 @@ pub fn Destination.drafting<T: Owned>(
 
 // Only this user can read it until it gets the source's permissions.
 pub fn Destination.new_draft(self) -> io.File { @folder.create_new(draft_name, none, mode: 0o600) }
+
+// The target is kept exactly, wherever it leads. This program never follows it.
+pub fn Destination.new_draft_link(self, target: [u8]) {
+  if FileControl.any_link_in(target, @folder.handle, draft_name.bytes) is :failed(reason) {
+    fail @folder.error(draft_name, reason)
+  }
+}
 
 // Some file systems make holes of the zeros that are written to them.
 pub fn Destination.has_holes(self, draft: io.File, length: Offset) -> Bool {

@@ -51,7 +51,7 @@ fn copy_if_it_fits(
   }
 
   for path in planned.skipped {
-    warn("{from.folder.name_of(path)}: skipped, as it isn't a file or a folder")
+    warn("{from.folder.name_of(path)}: skipped, as it isn't a file, a folder or a link")
   }
 
   for problem in planned.problems { warn(problem) }

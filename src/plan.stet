@@ -13,7 +13,7 @@ import ./source { Source, path_below }
 import ./space { Change, Geometry, Need }
 import ./zeros
 
-pub type Work = folder | file(FileWork)
+pub type Work = folder | file(FileWork) | link(target: List<u8>)
 
 pub type FileWork { pub readonly policy: Policy, pub readonly layout: Layout }
   // A file that's marked, or whose folder is filled in, is written from end to end.
@@ -41,7 +41,7 @@ fn Step.released(self) -> Metadata? {
 
 fn Step.bytes(self, disk: Geometry) -> Change {
   takes = match @work {
-    :folder => space.folder_bytes(disk)
+    :folder | :link(_) => space.folder_or_link_bytes(disk)
     :file(work) => space.file_bytes(work.layout, disk)
   }
 
@@ -132,13 +132,13 @@ fn Planner.find_existing(self, path: Str, original: Metadata) -> Metadata? {
 fn Planner.add_entry(edit self, path: Str, entry_policy: Policy) {
   original =
     file_details.metadata_in(@source.folder, path) else fail @source.folder.error(path, :missing)
-  if original.kind is not :file | :folder { return @plan.skipped.push(path) }
+  if original.kind is not :file | :folder | :link { return @plan.skipped.push(path) }
 
   existing = @find_existing(path, original)
-  work: Work = if original.kind is :folder {
-    :folder
-  } else {
-    :file(@file_work(path, original, entry_policy))
+  work: Work = match original.kind {
+    :folder => :folder
+    :link => :link(file_details.link_target_in(@source.folder, path))
+    else => :file(@file_work(path, original, entry_policy))
   }
 
   @plan.steps.push(Step { path, original, existing, work })

@@ -84,7 +84,7 @@ pub fn file_bytes(layout: Layout, disk: Geometry) -> i128 {
   i128(contents) + contents / data_bytes_per_record_byte + index + bytes_per_name
 }
 
-pub fn folder_bytes(disk: Geometry) -> i128 { disk.block_size + bytes_per_name }
+pub fn folder_or_link_bytes(disk: Geometry) -> i128 { disk.block_size + bytes_per_name }
 
 // What a step takes while it's made, and what it frees afterward by replacing something.
 pub data Change { takes: i128, frees: i128 }

@@ -15,7 +15,7 @@ def run(*arguments, code=0):
 
 def make(path, length, pieces=()):
     """Makes a file that's all hole, apart from the (offset, bytes) pieces."""
-    os.makedirs(os.path.dirname(path), exist_ok=True)
+    os.makedirs(os.path.dirname(path) or ".", exist_ok=True)
     with open(path, "wb") as file:
         file.truncate(length)
         for offset, data in pieces:
@@ -55,9 +55,9 @@ def expect_same_bytes(first, second):
 
 
 def skip_unless_holes_work():
-    make("./probe", MIB, [(64 * KIB, b"x")])
-    works = data_ranges("./probe") == [(64 * KIB, 68 * KIB)]
-    os.remove("./probe")
+    make("probe", MIB, [(64 * KIB, b"x")])
+    works = data_ranges("probe") == [(64 * KIB, 68 * KIB)]
+    os.remove("probe")
     if not works:
         with open(os.environ["SKIP_FILE"], "w") as reason:
             reason.write("this needs a file system with holes and 4 KiB blocks")

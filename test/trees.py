@@ -1,0 +1,51 @@
+#!/usr/bin/env -S python3 -B
+"""Checks real trees that have more in them than plain files."""
+import os
+from common import *
+
+
+def test_links_are_copied_and_pipes_are_skipped():
+    write("s/disk", "bytes")
+    write("outside", "mine")
+    targets = {"near": "./disk", "far": "/no/such//place", "loop": "."}
+    for name, target in targets.items():
+        os.symlink(target, f"s/{name}")
+    os.mkfifo("s/pipe")
+    os.mkdir("d")
+    os.symlink("../outside", "d/disk")
+
+    assert "s/pipe: skipped" in run("--replace", "s", "d").stderr
+    assert sorted(os.listdir("d")) == ["disk", "far", "loop", "near"]
+    assert {name: os.readlink(f"d/{name}") for name in targets} == targets
+    assert open("d/disk").read() == "bytes" and open("outside").read() == "mine"
+
+
+def test_modes_and_times_are_kept():
+    write("s/sub/disk", "bytes")
+    os.mkdir("s/empty")
+    for path, mode in [("s/sub/disk", 0o440), ("s/sub", 0o2750), ("s", 0o711)]:
+        os.chmod(path, mode)
+        os.utime(path, (0, 1_000_000))
+    run("s/", "d/")
+    for path in ["sub/disk", "sub", "empty", ""]:
+        source, copy = os.stat(f"s/{path}"), os.stat(f"d/{path}")
+        assert (source.st_mode, source.st_mtime_ns) == (copy.st_mode, copy.st_mtime_ns), path
+
+
+def test_a_path_may_be_longer_than_the_kernel_takes():
+    def descend(top, step):
+        folder = os.open(top, os.O_RDONLY)
+        for _ in range(30):
+            step(folder)
+            folder = os.open("n" * 200, os.O_RDONLY, dir_fd=folder)
+        return folder
+
+    os.mkdir("s")
+    bottom = descend("s", lambda folder: os.mkdir("n" * 200, dir_fd=folder))
+    os.pwrite(os.open("disk", os.O_WRONLY | os.O_CREAT, dir_fd=bottom), b"x", MIB)
+    run("s", "d")
+    copy = os.open("disk", os.O_RDONLY, dir_fd=descend("d", lambda folder: None))
+    assert os.pread(copy, 9, MIB - 1) == b"\0x"
+
+
+run_tests(globals())
