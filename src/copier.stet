@@ -1,6 +1,7 @@
 // Carries out a plan.
 import file_details
 import io
+import tasks
 import unix { Metadata }
 import ./destination { Destination }
 import ./permissions
@@ -96,6 +97,11 @@ fn Copier.finish_folder(edit self, path: Str, takes_permissions: Bool) {
 pub fn run(from: Source, to: Destination, plan: Plan) -> Outcome {
   var copier = Copier { from, to, may_replace: plan.request.may_replace }, folders = List<Step>()
   for step in plan.steps {
+    if tasks.is_canceled() {
+      copier.outcome.failures.push("stopped before the copy was finished")
+      break
+    }
+
     if problem.attempt(() => copier.run_step(step)) is some(message) {
       copier.outcome.failures.push(message)
     } else if step.work is :folder {
@@ -104,10 +110,13 @@ pub fn run(from: Source, to: Destination, plan: Plan) -> Outcome {
   }
 
   // Folders are finished last, since adding a file to one changes its time.
-  for step in reverse folders {
-    copier.finish_folder(step.path, step.existing is none or copier.may_replace)
-  }
+  as_cleanup(() => {
+    for step in reverse folders {
+      copier.finish_folder(step.path, step.existing is none or copier.may_replace)
+    }
 
-  copier.finish_folder("", to.is_new)
+    copier.finish_folder("", to.is_new)
+  })
+
   take copier.outcome
 }

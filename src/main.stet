@@ -1,6 +1,7 @@
 // holecopy [OPTIONS] SOURCE DEST
 import cli
 import io
+import sockets { Signals }
 import system
 import ./copier
 import ./destination { Destination }
@@ -108,7 +109,7 @@ fn run(source_path: Path, destination_path: Path, options: Options) -> Ending {
 
   // The folder had to be there to be probed, but nothing has been copied into it.
   if to.is_new and ending is :would_fit | :refused | :no_room {
-    _ = io.remove_folder_if_empty(destination_path)
+    _ = as_cleanup(() => io.remove_folder_if_empty(destination_path))
   }
 
   ending
@@ -116,5 +117,12 @@ fn run(source_path: Path, destination_path: Path, options: Options) -> Ending {
 
 fn main() -> u8 {
   options = cli.read<Options>("holecopy") catch e { return cli.report(e) }
-  ending_of(() => run(options.source.path(), options.destination.path(), options)).exit_code
+
+  // A draft may be huge, so it's worth removing after Ctrl-C.
+  (ending, received) = sockets.until_signal([:int, :term, :hup], 30s, () => {
+    ending_of(() => run(options.source.path(), options.destination.path(), options))
+  })
+
+  if received is some(signal) { Signals.exit_with_signal(signal) }
+  ending.exit_code
 }

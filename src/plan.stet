@@ -1,6 +1,7 @@
 // Walks the source and decides all that the copy will do, before any of it is done.
 import file_details
 import io
+import tasks
 import unix { Metadata }
 import ./clashes
 import ./destination { Destination }
@@ -150,6 +151,8 @@ fn Planner.add_contents(edit self, folder: Str, inherited: Policy) {
   names = @source.folder.list_names(folder)
   rules = @source.rules(folder, names, inherited)
   for name in names {
+    if tasks.is_canceled() { fail @source.folder.error(folder, :canceled) }
+
     path = path_below(folder, name)
     if problem.attempt(() => @add_entry(path, rules.policy_for(name))) is some(message) {
       @plan.problems.push(message)

@@ -59,9 +59,19 @@ def skip_unless_holes_work():
     works = data_ranges("probe") == [(64 * KIB, 68 * KIB)]
     os.remove("probe")
     if not works:
-        with open(os.environ["SKIP_FILE"], "w") as reason:
-            reason.write("this needs a file system with holes and 4 KiB blocks")
-        sys.exit(0)
+        skip("this needs a file system with holes and 4 KiB blocks")
+
+
+def skip_unless_free(size):
+    disk = os.statvfs(".")
+    if disk.f_bavail * disk.f_frsize < size:
+        skip(f"this needs {size // MIB} MiB of free space")
+
+
+def skip(reason):
+    with open(os.environ["SKIP_FILE"], "w") as file:
+        file.write(reason)
+    sys.exit(0)
 
 
 def run_tests(names):
