@@ -1,3 +1,4 @@
+import sim
 import system { FakeDisk }
 import ./fakes { FakeKernel }
 import ./kernel { Kernel }
@@ -7,10 +8,12 @@ import ./space { Geometry }
 with Kernel = FakeKernel {}, Fs, Disk, FileInfo, FileControl = FakeDisk.new()
 
 // Copies s to d, and calls `meanwhile` between the plan and the copy.
-fn copy_tree<E>(meanwhile: fn() fails E) -> Outcome {
+fn copy_tree<E>(request: plan.Request = plan.Request {}, meanwhile: fn() fails E) -> Outcome {
   from = source.open("s")
   to = destination.open("d", from.real_path)
-  planned = plan.make(from, to, Geometry { block_size: 4, keeps_holes: true }, plan.Request {})
+  planned = plan.make(from, to, Geometry { block_size: 4, keeps_holes: true }, request)
+  if not planned.problems.is_empty() { return Outcome { failures: planned.problems } }
+
   meanwhile()
   run(from, to, planned)
 }
@@ -92,4 +95,31 @@ test "a link that's planted in the destination doesn't lead the copy elsewhere" 
   io.make_folders("outside")
   expect not copy_tree(() => file_details.make_symlink("../outside", "d/sub")).failures.is_empty()
   expect io.list_names("outside").is_empty()
+}
+
+const sparse_bytes: List<u8> = [0, 0, 1, 0, 0, 0, 0, 0, 0, 2, 0, 0, 0, 0, 0, 0]
+const sparse_paths: List<Text> = ["a", "sub/b"]
+
+fn is_missing_or_whole(path: Str) -> Bool {
+  Fs.files.get("d/{path}") is none or Fs.files.get("d/{path}") == Fs.files.get("s/{path}")
+}
+
+test "through crashes and disk faults, a sparse copy is missing or whole, and success is durable" {
+  for path in sparse_paths {
+    Fs.files["s/{path}"] = sparse_bytes
+    Kernel.data[path] = samples.extents_of([(0, 12)]).list
+  }
+
+  request = plan.Request { policy: each(:keep, :dig(4)), may_replace: true }
+  always(
+    () => sparse_paths.all(path => is_missing_or_whole(path)),
+    () => {
+      succeeded = simulate(() => sim.with_crashes(() => {
+        copy_tree(request, () => {}).failures.is_empty() catch _ { false }
+      }))
+
+      Disk.restart(Sim.below(9))
+      if succeeded { expect sparse_paths.all(path => Fs.files.has("d/{path}")) }
+    },
+  )
 }

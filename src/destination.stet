@@ -43,7 +43,12 @@ fn overlaps(path: Path, real_source: Str) -> Bool {
 
 // Returns false if it was there already.
 fn make_if_missing(path: Path) -> Bool {
-  file_details.make_folder(path, 0o700) catch io.Error { reason: :exists, .. } { return false }
+  file_details.make_folder(path, 0o700) catch io.Error { reason: :exists, .. } {
+    // A run that was killed may have made it, and a power cut would then take the whole copy.
+    io.sync_parent(path)
+    return false
+  }
+
   true
 }
 

@@ -39,3 +39,10 @@ test "a draft doesn't take the place of a file, and is removed when it fails" {
 
   expect io.read("d/disk") == [1] and io.list_names("d") == ["disk"]
 }
+
+test "a folder that a killed run made is durable before it's used" {
+  file_details.make_folder("d", 0o700, durable: false)
+  _ = open("d", "/here/s")
+  Disk.restart(each(0..9))
+  expect io.exists("d")
+}

@@ -1,5 +1,6 @@
 // Stands in for the kernel's maps, which a disk in memory doesn't have.
 import glue
+import sim
 import ./extents { Extent, Extents }
 import ./kernel { FileMap, Kernel, Target }
 
@@ -12,7 +13,9 @@ pub shared type FakeKernel {
 pub FakeKernel is Kernel {
   fn map(self, target: Target) -> FileMap fails glue.LibraryError {
     path = target.path.utf8_lossy()
-    if path == @failing { fail glue.LibraryError { message: "Input/output error" } }
+    if path == @failing or sim.should_fail("map") {
+      fail glue.LibraryError { message: "Input/output error" }
+    }
 
     data = @data.get(path) else Extents.whole(target.length).list
     FileMap { data, preallocated: [], knows_preallocated: true }

@@ -1,5 +1,8 @@
 // These tests run the real main on a simulated machine, whose disk can't keep holes.
-import server/scenarios { CommandResult, main_host, read_file, run_command, write_file }
+import server/scenarios {
+  CommandResult, check_all_or_nothing, check_concurrent, main_host, read_file, run_command,
+  write_file,
+}
 import ./fakes { FakeKernel }
 import ./kernel { Kernel }
 
@@ -98,5 +101,29 @@ test "nothing is replaced, or copied at all, without --replace" with scenarios {
 
     expect run_command("--replace s d").exit_code == 0
     expect read_file("d/sub/b") == "\0two" and read_file("d/other") == "mine"
+  })
+}
+
+// Each file is all or nothing, and a tree isn't, so this copies just one.
+test "whatever fails, a file is the old one or the new one, and a rerun finishes" with scenarios {
+  set_time_limit(120s)
+  with_tool(() => {
+    write_file("d/b", "old")
+    check_all_or_nothing("--replace s/sub d", ignored_files: ["d/.holecopy-draft"])
+  })
+}
+
+table Rival | arguments: Str {
+  adds      | "s/sub d"
+  replaces  | "--replace other d"
+  looks     | "--dry-run other d"
+}
+
+test "two runs into one folder act as if one ran after the other" with scenarios {
+  set_time_limit(120s)
+  (first, second) = (each(Rival.all), each(Rival.all))
+  with_tool(() => {
+    write_file("other/b", "rival")
+    check_concurrent(first.arguments, second.arguments, busy: ["another run is using it"])
   })
 }
