@@ -4,6 +4,8 @@ stet 55 sha384:26ddffcae810c9e652173bd82c143449b901fbec22662ef3d37be99e9c436ea6b
 limits src/main.stet
   may read $1
   may edit $2
+  only src/kernel may use src/kernel.Kernel
+  only src/destination may use FileControl.any_link_in
 
 // The sandbox has no FIEMAP, which finds preallocated space, and takes no source in /dev/shm.
 foreign src/kernel trusted

@@ -28,6 +28,22 @@ type Copier {
 data Copied { metadata: Metadata, has_permissions: Bool }
 
 fn Copier.copy_file(self, step: Step, work: FileWork) -> Copied {
+  // A file only gets its name once it's whole and on the disk, and has no holes if it mustn't.
+  claim before Destination.publish(_, path, _) {
+    path == step.path
+      and last transfer.copy_contents(_, _, layout) returned _
+      and layout == work.layout
+  }
+
+  claim before Destination.publish(_, _, _) { io.File.sync returned _ }
+  claim before io.File.sync(_) {
+    transfer.copy_contents returned _ and source.check_unchanged.calls.size == 2
+  }
+
+  claim before Destination.publish(_, _, _) {
+    if work.policy is :fill { Destination.has_holes returned false }
+  }
+
   // The plan's layout only describes the file as it was then.
   original = @from.folder.open(step.path)
   source.check_unchanged(original, step.original)
@@ -95,6 +111,10 @@ fn Copier.finish_folder(edit self, path: Str, takes_permissions: Bool) {
 
 // A step that fails doesn't stop the others.
 pub fn run(from: Source, to: Destination, plan: Plan) -> Outcome {
+  // Nothing is replaced unless the user asked, and nothing but the draft is ever removed.
+  claim if not plan.request.may_replace { io.Folder.rename never called }
+  claim before io.Folder.remove(_, path, _) { path == destination.draft_name }
+
   var copier = Copier { from, to, may_replace: plan.request.may_replace }, folders = List<Step>()
   for step in plan.steps {
     if tasks.is_canceled() {

@@ -6,6 +6,7 @@ import unix { Metadata }
 import ./clashes
 import ./destination { Destination }
 import ./extents { Offset }
+import ./kernel
 import ./layout { Layout }
 import ./policy { Policy }
 import ./probe
@@ -41,6 +42,9 @@ fn Step.released(self) -> Metadata? {
 }
 
 fn Step.bytes(self, disk: Geometry) -> Change {
+  claim if @work is :file(work) and not disk.keeps_holes { result.takes >= work.layout.length }
+  claim if @existing is none { result.frees == 0 }
+
   takes = match @work {
     :folder | :link(_) => space.folder_or_link_bytes(disk)
     :file(work) => space.file_bytes(work.layout, disk)
@@ -56,7 +60,16 @@ fn Step.inodes(self) -> Change {
   Change { takes: 1, frees: if @released() is none { 0 } else { 1 } }
 }
 
+spec fn Step.length(self) -> Int {
+  if @work is :file(work) { work.layout.length } else { 0 }
+}
+
 pub fn Plan.need(self) -> Need {
+  // Without holes, a first copy needs room for the full lengths of all its files.
+  claim if not @disk.keeps_holes and @steps.all(step => step.existing is none) {
+    result.bytes >= @steps.sum(step => step.length())
+  }
+
   Need {
     bytes: space.peak(@steps.map(step => step.bytes(@disk))),
     inodes: space.peak(@steps.map(step => step.inodes())),
@@ -78,6 +91,10 @@ fn Planner.check_length(edit self, path: Str, length: Offset) {
   @longest_tried = length
 }
 
+spec fn is_on_kernel_map(at: Int) -> Bool {
+  every kernel.map(_, _, _, _, _) returned found { extents.is_covered(found.data, at) }
+}
+
 fn Planner.lay_out(
   self,
   file: io.File,
@@ -88,6 +105,15 @@ fn Planner.lay_out(
 ) -> Layout {
   claim if succeeds { result.length == length }
   claim if succeeds and (file_policy is :fill or not @plan.disk.keeps_holes) { result.is_full() }
+
+  // Under any policy, every byte that isn't zero is copied, if the kernel's map shows it.
+  claim every contents: List<u8> {
+    if succeeds and io.holds(file.name, contents) {
+      every at in 0..length {
+        if zeros.is_nonzero(contents, at) and is_on_kernel_map(at) { result.data.has(at) }
+      }
+    }
+  }
 
   if not @plan.disk.keeps_holes { return Layout.full(length) }
 
@@ -101,6 +127,10 @@ fn Planner.lay_out(
 }
 
 fn Planner.file_work(edit self, path: Str, original: Metadata, file_policy: Policy) -> FileWork {
+  claim if succeeds {
+    result.layout.length == original.size and result.policy == file_policy
+  }
+
   length = Offset.of(original.size) else fail @source.folder.error(path, :too_large)
   @check_length(path, length)
 

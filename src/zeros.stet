@@ -68,7 +68,7 @@ fn Finder.scan(edit self, at: Offset, bytes: [u8]) {
   }
 }
 
-spec fn is_nonzero(contents: [u8], at: Int) -> Bool {
+pub spec fn is_nonzero(contents: [u8], at: Int) -> Bool {
   0 <= at < contents.size and contents[at] != 0
 }
 
