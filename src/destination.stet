@@ -41,15 +41,19 @@ fn overlaps(path: Path, real_source: Str) -> Bool {
   is_within(real_path, real_source) or is_within(real_source, real_path)
 }
 
+// Returns false if another run got there first.
+fn try_to_make(path: Path) -> Bool {
+  file_details.make_folder(path, 0o700) catch io.Error { reason: :exists, .. } { return false }
+  true
+}
+
 // Returns false if it was there already.
 fn make_if_missing(path: Path) -> Bool {
-  file_details.make_folder(path, 0o700) catch io.Error { reason: :exists, .. } {
-    // A run that was killed may have made it, and a power cut would then take the whole copy.
-    io.sync_parent(path)
-    return false
-  }
+  is_new = not io.exists(path) and try_to_make(path)
 
-  true
+  // A run that was killed may have made it, and a power cut would then take the whole copy.
+  if not is_new { io.sync_parent(path) }
+  is_new
 }
 
 // Makes the folder if it's missing, and keeps other runs out until the result is dropped.

@@ -127,3 +127,11 @@ test "two runs into one folder act as if one ran after the other" with scenarios
     check_concurrent(first.arguments, second.arguments, busy: ["another run is using it"])
   })
 }
+
+test "the destination may be the working folder" with scenarios {
+  with_tool(() => {
+    write_file("/tmp/s/disk", "bytes")
+    expect run_command("/tmp/s .").exit_code == 0
+    expect read_file("disk") == "bytes"
+  })
+}

@@ -32,6 +32,16 @@ def test_modes_and_times_are_kept():
         assert (source.st_mode, source.st_mtime_ns) == (copy.st_mode, copy.st_mtime_ns), path
 
 
+def test_the_destination_may_be_the_working_folder():
+    write("s/disk", "bytes")
+    os.makedirs("d/below")
+    os.chdir("d")
+    run("../s", ".")
+    os.chdir("below")
+    run("--replace", "../../s", "..")
+    assert open("../disk").read() == "bytes"
+
+
 def test_a_path_may_be_longer_than_the_kernel_takes():
     def descend(top, step):
         folder = os.open(top, os.O_RDONLY)
