@@ -13,7 +13,7 @@ pub const draft_name = ".holecopy-draft"
 pub type Destination {
   pub readonly folder: io.Folder,
   pub readonly is_new: Bool,  // this run made the folder
-  real_path: Text,
+  pub readonly real_path: Text,
   lock: io.Lock,
 }
 

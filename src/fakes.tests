@@ -8,6 +8,7 @@ import ./kernel { FileMap, Kernel, Target }
 pub shared type FakeKernel {
   pub data: Map<Text, List<Extent>> = Map(),
   pub failing: Text = "",  // the path of a file that can't be mapped
+  pub max_length: Int = extents.max_length,
 }
 
 pub FakeKernel is Kernel {
@@ -19,5 +20,11 @@ pub FakeKernel is Kernel {
 
     data = @data.get(path) else Extents.whole(target.length).list
     FileMap { data, preallocated: [], knows_preallocated: true }
+  }
+
+  fn allows_length(self, target: Target) -> Bool fails glue.LibraryError {
+    if sim.should_fail("allows_length") { fail glue.LibraryError { message: "Input/output error" } }
+
+    target.length <= @max_length
   }
 }

@@ -25,7 +25,7 @@ static void close_keeping_errno(int file) {
 
 // Goes down one name at a time, so that no link is followed and the path may have any length.
 // O_NONBLOCK keeps a pipe that has taken the file's place from hanging the call.
-static int open_target(Target target) {
+static int open_by_name(Target target) {
   int file = open(c_string(target.top), O_RDONLY | O_DIRECTORY | O_CLOEXEC);
   char *rest = c_string(target.path);
   while (file >= 0 && rest) {
@@ -34,6 +34,20 @@ static int open_target(Target target) {
     close_keeping_errno(folder);
   }
   return file;
+}
+
+// Fails with ESTALE if another file has taken the target's place.
+static int open_target(Target target) {
+  int file = open_by_name(target);
+  if (file < 0) return -1;
+
+  struct stat status;
+  if (fstat(file, &status) == 0) {
+    if (status.st_dev == (uint64_t)target.device && status.st_ino == (uint64_t)target.inode) return file;
+    errno = ESTALE;
+  }
+  close_keeping_errno(file);
+  return -1;
 }
 
 // Adds the part of an extent that lies within the file's length.
@@ -87,17 +101,19 @@ static StetOutcome kernel_map(Target target, StetOutcome ok(FileMap result)) {
   int file = open_target(target);
   if (file < 0) return stet_fail("%s", strerror(errno));
 
-  struct stat status;
   FileMap map = {0};
-  const char *problem = NULL;
-  if (fstat(file, &status) < 0) {
-    problem = strerror(errno);
-  } else if (status.st_dev != (uint64_t)target.device || status.st_ino != (uint64_t)target.inode) {
-    problem = "another file has taken its place";
-  } else if (!find_data(file, target.length, &map.data) || !find_preallocated(file, target.length, &map)) {
-    problem = strerror(errno);
-  }
+  bool is_mapped = find_data(file, target.length, &map.data) && find_preallocated(file, target.length, &map);
+  close_keeping_errno(file);
+  return is_mapped ? ok(map) : stet_fail("%s", strerror(errno));
+}
 
-  close(file);
-  return problem ? stet_fail("%s", problem) : ok(map);
+// A seek is refused past the file system's largest file. Growing a file would show that too, but a
+// disk without holes would write the whole length.
+static StetOutcome kernel_allows_length(Target target, StetOutcome ok(bool result)) {
+  int file = open_target(target);
+  if (file < 0) return stet_fail("%s", strerror(errno));
+
+  bool is_allowed = lseek(file, target.length, SEEK_SET) >= 0;
+  close_keeping_errno(file);
+  return is_allowed || errno == EINVAL ? ok(is_allowed) : stet_fail("%s", strerror(errno));
 }

@@ -1,4 +1,5 @@
-// Asks Linux where a file's data is. std has no call for that, so kernel.c answers the port.
+// Asks Linux where a file's data is, and how long a file may be. std has no calls for those, so
+// kernel.c answers the port.
 import glue
 import io
 import system
@@ -17,17 +18,35 @@ pub data FileMap {
 
 pub port Kernel {
   map(target: Target) readonly -> FileMap fails glue.LibraryError
+  allows_length(target: Target) readonly -> Bool fails glue.LibraryError
 }
 
-// Maps the file at `path` below `top`, whose own path with no links in it is `real_top`.
-pub fn map(top: io.Folder, real_top: Str, path: Str, file: Metadata, length: Offset) -> FileMap {
-  target = Target {
+fn target_of(real_top: Str, path: Str, file: Metadata, length: Offset) -> Target {
+  Target {
     top: system.raw_name_bytes(real_top),
     path: system.raw_name_bytes(path),
     device: file.device,
     inode: file.inode,
     length,
   }
+}
 
-  Kernel.map(target) catch e { fail problem.at(top, path, "can't be mapped: {e.message}") }
+// Maps the file at `path` below `top`, whose own path with no links in it is `real_top`.
+pub fn map(top: io.Folder, real_top: Str, path: Str, file: Metadata, length: Offset) -> FileMap {
+  Kernel.map(target_of(real_top, path, file, length)) catch e {
+    fail problem.at(top, path, "can't be mapped: {e.message}")
+  }
+}
+
+// Whether its file system would let that file grow to `length`.
+pub fn allows_length(
+  top: io.Folder,
+  real_top: Str,
+  path: Str,
+  file: Metadata,
+  length: Offset,
+) -> Bool {
+  Kernel.allows_length(target_of(real_top, path, file, length)) catch e {
+    fail problem.at(top, "", "can't be probed: {e.message}")
+  }
 }

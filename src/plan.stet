@@ -85,7 +85,7 @@ type Planner {
 
 // A disk may have the room for a file, and still not allow its length.
 fn Planner.check_length(edit self, path: Str, length: Offset) {
-  if not @plan.disk.keeps_holes or length <= @longest_tried { return }
+  if length <= @longest_tried { return }
 
   probe.try_length(@destination, path, length)
   @longest_tried = length

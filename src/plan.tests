@@ -49,8 +49,8 @@ test "a destination without holes needs room for every byte" {
 test "a file that's too long for the destination is a problem" {
   Fs.files["s/a"] = [1, 2]
   Fs.files["s/b"] = [1, 2, 3]
-  Fs.max_file_size = 2
-  expect planned().problems == ["d/b: it's too large"]
+  Kernel.max_length = 2
+  expect planned(keeps_holes: each(true, false)).problems == ["d/b: it's too large"]
 }
 
 test "the nearest policy applies, and a mark applies to one file" {

@@ -4,6 +4,7 @@ import io
 import unix { FileInfo }
 import ./destination { Destination }
 import ./extents { Offset }
+import ./kernel
 import ./source { occupied }
 import ./space { BlockSize, Free, Geometry }
 
@@ -42,10 +43,14 @@ fn measure(sample: io.File) -> Geometry {
 
 pub fn geometry(to: Destination) -> Geometry { to.drafting("", () => measure(to.new_draft())) }
 
-// Fails with :too_large if the file for `path` couldn't be this long. Only try this on a disk that
-// keeps holes, since any other would write the whole length.
+// Fails with :too_large if the file for `path` couldn't be this long.
 pub fn try_length(to: Destination, path: Str, length: Offset) {
-  to.drafting(path, () => to.new_draft().resize(length))
+  to.drafting(path, () => {
+    sample = file_details.metadata_of(to.new_draft())
+    if not kernel.allows_length(to.folder, to.real_path, destination.draft_name, sample, length) {
+      fail to.folder.error(path, :too_large)
+    }
+  })
 }
 
 // The bytes are those that anyone may use, so even root leaves the disk's reserve alone.

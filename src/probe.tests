@@ -1,7 +1,9 @@
 import system { FakeDisk }
 import unix { DiskSpace, Metadata }
+import ./fakes { FakeKernel }
+import ./kernel { Kernel }
 
-with Fs, Disk, FileInfo, FileControl = FakeDisk.new()
+with Kernel = FakeKernel {}, Fs, Disk, FileInfo, FileControl = FakeDisk.new()
 
 // Measures a disk that says the sample takes this many sectors, at each of its three looks.
 fn measured(sectors: [Int]) -> Geometry {
@@ -30,7 +32,7 @@ test "a disk that fills the sample in, or hides its size, doesn't" {
 
 test "probing leaves nothing behind" {
   to = destination.open("d", "/here/s")
-  Fs.max_file_size = 1 << 20
+  Kernel.max_length = 1 << 20
   expect geometry(to) == Geometry { block_size: 4096, keeps_holes: false }
   try_length(to, "disk", 1 << 20)
   expect try_length(to, "disk", (1 << 20) + 1) fails io.Error {

@@ -3,6 +3,7 @@
 import filecmp
 import os
 import random
+import tempfile
 from common import *
 
 skip_unless_holes_work()
@@ -106,6 +107,20 @@ def test_random_files_keep_their_bytes_under_every_policy():
         run("--policy", policy, "s", policy)
         for name in range(40):
             assert filecmp.cmp(f"s/{name}", f"{policy}/{name}", shallow=False), (policy, name)
+
+
+def test_a_file_in_memory_may_be_too_long_for_the_disk():
+    if not os.access("/dev/shm", os.W_OK):
+        return
+    length = 1 << 60
+    with tempfile.TemporaryDirectory(dir="/dev/shm") as memory:
+        make(f"{memory}/s/disk", length, [(length // 2, b"x")])
+        run(f"{memory}/s", f"{memory}/d")
+        expect_same_bytes(f"{memory}/s/disk", f"{memory}/d/disk")
+        try:
+            make("longest", length)
+        except OSError:
+            assert "d/disk: it's too large" in run(f"{memory}/s", "d", code=2).stderr
 
 
 def test_a_copy_that_cannot_fit_is_refused():
