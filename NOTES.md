@@ -15,3 +15,41 @@
 4. I'm told beforehand if the copy won't fit, and then nothing is copied.
 5. I never find half a copy under a real name, whatever stopped the run.
 6. My source is never changed, and nothing in the destination is replaced unless I ask.
+
+## Other rules that a user would notice
+Planning
+- Any problem that the plan finds stops the whole copy: an unreadable file, a name that's taken, a
+  bad policy line, a mark that names no file, or a file that's too long for the destination.
+- A failure during the copy only loses that one file. The rest go on.
+- The destination is probed with a small temporary file, so even a dry run has to be able to write
+  there. A missing DEST is made for that, and removed again if the copy doesn't start. Its parent has
+  to exist.
+- The estimate adds 512 bytes for each name, a block for each folder or link, 64 bytes for each extent
+  of a file that has several, and 1/1024 of the data.
+- Room that's reserved for root isn't counted as free. Quotas and compression aren't foreseen. A disk
+  that doesn't report its free room is assumed to have enough.
+- The estimate for `dig` comes from reading the file's data, so what it keeps is read twice.
+- A file may be up to 2 EiB long, which is the limit of the library's file calls.
+
+Policies
+- Only `.holecopy` files at or below SOURCE count. They're copied like any other file.
+- A run of zeros includes any holes in it. Only the whole blocks inside it can become a hole.
+- Where the source's file system can't show preallocated space, as on tmpfs, `keep` only keeps it for
+  a file that occupies its whole length.
+
+The destination
+- A file is built as `.holecopy-draft` at the top of DEST, and the next run removes one that a crash
+  left. A source with that name at its top is refused.
+- A second run into the same DEST is refused while the first is going.
+- SOURCE and DEST can't overlap, and a folder of DEST that's on another disk is refused.
+- `--replace` replaces files and links, and never a folder. What only DEST has is left alone.
+
+What's copied
+- Symbolic links are copied as they are, with no owner or time, and never followed.
+- Pipes, sockets and devices are skipped with a warning, which doesn't change the exit code.
+- Each name of a hard-linked file becomes a file of its own, and is counted and marked separately.
+- Permissions, ACLs, modification times and, where allowed, owners are kept. If permissions or times
+  can't be, there's a warning, which doesn't change the exit code. A file's set-ID bits and other
+  extended attributes aren't kept, and a folder's owner always has full rights to it.
+- A subfolder that DEST already had keeps its permissions unless `--replace` is given. DEST itself
+  only gets the source's if this run made it.
