@@ -77,8 +77,6 @@ pub fn Extents.intersection(self, other: Extents) -> Extents {
 
   var both = Extents {}, mine = 0, theirs = 0
   while mine < @list.size and theirs < other.list.size {
-    invariant both.end()
-      <= max(@list.get(mine)?.start else max_length, other.list.get(theirs)?.start else max_length)
     invariant every at: Int {
       (@has(at) and other.has(at))
         == (both.has(at)

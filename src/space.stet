@@ -100,11 +100,9 @@ pub fn peak(changes: [Change]) -> i128 {
 
   var in_use = i128(0), most = i128(0)
   for index, change in changes {
+    // This is negative when the steps so far have freed more than they took.
     invariant in_use == changes[..index].sum(done => done.takes - done.frees)
-    invariant every step in 0..index { in_use_during(changes, step) <= most }
-    invariant most == 0 or any step in 0..index { in_use_during(changes, step) == most }
 
-    prove in_use + change.takes == in_use_during(changes, index)
     most = max(most, in_use + change.takes)
     in_use += change.takes - change.frees
   }

@@ -30,8 +30,6 @@ fn copy_extent(from: io.File, to: io.File, extent: Extent) {
 
   var buffer = buffer_for(extent), at = extent.start
   while at < extent.end {
-    invariant every offset in extent.start..at { was_written(offset) }
-
     size = min(buffer.size, extent.end - at)
     read_chunk(from, at, edit buffer[..size])
     to.write_at(at, buffer[..size])

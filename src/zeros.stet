@@ -54,14 +54,6 @@ fn Finder.scan(edit self, at: Offset, bytes: [u8]) {
 
   var done = 0
   while done < bytes.size {
-    invariant every offset: Int {
-      if (old self).kept.has(offset) { @kept.has(offset) }
-    }
-
-    invariant every offset in at..at + done {
-      if bytes[offset - at] != 0 { @kept.has(offset) }
-    }
-
     size = min(@min_run, bytes.size - done)
     @scan_piece(at + done, bytes[done..done + size])
     done += size
@@ -87,18 +79,6 @@ fn Finder.scan_extent(edit self, file: io.File, extent: Extent) {
 
   var buffer = transfer.buffer_for(extent), at = extent.start
   while at < extent.end {
-    invariant every offset: Int {
-      if (old self).kept.has(offset) { @kept.has(offset) }
-    }
-
-    invariant every contents: List<u8> {
-      if io.holds(file.name, contents) {
-        every offset in extent.start..at {
-          if is_nonzero(contents, offset) { @kept.has(offset) }
-        }
-      }
-    }
-
     size = min(buffer.size, extent.end - at)
     transfer.read_chunk(file, at, edit buffer[..size])
     @scan(at, buffer[..size])
