@@ -25,7 +25,8 @@ Planning
   there. A missing DEST is made for that, and removed again if the copy doesn't start. Its parent has
   to exist.
 - The estimate adds 512 bytes for each name, a block for each folder or link, 64 bytes for each extent
-  of a file that has several, and 1/1024 of the data.
+  of a file that has several, and 1/1024 of the data. Data and preallocated space are separate
+  extents, and in a file where they meet, each extent adds 256 bytes.
 - Room that's reserved for root isn't counted as free. Quotas and compression aren't foreseen. A disk
   that doesn't report its free room is assumed to have enough.
 - The estimate for `dig` comes from reading the file's data, so what it keeps is read twice.

@@ -91,3 +91,28 @@ pub fn Extents.intersection(self, other: Extents) -> Extents {
 
   both
 }
+
+pub fn Extents.without(self, other: Extents) -> Extents {
+  claim every at: Int { result.has(at) == (@has(at) and not other.has(at)) }
+
+  @intersection(other.gaps())
+}
+
+// Every offset that isn't in the set.
+fn Extents.gaps(self) -> Extents {
+  claim every at in 0..max_length { result.has(at) == not @has(at) }
+
+  var gaps = Extents {}, start: Offset = 0
+  for index, extent in @list {
+    invariant start == if index == 0 { 0 } else { @list[index - 1].end }
+    invariant every at: Int {
+      gaps.has(at) == (0 <= at < start and not is_covered(@list[..index], at))
+    }
+
+    if start < extent.start { gaps.add(Extent { start, end: extent.start }) }
+    start = extent.end
+  }
+
+  if start < max_length { gaps.add(Extent { start, end: max_length }) }
+  gaps
+}

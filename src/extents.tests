@@ -16,14 +16,16 @@ test "a set has just the bytes of its pieces" (pairs: List<(Small, Small)>) {
   for at in 0..40 { expect covers(set.list, at) == covers(pieces, at) }
 }
 
-test "unions and intersections agree with a byte-by-byte model" (
+test "unions, intersections and differences agree with a byte-by-byte model" (
   first: List<(Small, Small)>,
   second: List<(Small, Small)>,
 ) {
   (a, b) = (pieces_from(first), pieces_from(second))
   either = Extents.of(a).union(Extents.of(b))
   both = Extents.of(a).intersection(Extents.of(b))
+  only_first = Extents.of(a).without(Extents.of(b))
   for at in 0..40 {
+    expect covers(only_first.list, at) == (covers(a, at) and not covers(b, at))
     expect covers(either.list, at) == (covers(a, at) or covers(b, at))
     expect covers(both.list, at) == (covers(a, at) and covers(b, at))
   }

@@ -12,6 +12,10 @@ const bytes_per_name = 512
 const bytes_per_extent = 64
 const data_bytes_per_record_byte = 1024
 
+// A write into preallocated space splits an extent in the middle of the index, which leaves the
+// index's blocks partly empty. The worst pattern that's known for ext4 takes 161 bytes an extent.
+const bytes_per_split_extent = 256
+
 spec fn touches(list: [Extent], size: BlockSize, block: Int) -> Bool {
   any extent in list {
     extent.start < (block + 1) * size and block * size < extent.end
@@ -68,19 +72,25 @@ pub fn content_bytes(layout: Layout, disk: Geometry) -> Int {
   blocks_touched(layout.allocated, disk.block_size) * disk.block_size
 }
 
+// The room for the file system's list of a file's extents. It lists data and preallocated space
+// separately, even where they lie side by side.
+fn index_bytes(layout: Layout, block_size: BlockSize) -> Int {
+  claim result >= 0
+
+  count = layout.data.list.size + layout.allocated.without(layout.data).list.size
+  if count <= 1 { return 0 }
+
+  is_split = count > layout.allocated.list.size
+  (count * if is_split { bytes_per_split_extent } else { bytes_per_extent }).round_up(block_size)
+}
+
 // The room for a file's contents, and for the file system's records of it.
 pub fn file_bytes(layout: Layout, disk: Geometry) -> i128 {
   claim if not disk.keeps_holes { result >= layout.length }
   claim result >= content_bytes(layout, disk)
 
   contents = content_bytes(layout, disk)
-  extent_count = layout.allocated.list.size
-  index = if extent_count > 1 {
-    (extent_count * bytes_per_extent).round_up(disk.block_size)
-  } else {
-    0
-  }
-
+  index = index_bytes(layout, disk.block_size)
   i128(contents) + contents / data_bytes_per_record_byte + index + bytes_per_name
 }
 

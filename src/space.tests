@@ -31,6 +31,23 @@ test "the estimate matches a count of blocks, byte by byte" (
     == blocks.size * block_size
 }
 
+fn index_of(data: [(Int, Int)], preallocated: [(Int, Int)]) -> Int {
+  index_bytes(Layout.new(100, extents_of(data).list, extents_of(preallocated).list), 1)
+}
+
+test "data and preallocated space are separate extents, which cost more where they meet" {
+  expect index_of([(0, 100)], []) == 0 and index_of([], [(0, 100)]) == 0
+  expect index_of([(0, 10), (20, 30)], []) == 2 * 64
+  expect index_of([(0, 10)], [(20, 30)]) == 2 * 64
+  expect index_of([(0, 10)], [(10, 30)]) == 2 * 256
+  expect index_of([(10, 20), (30, 40)], [(0, 100)]) == 5 * 256
+}
+
+test "a file's records add to its room" {
+  file = Layout.new(1 << 20, extents_of([(0, 1)]).list, extents_of([(0, 1 << 20)]).list)
+  expect file_bytes(file, sparse_disk) == (1 << 20) + 1024 + 4096 + 512
+}
+
 test "a copy may take the last byte and the last inode, and no more" {
   need = Need { bytes: 100, inodes: 3 }
   expect judge(need, Free { bytes: 100, inodes: 3 }) == :fits

@@ -13,11 +13,14 @@ def run(*arguments, code=0):
     return done
 
 
-def make(path, length, pieces=()):
-    """Makes a file that's all hole, apart from the (offset, bytes) pieces."""
+def make(path, length, pieces=(), preallocated=()):
+    """Makes a file that's all hole, apart from the (offset, bytes) pieces and the preallocated
+    (offset, size) ranges."""
     os.makedirs(os.path.dirname(path) or ".", exist_ok=True)
     with open(path, "wb") as file:
         file.truncate(length)
+        for offset, size in preallocated:
+            os.posix_fallocate(file.fileno(), offset, size)
         for offset, data in pieces:
             os.pwrite(file.fileno(), data, offset)
         os.fsync(file.fileno())

@@ -63,6 +63,48 @@ def test_the_estimate_covers_what_the_copy_takes():
     assert taken <= needed < taken * 1.05, (taken, needed)
 
 
+def expect_estimate_covers(name, policy="keep"):
+    """Copies the folder `name`, which holds only files."""
+    report = run("--bytes", "--policy", policy, name, f"{name} {policy}").stdout
+    needed = int(report.splitlines()[1].split()[1])
+    taken = sum(occupied(f"{name} {policy}/{file}") for file in os.listdir(name))
+    assert taken <= needed < taken * 1.07 + 8 * KIB, (name, policy, taken, needed)
+
+
+def test_the_estimate_covers_data_that_is_scattered_in_preallocated_space():
+    for length in [64 * KIB, 256 * MIB]:
+        pieces = [(at, b"x" * (4 * KIB)) for at in range(0, length, 8 * KIB)]
+        make(f"{length}/disk", length, pieces, [(0, length)])
+        expect_estimate_covers(str(length))
+
+
+def test_the_estimate_covers_an_index_whose_blocks_are_nearly_empty():
+    """A block of ext4's index holds 340 extents, and is cut in two where it overflows. Here each of
+    the first 26 in a block is split just often enough to overflow it again."""
+    pieces, preallocated, at = [], [], 0
+    for number in range(8 * 340):
+        size = 4 * KIB * (number % 340 + 2 if number % 340 < 26 else 1)
+        preallocated.append((at, size))
+        if size > 4 * KIB:
+            pieces += [(offset, b"x") for offset in range(at, at + size, 8 * KIB)]
+        at += size + 4 * KIB
+    make("s/disk", at, pieces, preallocated)
+    expect_estimate_covers("s")
+
+
+def test_the_estimate_covers_random_files_under_every_policy():
+    rng = random.Random(2)
+    for name in map(str, range(12)):
+        length = rng.choice([64 * KIB, MIB, 16 * MIB])
+        places = lambda: [rng.randrange(length) for _ in range(rng.choice([0, 5, 1000]))]
+        pieces = [(at, rng.choice([b"x", b"\0"])) for at in places()]
+        ranges = [(at, min(rng.choice([1, 20 * KIB]), length - at)) for at in places()]
+        make(f"{name}/disk", length, pieces, ranges)
+        for policy in ["keep", "dig", "dig 1", "fill"]:
+            expect_estimate_covers(name, policy)
+            expect_same_bytes(f"{name}/disk", f"{name} {policy}/disk")
+
+
 def test_filled_and_marked_files_have_no_holes():
     length = 20 * MIB + 3
     for name in ["plain", "marked", "full/a", "full/b/c"]:
