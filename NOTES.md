@@ -6,6 +6,9 @@
   merely has no holes isn't marked, or there would be nothing to turn into holes.
 - **Where do per-folder policies live?** Here they're in the source tree, in files named `.holecopy`,
   so that a forgotten option can't lose a mark, and a copy carries its marks with it.
+- **Does a mark in DEST count?** Here it does, or `--replace` could put holes in a marked file. It
+  counts even if the same run replaces that `.holecopy`, so a mark that's been taken out of SOURCE
+  holds for one more run, unless it's taken out of DEST too.
 - **How long is a "long" run of zeros?** Here it's 64 KiB, unless the policy gives a length.
 
 ## Rules that must always hold
@@ -33,7 +36,10 @@ Planning
 - A file may be up to 2 EiB long, which is the limit of the library's file calls.
 
 Policies
-- Only `.holecopy` files at or below SOURCE count. They're copied like any other file.
+- Only `.holecopy` files at or below SOURCE give policies. They're copied like any other file.
+- A `.holecopy` in a folder of DEST that's copied into only gives marks. It stops the copy if it can't
+  be read or understood, or if a link would replace a file that it marks. A mark there that names no
+  file is ignored.
 - A run of zeros includes any holes in it. Only the whole blocks inside it can become a hole.
 - Where the source's file system can't show preallocated space, as on tmpfs, `keep` only keeps it for
   a file that occupies its whole length.

@@ -48,6 +48,8 @@ those below it until one has its own. Lines that start with `#` are comments.
 | `fill` | Write every byte, so that there are no holes |
 | `allocated NAME` | Mark a file in this folder as fully allocated. It's filled in, whatever the policy |
 
+A mark in DEST's own `.holecopy` counts too, so a marked file there is never replaced by a sparse one.
+
 ## What's proved
 These are proved of the functions that decide them. That the walk hands each file to those functions
 is only tested.

@@ -5,7 +5,9 @@ import io
 import unix { FileControl, FileInfo }
 import ./extents { Extents, Offset }
 import ./kernel
+import ./policy
 import ./problem { Problem }
+import ./source { path_below }
 
 // There's one draft at a time, so one name will do, and the next run knows what a crash left.
 pub const draft_name = ".holecopy-draft"
@@ -73,6 +75,15 @@ pub fn open(path: Path, real_source: Str) -> Destination {
   var opened = Destination { folder, is_new, real_path: io.real_path(path), lock }
   opened.remove_draft()
   opened
+}
+
+// The names that a folder's own policy file marks as fully allocated. The rest of that file is
+// about copies from here, so it's ignored.
+pub fn Destination.marks(self, folder: Str) -> Set<Text> {
+  path = path_below(folder, policy.file_name)
+  if file_details.metadata_in(@folder, path) is none { return Set() }
+
+  policy.load(@folder, path, :keep).marked
 }
 
 pub fn Destination.remove_draft(self) { @folder.remove(draft_name, durable: false) }

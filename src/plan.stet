@@ -8,7 +8,7 @@ import ./destination { Destination }
 import ./extents { Offset }
 import ./kernel
 import ./layout { Layout }
-import ./policy { Policy }
+import ./policy { FolderRules, Policy }
 import ./probe
 import ./problem
 import ./source { Source, path_below }
@@ -160,31 +160,42 @@ fn Planner.find_existing(self, path: Str, original: Metadata) -> Metadata? {
   existing
 }
 
-fn Planner.add_entry(edit self, path: Str, entry_policy: Policy) {
+// A mark in the destination counts even if the copy will replace its policy file, since the run may
+// stop between the two.
+fn Planner.rules(self, folder: Str, names: [Text], inherited: Policy) -> FolderRules {
+  own = @source.rules(folder, names, inherited)
+  FolderRules { policy: own.policy, marked: own.marked.union(@destination.marks(folder)) }
+}
+
+fn Planner.add_entry(edit self, folder: Str, name: Str, rules: FolderRules) {
+  path = path_below(folder, name)
   original =
     file_details.metadata_in(@source.folder, path) else fail @source.folder.error(path, :missing)
   if original.kind is not :file | :folder | :link { return @plan.skipped.push(path) }
 
   existing = @find_existing(path, original)
+  if original.kind is :link and existing?.kind == :file and rules.marked.has(name) {
+    fail problem.at(@destination.folder, path, "it's marked, so a link can't take its place")
+  }
+
   work: Work = match original.kind {
     :folder => :folder
     :link => :link(file_details.link_target_in(@source.folder, path))
-    else => :file(@file_work(path, original, entry_policy))
+    else => :file(@file_work(path, original, rules.policy_for(name)))
   }
 
   @plan.steps.push(Step { path, original, existing, work })
-  if original.kind is :folder { @add_contents(path, entry_policy) }
+  if original.kind is :folder { @add_contents(path, rules.policy) }
 }
 
 // Carries on past a problem, so that the user hears of them all at once.
 fn Planner.add_contents(edit self, folder: Str, inherited: Policy) {
   names = @source.folder.list_names(folder)
-  rules = @source.rules(folder, names, inherited)
+  rules = @rules(folder, names, inherited)
   for name in names {
     if tasks.is_canceled() { fail @source.folder.error(folder, :canceled) }
 
-    path = path_below(folder, name)
-    if problem.attempt(() => @add_entry(path, rules.policy_for(name))) is some(message) {
+    if problem.attempt(() => @add_entry(folder, name, rules)) is some(message) {
       @plan.problems.push(message)
     }
   }

@@ -73,6 +73,42 @@ test "the nearest policy applies, and a mark applies to one file" {
   }
 }
 
+test "a mark in the destination counts, whatever the source's policy file says" {
+  for path in ["db", "new", "other", "sub/db"] { Fs.files["s/{path}"] = [0] }
+  if each(true, false) { io.save("s/.holecopy", "dig") }
+  Fs.files["d/db"] = [1]
+  io.save("d/.holecopy", "fill\nallocated db\nallocated new\nallocated sub\nallocated gone")
+
+  plan = planned(may_replace: true)
+  expect plan.problems.is_empty()
+  expect plan.file("db").policy == :fill and plan.file("new").policy == :fill
+  expect plan.file("other").policy != :fill and plan.file("sub/db").policy != :fill
+}
+
+test "a link doesn't replace a marked file" {
+  io.make_folders("s/sub")
+  file_details.make_symlink("sparse", "s/sub/db")
+  Fs.files["d/sub/db"] = [1]
+  expect planned(may_replace: true).problems.is_empty()
+
+  io.save("d/sub/.holecopy", "allocated db")
+  expect planned(may_replace: true).problems
+    == ["d/sub/db: it's marked, so a link can't take its place"]
+}
+
+test "a policy file in the destination that might hide a mark is a problem" {
+  for folder in ["a", "b"] {
+    Fs.files["s/{folder}/db"] = [0]
+    Fs.files["d/{folder}/.holecopy"] = copy "alocated db".bytes
+  }
+
+  file_details.chmod("d/a/.holecopy", 0)
+  expect planned().problems == [
+    "d/a/.holecopy: access is denied",
+    "d/b/.holecopy: line 1: {policy.Mistake.unknown_line.message}",
+  ]
+}
+
 test "a mark has to name a file in its own folder" {
   Fs.files["s/sub/disk"] = []
   name = each("dsk", "sub", "sub/disk", "..")

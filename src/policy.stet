@@ -1,5 +1,8 @@
 // Reads the file in which a folder says what's to be done with holes.
+import io
 import settings { SizeBase }
+import system
+import ./problem
 import ./zeros { RunLength }
 
 pub const file_name = ".holecopy"
@@ -68,4 +71,12 @@ pub fn parse(text: Str, inherited: Policy) -> FolderRules {
   }
 
   FolderRules { policy: own else inherited, marked }
+}
+
+// Reads the policy file at `path` below `top`.
+pub fn load(top: io.Folder, path: Str, inherited: Policy) -> FolderRules {
+  text = system.decode_file_name(top.read(path))
+  parse(text, inherited) catch bad {
+    fail problem.at(top, path, "line {bad.number}: {bad.mistake.message}")
+  }
 }

@@ -1,7 +1,6 @@
 // The tree that's being copied. It's only ever read.
 import file_details
 import io
-import system
 import tasks
 import unix { Metadata }
 import ./extents { Offset }
@@ -25,10 +24,7 @@ pub fn Source.rules(self, folder: Str, names: [Text], inherited: Policy) -> Fold
   if not names.has(policy.file_name) { return FolderRules { policy: inherited } }
 
   path = path_below(folder, policy.file_name)
-  text = system.decode_file_name(@folder.read(path))
-  rules = policy.parse(text, inherited) catch bad {
-    fail problem.at(@folder, path, "line {bad.number}: {bad.mistake.message}")
-  }
+  rules = policy.load(@folder, path, inherited)
 
   // After a typo or a rename, the file that was meant would quietly gain holes.
   for name in rules.marked {

@@ -119,6 +119,17 @@ def test_filled_and_marked_files_have_no_holes():
         assert data_ranges(path) == [(0, length)] and occupied(path) >= length, path
 
 
+def test_a_file_that_is_marked_in_the_destination_gains_no_holes():
+    for folder in ["", "sub/"]:
+        make(f"s/{folder}db", MIB)
+        make(f"d/{folder}db", MIB, [(0, b"x" * MIB)])
+        write(f"d/{folder}.holecopy", "allocated db\n")
+    run("--replace", "s", "d")
+    for path in ["db", "sub/db"]:
+        expect_same_bytes(f"s/{path}", f"d/{path}")
+        assert data_ranges(f"d/{path}") == [(0, MIB)] and occupied(f"d/{path}") >= MIB, path
+
+
 def test_long_runs_of_zeros_become_holes():
     short, long = bytes(60 * KIB), bytes(64 * KIB)
     block = b"x" * (4 * KIB)
