@@ -11,7 +11,7 @@ import ./layout { Layout }
 import ./policy { FolderRules, Policy }
 import ./probe
 import ./problem
-import ./source { Source, path_below }
+import ./source { Source, joined, path_below }
 import ./space { Change, Geometry, Need }
 import ./zeros
 
@@ -22,7 +22,18 @@ pub type FileWork { pub readonly policy: Policy, pub readonly layout: Layout }
   claim if @policy is :fill { @layout.is_full() }
 
 // `path` is the same below the source and below the destination, where `existing` has it now.
-pub data Step { path: Text, original: Metadata, existing: Metadata?, work: Work }
+pub type Step {
+  pub readonly path: Text,
+  pub readonly original: Metadata,
+  pub readonly existing: Metadata?,
+  pub readonly work: Work,
+}
+  // A copy is of the same kind as its original, and a file has the same length.
+  claim match @work {
+    :folder => @original.kind is :folder
+    :link(_) => @original.kind is :link
+    :file(work) => @original.kind is :file and work.layout.length == @original.size
+  }
 
 // What the user asked for. `policy` applies where no folder names one.
 pub data Request { policy: Policy = :keep, may_replace: Bool = false }
@@ -167,7 +178,63 @@ fn Planner.rules(self, folder: Str, names: [Text], inherited: Policy) -> FolderR
   FolderRules { policy: own.policy, marked: own.marked.union(@destination.marks(folder)) }
 }
 
+spec fn was_listed(from: Source, folder: [u8]) -> Bool {
+  any io.Folder.list_names(top, path) returned _ { top.name == from.folder.name and path == folder }
+}
+
+// Whether the source was seen to have a pipe, a socket or a device at `path`.
+spec fn is_special(from: Source, path: [u8]) -> Bool {
+  any file_details.metadata_in(top, asked) returned some(found) {
+    top.name == from.folder.name and asked == path and found.kind is not :file | :folder | :link
+  }
+}
+
+spec fn Plan.covers(self, path: [u8]) -> Bool {
+  (any step in @steps { step.path == path }) or any skipped in @skipped { skipped == path }
+}
+
+// Every name that has been listed has a step, or is skipped.
+spec fn Plan.covers_listings(self) -> Bool {
+  every io.Folder.list_names(_, folder) returned names {
+    every name in names { @covers(joined(folder, name)) }
+  }
+}
+
+// Only what can't be copied is skipped, from the path at `first` on.
+spec fn Plan.skips_rightly(self, from: Source, first: Int) -> Bool {
+  every index, path in @skipped {
+    if index >= first { is_special(from, path) }
+  }
+}
+
+// Every folder has been listed, from the step at `first` on.
+spec fn Plan.enters_folders(self, from: Source, first: Int) -> Bool {
+  every index, step in @steps {
+    if index >= first and step.work is :folder { was_listed(from, step.path) }
+  }
+}
+
+// Planning only ever adds to a plan.
+spec fn Planner.extends(self, earlier: Planner) -> Bool {
+  identical(@source, earlier.source)
+    and identical(@destination, earlier.destination)
+    and @plan.disk == earlier.plan.disk
+    and @plan.request == earlier.plan.request
+    and earlier.plan.steps.is_prefix_of(@plan.steps)
+    and earlier.plan.skipped.is_prefix_of(@plan.skipped)
+    and earlier.plan.problems.size <= @plan.problems.size
+}
+
 fn Planner.add_entry(edit self, folder: Str, name: Str, rules: FolderRules) {
+  claim @extends(old self)
+  claim @plan.skips_rightly(@source, old @plan.skipped.size)
+  claim if succeeds { @plan.covers(joined(folder, name)) }
+
+  claim if succeeds and @plan.problems.is_empty() { @plan.covers_listings() }
+  claim if succeeds and @plan.problems.is_empty() {
+    @plan.enters_folders(@source, old @plan.steps.size)
+  }
+
   path = path_below(folder, name)
   original =
     file_details.metadata_in(@source.folder, path) else fail @source.folder.error(path, :missing)
@@ -190,9 +257,31 @@ fn Planner.add_entry(edit self, folder: Str, name: Str, rules: FolderRules) {
 
 // Carries on past a problem, so that the user hears of them all at once.
 fn Planner.add_contents(edit self, folder: Str, inherited: Policy) {
+  claim @extends(old self)
+  claim @plan.skips_rightly(@source, old @plan.skipped.size)
+  claim if succeeds { was_listed(@source, folder) }
+  claim if succeeds and @plan.problems.is_empty() { @plan.covers_listings() }
+  claim if succeeds and @plan.problems.is_empty() {
+    @plan.enters_folders(@source, old @plan.steps.size)
+  }
+
   names = @source.folder.list_names(folder)
   rules = @rules(folder, names, inherited)
-  for name in names {
+  for index, name in names {
+    invariant @extends(old self)
+    invariant @plan.skips_rightly(@source, old @plan.skipped.size)
+    invariant if @plan.problems.is_empty() { @plan.enters_folders(@source, old @plan.steps.size) }
+    invariant if @plan.problems.is_empty() {
+      every other in names[..index] { @plan.covers(joined(folder, other)) }
+    }
+
+    invariant if @plan.problems.is_empty() {
+      every io.Folder.list_names(_, listed) returned found {
+        (listed == folder and found == names)
+          or every other in found { @plan.covers(joined(listed, other)) }
+      }
+    }
+
     if tasks.is_canceled() { fail @source.folder.error(folder, :canceled) }
 
     if problem.attempt(() => @add_entry(folder, name, rules)) is some(message) {
@@ -202,6 +291,17 @@ fn Planner.add_contents(edit self, folder: Str, inherited: Policy) {
 }
 
 pub fn make(from: Source, to: Destination, disk: Geometry, request: Request) -> Plan {
+  claim if succeeds { result.disk == disk and result.request == request }
+
+  // Unless there's a problem, the walk lists the top and each folder below it, and leaves out no
+  // name.
+  claim if succeeds and result.problems.is_empty() {
+    was_listed(from, "")
+      and result.enters_folders(from, 0)
+      and result.covers_listings()
+      and result.skips_rightly(from, 0)
+  }
+
   var planner = Planner { source: from, destination: to, plan: Plan { disk, request } }
   _ = planner.find_existing("", file_details.metadata_of(from.folder))
   planner.add_contents("", request.policy)

@@ -15,7 +15,13 @@ pub fn open(path: Path) -> Source {
   Source { folder: io.Folder.open_to_read(path), real_path: io.real_path(path) }
 }
 
+pub spec fn joined(folder: [u8], name: [u8]) -> [u8] {
+  if folder.size == 0 { name } else { folder + ['/'] + name }
+}
+
 pub fn path_below(folder: Str, name: Str) -> Text {
+  claim result == joined(folder, name)
+
   if folder.is_empty() { name } else { "{folder}/{name}" }
 }
 
