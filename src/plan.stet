@@ -1,4 +1,6 @@
 // Walks the source and decides all that the copy will do, before any of it is done.
+part walk_terms
+
 import file_details
 import io
 import tasks
@@ -174,65 +176,27 @@ fn Planner.find_existing(self, path: Str, original: Metadata) -> Metadata? {
 // A mark in the destination counts even if the copy will replace its policy file, since the run may
 // stop between the two.
 fn Planner.rules(self, folder: Str, names: [Text], inherited: Policy) -> FolderRules {
+  claim if succeeds and names.has(policy.file_name) {
+    policy.has_marks_of(result.marked, @source.folder, joined(folder, policy.file_name))
+  }
+
+  claim if succeeds {
+    @destination.lacks_policy_file(folder)
+      or policy.has_marks_of(result.marked, @destination.folder, joined(folder, policy.file_name))
+  }
+
   own = @source.rules(folder, names, inherited)
   FolderRules { policy: own.policy, marked: own.marked.union(@destination.marks(folder)) }
-}
-
-spec fn was_listed(from: Source, folder: [u8]) -> Bool {
-  any io.Folder.list_names(top, path) returned _ { top.name == from.folder.name and path == folder }
-}
-
-// Whether the source was seen to have a pipe, a socket or a device at `path`.
-spec fn is_special(from: Source, path: [u8]) -> Bool {
-  any file_details.metadata_in(top, asked) returned some(found) {
-    top.name == from.folder.name and asked == path and found.kind is not :file | :folder | :link
-  }
-}
-
-spec fn Plan.covers(self, path: [u8]) -> Bool {
-  (any step in @steps { step.path == path }) or any skipped in @skipped { skipped == path }
-}
-
-// Every name that has been listed has a step, or is skipped.
-spec fn Plan.covers_listings(self) -> Bool {
-  every io.Folder.list_names(_, folder) returned names {
-    every name in names { @covers(joined(folder, name)) }
-  }
-}
-
-// Only what can't be copied is skipped, from the path at `first` on.
-spec fn Plan.skips_rightly(self, from: Source, first: Int) -> Bool {
-  every index, path in @skipped {
-    if index >= first { is_special(from, path) }
-  }
-}
-
-// Every folder has been listed, from the step at `first` on.
-spec fn Plan.enters_folders(self, from: Source, first: Int) -> Bool {
-  every index, step in @steps {
-    if index >= first and step.work is :folder { was_listed(from, step.path) }
-  }
-}
-
-// Planning only ever adds to a plan.
-spec fn Planner.extends(self, earlier: Planner) -> Bool {
-  identical(@source, earlier.source)
-    and identical(@destination, earlier.destination)
-    and @plan.disk == earlier.plan.disk
-    and @plan.request == earlier.plan.request
-    and earlier.plan.steps.is_prefix_of(@plan.steps)
-    and earlier.plan.skipped.is_prefix_of(@plan.skipped)
-    and earlier.plan.problems.size <= @plan.problems.size
 }
 
 fn Planner.add_entry(edit self, folder: Str, name: Str, rules: FolderRules) {
   claim @extends(old self)
   claim @plan.skips_rightly(@source, old @plan.skipped.size)
   claim if succeeds { @plan.covers(joined(folder, name)) }
-
+  claim if succeeds and rules.marked.has(name) { @plan.fills(joined(folder, name)) }
   claim if succeeds and @plan.problems.is_empty() { @plan.covers_listings() }
   claim if succeeds and @plan.problems.is_empty() {
-    @plan.enters_folders(@source, old @plan.steps.size)
+    @plan.enters_folders(@source, @destination, old @plan.steps.size)
   }
 
   path = path_below(folder, name)
@@ -259,10 +223,13 @@ fn Planner.add_entry(edit self, folder: Str, name: Str, rules: FolderRules) {
 fn Planner.add_contents(edit self, folder: Str, inherited: Policy) {
   claim @extends(old self)
   claim @plan.skips_rightly(@source, old @plan.skipped.size)
-  claim if succeeds { was_listed(@source, folder) }
+  claim if succeeds and @plan.problems.is_empty() {
+    @plan.has_walked(@source, @destination, folder)
+  }
+
   claim if succeeds and @plan.problems.is_empty() { @plan.covers_listings() }
   claim if succeeds and @plan.problems.is_empty() {
-    @plan.enters_folders(@source, old @plan.steps.size)
+    @plan.enters_folders(@source, @destination, old @plan.steps.size)
   }
 
   names = @source.folder.list_names(folder)
@@ -270,9 +237,15 @@ fn Planner.add_contents(edit self, folder: Str, inherited: Policy) {
   for index, name in names {
     invariant @extends(old self)
     invariant @plan.skips_rightly(@source, old @plan.skipped.size)
-    invariant if @plan.problems.is_empty() { @plan.enters_folders(@source, old @plan.steps.size) }
     invariant if @plan.problems.is_empty() {
-      every other in names[..index] { @plan.covers(joined(folder, other)) }
+      @plan.enters_folders(@source, @destination, old @plan.steps.size)
+    }
+
+    invariant if @plan.problems.is_empty() {
+      every done in names[..index] {
+        @plan.covers(joined(folder, done))
+          and (not rules.marked.has(done) or @plan.fills(joined(folder, done)))
+      }
     }
 
     invariant if @plan.problems.is_empty() {
@@ -293,11 +266,11 @@ fn Planner.add_contents(edit self, folder: Str, inherited: Policy) {
 pub fn make(from: Source, to: Destination, disk: Geometry, request: Request) -> Plan {
   claim if succeeds { result.disk == disk and result.request == request }
 
-  // Unless there's a problem, the walk lists the top and each folder below it, and leaves out no
-  // name.
+  // Unless there's a problem, the walk lists the top and each folder below it, leaves out no
+  // name, and fills in each file that has a line `allocated NAME` in SOURCE or in DEST.
   claim if succeeds and result.problems.is_empty() {
-    was_listed(from, "")
-      and result.enters_folders(from, 0)
+    result.has_walked(from, to, "")
+      and result.enters_folders(from, to, 0)
       and result.covers_listings()
       and result.skips_rightly(from, 0)
   }

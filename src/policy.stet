@@ -53,9 +53,38 @@ pub table Mistake | message: Str {
 
 pub data BadLine { number: Int, mistake: Mistake }
 
+// Whether the line is `allocated NAME`, give or take the spaces around it and its name.
+spec fn line_marks(line: [u8], name: [u8]) -> Bool {
+  line.trim().starts_with("allocated ") and line.trim()[10..].trim() == name
+}
+
+// A byte-order mark isn't part of the first line.
+spec fn lines_of(text: [u8]) -> List<List<u8>> {
+  lines = text.line_list()
+  if lines.size > 0 and lines[0].starts_with("\u{feff}") {
+    [lines[0][3..]] + lines[1..]
+  } else {
+    lines
+  }
+}
+
+spec fn text_marks(text: [u8], name: [u8]) -> Bool {
+  any line in lines_of(text) { line_marks(line, name) }
+}
+
 pub fn parse(text: Str, inherited: Policy) -> FolderRules {
+  // Every mark is found, and no other name is marked.
+  claim if succeeds {
+    every name: Text { result.marked.has(name) == text_marks(text, name) }
+  }
+
   var own: Policy? = none, marked = Set<Text>()
-  for index, whole_line in text.trim_prefix("\u{feff}").lines() {
+  lines = text.lines()
+  for index, whole_line in lines {
+    invariant every name: Text {
+      marked.has(name) == any line in lines[..index] { line_marks(line, name) }
+    }
+
     line = whole_line.trim()
     if line.is_empty() or line.starts_with("#") { continue }
 
@@ -73,8 +102,24 @@ pub fn parse(text: Str, inherited: Policy) -> FolderRules {
   FolderRules { policy: own else inherited, marked }
 }
 
+// Whether a policy file with these bytes has the line `allocated NAME`.
+pub spec fn file_marks(bytes: [u8], name: [u8]) -> Bool {
+  text_marks(system.escaped_name(bytes), name)
+}
+
+// Whether the policy file at `path` below `top` has been read, and all its marks are in `marked`.
+pub spec fn has_marks_of(marked: Set<Text>, top: io.Folder, path: [u8]) -> Bool {
+  any io.Folder.read(folder, asked, _) returned bytes {
+    folder.name == top.name and asked == path and every name: Text {
+      if file_marks(bytes, name) { marked.has(name) }
+    }
+  }
+}
+
 // Reads the policy file at `path` below `top`.
 pub fn load(top: io.Folder, path: Str, inherited: Policy) -> FolderRules {
+  claim if succeeds { has_marks_of(result.marked, top, path) }
+
   text = system.decode_file_name(top.read(path))
   parse(text, inherited) catch bad {
     fail problem.at(top, path, "line {bad.number}: {bad.mistake.message}")

@@ -10,6 +10,12 @@ test "a mark beats the folder's policy, wherever it's written" {
   expect rules.policy_for("my") == :keep
 }
 
+test "a mark may follow a byte-order mark, and have any spaces or line ending around it" {
+  text =
+    each("\u{feff}allocated db", "# disks\r\n\tallocated   db \r\n", "allocated db\nallocated db")
+  expect parse(text, :keep).marked == Set.of(["db"])
+}
+
 test "a line that isn't understood is refused, since it may have been meant as a mark" {
   line = each(
     "alocated a",

@@ -27,6 +27,10 @@ pub fn path_below(folder: Str, name: Str) -> Text {
 
 // Reads the policy file of a folder that holds `names`.
 pub fn Source.rules(self, folder: Str, names: [Text], inherited: Policy) -> FolderRules {
+  claim if succeeds and names.has(policy.file_name) {
+    policy.has_marks_of(result.marked, @folder, joined(folder, policy.file_name))
+  }
+
   if not names.has(policy.file_name) { return FolderRules { policy: inherited } }
 
   path = path_below(folder, policy.file_name)

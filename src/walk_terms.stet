@@ -1,0 +1,73 @@
+// The terms in which the planner's claims describe its walk.
+part of plan
+
+// Whether the source was seen to have a pipe, a socket or a device at `path`.
+spec fn is_special(from: Source, path: [u8]) -> Bool {
+  any file_details.metadata_in(top, asked) returned some(found) {
+    top.name == from.folder.name and asked == path and found.kind is not :file | :folder | :link
+  }
+}
+
+spec fn Plan.covers(self, path: [u8]) -> Bool {
+  (any step in @steps { step.path == path }) or any skipped in @skipped { skipped == path }
+}
+
+// Every name that has been listed has a step, or is skipped.
+spec fn Plan.covers_listings(self) -> Bool {
+  every io.Folder.list_names(_, folder) returned names {
+    every name in names { @covers(joined(folder, name)) }
+  }
+}
+
+// Only what can't be copied is skipped, from the path at `first` on.
+spec fn Plan.skips_rightly(self, from: Source, first: Int) -> Bool {
+  every index, path in @skipped {
+    if index >= first { is_special(from, path) }
+  }
+}
+
+spec fn Step.may_leave_holes(self) -> Bool { @work is :file(work) and work.policy is not :fill }
+
+// Whether the file at `path` is to be filled in, if the source has a file there.
+spec fn Plan.fills(self, path: [u8]) -> Bool {
+  (any step in @steps { step.path == path and not step.may_leave_holes() })
+    or any skipped in @skipped { skipped == path }
+}
+
+// Whether the folder's policy file below `top` has been read, and each name that it marks is filled
+// in.
+spec fn Plan.obeys_marks(self, top: io.Folder, folder: [u8], names: [Text]) -> Bool {
+  any io.Folder.read(read_in, path, _) returned bytes {
+    read_in.name == top.name and path == joined(folder, policy.file_name) and every name in names {
+      if policy.file_marks(bytes, name) { @fills(joined(folder, name)) }
+    }
+  }
+}
+
+// Whether the folder has been listed, and its marks on both sides are obeyed.
+spec fn Plan.has_walked(self, from: Source, to: Destination, folder: [u8]) -> Bool {
+  any io.Folder.list_names(top, path) returned names {
+    top.name == from.folder.name
+      and path == folder
+      and (not names.has(policy.file_name) or @obeys_marks(from.folder, folder, names))
+      and (to.lacks_policy_file(folder) or @obeys_marks(to.folder, folder, names))
+  }
+}
+
+// Every folder has been walked, from the step at `first` on.
+spec fn Plan.enters_folders(self, from: Source, to: Destination, first: Int) -> Bool {
+  every index, step in @steps {
+    if index >= first and step.work is :folder { @has_walked(from, to, step.path) }
+  }
+}
+
+// Planning only ever adds to a plan.
+spec fn Planner.extends(self, earlier: Planner) -> Bool {
+  identical(@source, earlier.source)
+    and identical(@destination, earlier.destination)
+    and @plan.disk == earlier.plan.disk
+    and @plan.request == earlier.plan.request
+    and earlier.plan.steps.is_prefix_of(@plan.steps)
+    and earlier.plan.skipped.is_prefix_of(@plan.skipped)
+    and earlier.plan.problems.size <= @plan.problems.size
+}
