@@ -3,7 +3,8 @@ import file_details
 import io
 import tasks
 import unix { Metadata }
-import ./destination { Destination }
+import ./destination { Destination, draft_name }
+import ./kernel
 import ./permissions
 import ./plan { FileWork, Plan, Step }
 import ./problem
@@ -27,22 +28,60 @@ type Copier {
 // What's known of a file that has been copied.
 data Copied { metadata: Metadata, has_permissions: Bool }
 
+// Whether the file that's open is the one at `path` below `top`.
+spec fn is_at(file: io.File, top: io.Folder, path: Str) -> Bool { file.name == top.name_of(path) }
+
+// Whether the step's source was found to be as the plan saw it.
+spec fn Copier.found_unchanged(self, step: Step) -> Bool {
+  any source.check_unchanged(file, was) returned _ {
+    is_at(file, @from.folder, step.path) and was == step.original
+  }
+}
+
 fn Copier.copy_file(self, step: Step, work: FileWork) -> Copied {
-  // A file only gets its name once it's whole and on the disk, and has no holes if it mustn't.
-  claim before Destination.publish(_, path, _) {
-    path == step.path
-      and last transfer.copy_contents(_, _, layout) returned _
+  // The step's own source is copied by its layout into a new draft, and nothing else writes there.
+  claim before transfer.copy_contents(from, to, layout) {
+    is_at(from, @from.folder, step.path)
+      and is_at(to, @to.folder, draft_name)
+      and (any io.Folder.create_new(_, _, _, _, _) returned made { identical(made, to) })
       and layout == work.layout
+      and @found_unchanged(step)
   }
 
-  claim before Destination.publish(_, _, _) { io.File.sync returned _ }
-  claim before io.File.sync(_) {
-    transfer.copy_contents returned _ and source.check_unchanged.calls.size == 2
+  claim transfer.copy_contents.calls.size <= 1
+  claim never uses files except [
+    files.read,
+    io.Folder.create_new,
+    transfer.copy_contents,
+    permissions.pass_on,
+    io.File.sync,
+    Destination.publish,
+    kernel.map,
+  ]
+
+  // The draft only gets the step's name once it's whole and on the disk, if the source is still
+  // the same, and if it has no holes where it mustn't.
+  claim before Destination.publish(to, path, _) {
+    identical(to, @to) and path == step.path and transfer.copy_contents returned _
   }
 
   claim before Destination.publish(_, _, _) {
-    if work.policy is :fill { Destination.has_holes returned false }
+    after transfer.copy_contents(_, draft, _) returned _ {
+      @found_unchanged(step) and any io.File.sync(file) returned _ { identical(file, draft) }
+    }
   }
+
+  claim before Destination.publish(_, _, _) {
+    if work.policy is :fill {
+      after io.File.sync(draft) returned _ {
+        any Destination.has_holes(_, file, length) returned false {
+          identical(file, draft) and length == work.layout.length
+        }
+      }
+    }
+  }
+
+  claim if succeeds { @to.has_published(step.path) }
 
   // The plan's layout only describes the file as it was then.
   original = @from.folder.open(step.path)
@@ -113,7 +152,7 @@ fn Copier.finish_folder(edit self, path: Str, takes_permissions: Bool) {
 pub fn run(from: Source, to: Destination, plan: Plan) -> Outcome {
   // Nothing is replaced unless the user asked, and nothing but the draft is ever removed.
   claim if not plan.request.may_replace { io.Folder.rename never called }
-  claim before io.Folder.remove(_, path, _) { path == destination.draft_name }
+  claim before io.Folder.remove(_, path, _) { path == draft_name }
 
   var copier = Copier { from, to, may_replace: plan.request.may_replace }, folders = List<Step>()
   for step in plan.steps {

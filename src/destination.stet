@@ -132,12 +132,34 @@ pub fn Destination.new_draft_link(self, target: [u8]) {
 
 // Some file systems make holes of the zeros that are written to them.
 pub fn Destination.has_holes(self, draft: io.File, length: Offset) -> Bool {
+  claim if succeeds and not result {
+    any kernel.map(top, _, path, _, _) returned found {
+      top.name == @folder.name
+        and path == draft_name
+        and every at in 0..length { extents.is_covered(found.data, at) }
+    }
+  }
+
   found = kernel.map(@folder, @real_path, draft_name, file_details.metadata_of(draft), length)
   Extents.of(found.data) != Extents.whole(length)
 }
 
+// Whether the draft has been renamed to `path`.
+pub spec fn Destination.has_published(self, path: Str) -> Bool {
+  (any io.Folder.rename(top, from, to, _, into) returned _ {
+    top.name == @folder.name and from == draft_name and to == path and into is none
+  })
+    or any io.Folder.rename_new(top, from, to, _, into) returned _ {
+      top.name == @folder.name and from == draft_name and to == path and into is none
+    }
+}
+
 // The new name is durable once its folder has been synced.
 pub fn Destination.publish(self, path: Str, may_replace: Bool) {
+  claim if succeeds { @has_published(path) }
+  claim io.Folder.rename.calls.size + io.Folder.rename_new.calls.size <= 1
+  claim never uses files except [io.Folder.rename, io.Folder.rename_new]
+
   if may_replace {
     @folder.rename(draft_name, path, durable: false)
   } else {

@@ -14,6 +14,12 @@ fn is_allowed(change: fn() -> Bool fails io.Error) -> Bool {
 // Returns false if something couldn't be kept. Set-user-ID bits are never copied, since the copy
 // may have another owner.
 pub fn pass_on(from: any Opened, to: any Opened, original: Metadata) -> Bool {
+  claim never uses files except [
+    files.read,
+    file_details.copy_permissions,
+    file_details.set_metadata,
+  ]
+
   has_rights = is_allowed(() => {
     if not file_details.copy_permissions(from, to) { return false }
 

@@ -74,6 +74,14 @@ pub fn wait_until_changes_show(file: Metadata) {
 
 // The time of the last change counts too, since a program can put the modification time back.
 pub fn check_unchanged(file: io.File, was: Metadata) {
+  claim if succeeds {
+    any file_details.metadata_of<io.File>(asked) returned now {
+      asked.name == file.name
+        and (now.device, now.inode) == (was.device, was.inode)
+        and (now.size, now.modified, now.changed) == (was.size, was.modified, was.changed)
+    }
+  }
+
   now = file_details.metadata_of(file)
   is_same = now.is_same_file(was)
     and now.size == was.size
