@@ -105,7 +105,24 @@ fn Copier.copy_file(self, step: Step, work: FileWork) -> Copied {
   Copied { metadata, has_permissions }
 }
 
+// Whether the step has been carried out. copy_file's claims say what that means for a file.
+pub spec fn is_done(step: Step, from: Source, to: Destination) -> Bool {
+  match step.work {
+    :folder => any io.Folder.make_folders(top, path, _, _) returned _ {
+      top.name == to.folder.name and path == step.path
+    }
+    :link(target) => to.has_published(step.path)
+      and any Destination.new_draft_link(_, made) returned _ { made == target }
+    :file(work) => to.has_published(step.path)
+      and any Copier.copy_file(copier, copied, how) returned _ {
+        identical(copier.from, from) and identical(copier.to, to) and copied == step and how == work
+      }
+  }
+}
+
 fn Copier.run_step(edit self, step: Step) {
+  claim if succeeds { is_done(step, @from, @to) }
+
   match step.work {
     // It's private until it's finished.
     :folder => @to.folder.make_folders(step.path, mode: 0o700, durable: false)
@@ -154,8 +171,18 @@ pub fn run(from: Source, to: Destination, plan: Plan) -> Outcome {
   claim if not plan.request.may_replace { io.Folder.rename never called }
   claim before io.Folder.remove(_, path, _) { path == draft_name }
 
+  // If no failure is reported, every step has been carried out.
+  claim if result.failures.is_empty() {
+    every step in plan.steps { is_done(step, from, to) }
+  }
+
   var copier = Copier { from, to, may_replace: plan.request.may_replace }, folders = List<Step>()
-  for step in plan.steps {
+  for index, step in plan.steps {
+    invariant identical(copier.from, from) and identical(copier.to, to)
+    invariant if copier.outcome.failures.is_empty() {
+      every earlier in plan.steps[..index] { is_done(earlier, from, to) }
+    }
+
     if tasks.is_canceled() {
       copier.outcome.failures.push("stopped before the copy was finished")
       break

@@ -44,6 +44,10 @@ fn copy_if_it_fits(
   free: Free,
   options: Options,
 ) -> Ending {
+  claim if result is :copied {
+    every step in planned.steps { copier.is_done(step, from, to) }
+  }
+
   claim if options.dry_run { copier.run never called }
   claim before copier.run(_, _, started) {
     identical(started, planned)
@@ -98,7 +102,26 @@ fn ending_of(work: fn() -> Ending fails io.Error | Problem) -> Ending {
   }
 }
 
+// Whether a plan with no problems has been made for these two folders, and each of its steps is
+// done.
+spec fn is_copied(source_path: Path, destination_path: Path) -> Bool {
+  any plan.make(from, to, _, _) returned planned {
+    (any source.open(path) returned opened {
+      identical(path, source_path) and identical(opened, from)
+    })
+      and (any destination.open(path, _) returned opened {
+        identical(path, destination_path) and identical(opened, to)
+      })
+      and planned.problems.is_empty()
+      and every step in planned.steps { copier.is_done(step, from, to) }
+  }
+}
+
 fn run(source_path: Path, destination_path: Path, options: Options) -> Ending {
+  claim if succeeds and result.exit_code == 0 and not options.dry_run {
+    is_copied(source_path, destination_path)
+  }
+
   from = source.open(source_path)
   to = destination.open(destination_path, from.real_path)
   ending = ending_of(() => {
@@ -116,6 +139,13 @@ fn run(source_path: Path, destination_path: Path, options: Options) -> Ending {
 }
 
 fn main() -> u8 {
+  // Exit code 0 means that everything was copied, unless it's a dry run or --help.
+  claim if result == 0 {
+    cli.read<Options> failed _ or any cli.read<Options>(_, _, _, _, _) returned options {
+      options.dry_run or is_copied(options.source.path(), options.destination.path())
+    }
+  }
+
   options = cli.read<Options>("holecopy") catch e { return cli.report(e) }
 
   // A draft may be huge, so it's worth removing after Ctrl-C.
