@@ -55,8 +55,8 @@ fn Step.released(self) -> Metadata? {
 }
 
 fn Step.bytes(self, disk: Geometry) -> Change {
-  claim if @work is :file(work) and not disk.keeps_holes { result.takes >= work.layout.length }
-  claim if @existing is none { result.frees == 0 }
+  claim result.takes >= @least_taken(disk)
+  claim result.frees == @given_back()
 
   takes = match @work {
     :folder | :link(_) => space.folder_or_link_bytes(disk)
@@ -77,16 +77,60 @@ spec fn Step.length(self) -> Int {
   if @work is :file(work) { work.layout.length } else { 0 }
 }
 
+// What the step's contents take at the least, without the file system's records.
+spec fn Step.least_taken(self, disk: Geometry) -> Int {
+  :file(work) = @work else return 0
+  if disk.keeps_holes {
+    space.touched_bytes(work.layout.allocated, disk.block_size)
+  } else {
+    work.layout.length
+  }
+}
+
+// Only a file or a link that loses its last name gives room back, and only what it occupied.
+spec fn Step.given_back(self) -> Int {
+  if @existing is some(gone) and gone.kind is not :folder and gone.links == 1 {
+    gone.blocks * 512
+  } else {
+    0
+  }
+}
+
+proof fn covers_contents(steps: [Step], changes: [Change], disk: Geometry, count: Int) {
+  require 0 <= count <= steps.size and changes.size == steps.size
+  require every at, step in steps {
+    changes[at].takes >= step.least_taken(disk) and changes[at].frees == step.given_back()
+  }
+
+  claim changes[..count].sum(change => change.takes - change.frees)
+    >= steps[..count].sum(step => step.least_taken(disk) - step.given_back())
+
+  if count > 0 { covers_contents(steps, changes, disk, count - 1) }
+}
+
 pub fn Plan.need(self) -> Need {
-  // Without holes, a first copy needs room for the full lengths of all its files.
-  claim if not @disk.keeps_holes and @steps.all(step => step.existing is none) {
+  // Whatever DEST has already, there's room for each file beside the one that it replaces, and
+  // beside all that the earlier steps have left. Without holes, that's by their full lengths.
+  claim every at, step in @steps {
+    result.bytes
+      >= step.least_taken(@disk)
+        + @steps[..at].sum(done => done.least_taken(@disk) - done.given_back())
+  }
+
+  // Without holes, a copy that replaces no file needs room for the full lengths of all its files.
+  claim if not @disk.keeps_holes and @steps.all(step => step.given_back() == 0) {
     result.bytes >= @steps.sum(step => step.length())
   }
 
-  Need {
-    bytes: space.peak(@steps.map(step => step.bytes(@disk))),
-    inodes: space.peak(@steps.map(step => step.inodes())),
+  changes = @steps.map(step => step.bytes(@disk))
+  prove every at in 0..=@steps.size {
+    changes[..at].sum(change => change.takes - change.frees)
+      >= @steps[..at].sum(step => step.least_taken(@disk) - step.given_back())
+  } by {
+    covers_contents(@steps, changes, @disk, at)
   }
+
+  Need { bytes: space.peak(changes), inodes: space.peak(@steps.map(step => step.inodes())) }
 }
 
 type Planner {

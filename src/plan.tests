@@ -46,6 +46,19 @@ test "a destination without holes needs room for every byte" {
   expect planned(keeps_holes: false).need() == Need { bytes: 1512, inodes: 1 }
 }
 
+test "a destination without holes needs full lengths when it has some of the names too" {
+  for path in ["s/sub/a", "s/sub/b"] { Fs.files[path] = List.filled(1000, u8(0)) }
+  for path in ["sub/a", "sub/b"] { Kernel.data[path] = [] }
+  io.make_folders("d/sub")
+  expect planned(keeps_holes: false).need().bytes == 516 + 2 * 1512
+
+  // The last step's old file is still there while its replacement is written.
+  Fs.files["d/sub/b"] = List.filled(512, u8(1))
+  expect planned(keeps_holes: false, may_replace: true).need().bytes == 516 + 2 * 1512
+  Fs.files["d/sub/a"] = List.filled(512, u8(1))
+  expect planned(keeps_holes: false, may_replace: true).need().bytes == 516 + 2 * 1512 - 512
+}
+
 test "a file that's too long for the destination is a problem" {
   Fs.files["s/a"] = [1, 2]
   Fs.files["s/b"] = [1, 2, 3]

@@ -57,12 +57,16 @@ fn blocks_touched(set: Extents, size: BlockSize) -> Int {
   total
 }
 
+// The size of all the blocks that have a byte of the set in them.
+pub spec fn touched_bytes(set: Extents, size: BlockSize) -> Int {
+  size * touched_among(set.list, size, set.end().ceil_div(size))
+}
+
 // The room for a file's contents alone.
 pub fn content_bytes(layout: Layout, disk: Geometry) -> Int {
   spec size = disk.block_size
   claim if disk.keeps_holes {
-    result
-      == size * touched_among(layout.allocated.list, size, layout.allocated.end().ceil_div(size))
+    result == touched_bytes(layout.allocated, size)
   } else {
     result % size == 0 and layout.length <= result < layout.length + size
   }
