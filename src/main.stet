@@ -1,10 +1,14 @@
 // holecopy [OPTIONS] SOURCE DEST
 import cli
+import file_details
 import io
 import sockets { Signals }
-import system
+import system { Disk }
+import unix { FileControl }
 import ./copier
 import ./destination { Destination }
+import ./kernel
+import ./permissions
 import ./plan { Plan }
 import ./policy { Policy }
 import ./probe
@@ -53,6 +57,13 @@ fn copy_if_it_fits(
     identical(started, planned)
       and planned.problems.is_empty()
       and space.judge(planned.need(), free) is :fits
+  }
+
+  // A copy that has no problems and fits isn't refused.
+  claim if not options.dry_run
+      and planned.problems.is_empty()
+      and space.judge(planned.need(), free) is :fits {
+    copier.run called
   }
 
   for path in planned.skipped {
@@ -122,6 +133,14 @@ fn run(source_path: Path, destination_path: Path, options: Options) -> Ending {
     is_copied(source_path, destination_path)
   }
 
+  // The estimate is for the disk that was probed, and is compared with the room in DEST.
+  claim before copier.run(_, to, planned) {
+    (any probe.geometry(probed) returned disk { identical(probed, to) and planned.disk == disk })
+      and any probe.free_room(path) returned free {
+        identical(path, destination_path) and space.judge(planned.need(), free) is :fits
+      }
+  }
+
   from = source.open(source_path)
   to = destination.open(destination_path, from.real_path)
   ending = ending_of(() => {
@@ -145,6 +164,42 @@ fn main() -> u8 {
       options.dry_run or is_copied(options.source.path(), options.destination.path())
     }
   }
+
+  // Only --replace lets a rename replace anything, and nothing is copied in a dry run.
+  claim before io.Folder.rename(_, _, _, _, _) {
+    any cli.read<Options>(_, _, _, _, _) returned options { options.replace }
+  }
+
+  claim before copier.run(_, _, _) {
+    any cli.read<Options>(_, _, _, _, _) returned options { not options.dry_run }
+  }
+
+  // Only the draft is removed or renamed, or a DEST that's empty, and only a new file is written.
+  claim before io.Folder.remove(_, path, _) { path == destination.draft_name }
+  claim before io.Folder.rename(_, from, _, _, _) { from == destination.draft_name }
+  claim before io.Folder.rename_new(_, from, _, _, _) { from == destination.draft_name }
+  claim before io.Folder.create_new(_, path, _, _, _) { path == destination.draft_name }
+  claim never uses Destination.publish except [copier.run]
+  claim never uses files except [
+    files.read,
+    kernel.Kernel,
+    file_details.make_folder,
+    io.remove_folder_if_empty,
+    io.Folder.open_to_edit,
+    io.Folder.lock,
+    io.Folder.make_folders,
+    io.Folder.create_new,
+    FileControl.any_link_in,
+    io.Folder.remove,
+    Destination.publish,
+    io.File.write_at,
+    io.File.resize,
+    Disk.reserve,
+    permissions.pass_on,
+    io.File.sync,
+    io.Folder.sync,
+    io.sync_parent,
+  ]
 
   options = cli.read<Options>("holecopy") catch e { return cli.report(e) }
 
