@@ -25,6 +25,12 @@ test "a file that has changed since the plan isn't copied, and the others are" {
   expect io.list_names("d") == ["b"]
 }
 
+test "a name that's been taken since the plan isn't replaced" {
+  for name in ["a", "b"] { Fs.files["s/{name}"] = [1] }
+  expect copy_tree(() => io.save("d/a", [2])).failures == [io.error("d/a", :exists).unquoted()]
+  expect io.read("d/a") == [2] and io.list_names("d") == ["a", "b"]
+}
+
 test "a disk that fills up gets no half file, and the failure names the real one" {
   Fs.files["s/a"] = List.filled(100, u8(1))
   outcome = copy_tree(() => { Fs.free_bytes = 50 })

@@ -104,6 +104,18 @@ test "nothing is replaced, or copied at all, without --replace" with scenarios {
   })
 }
 
+test "a file that fails is reported by the exit code, and the others are copied" with scenarios {
+  with_tool(() => {
+    write_file("s/.holecopy", "allocated a")
+    Kernel.data[destination.draft_name] = []
+    failed = run_command("s d")
+    expect failed.exit_code == 1
+    expect failed.stderr
+      == "holecopy: d/a: it has to be fully allocated, but the disk left holes in it\n"
+    expect read_file("d/a") is none and read_file("d/sub/b") == "\0two"
+  })
+}
+
 // Each file is all or nothing, and a tree isn't, so this copies just one.
 test "whatever fails, a file is the old one or the new one, and a rerun finishes" with scenarios {
   set_time_limit(120s)

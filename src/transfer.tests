@@ -33,6 +33,14 @@ test "preallocated space is kept, by writing zeros if that's the only way" {
     == (bytes, 5)
 }
 
+test "a disk that has no room to preallocate fails the copy" {
+  Disk.reserve.answer_next(:failed(:full))
+  expect copied([0, 0], Layout.new(2, [], extents_of([(0, 2)]).list)) fails io.Error {
+    reason: :full,
+    ..,
+  }
+}
+
 test "an extent may be longer than the buffer" {
   bytes = List.filled_by(max_chunk_bytes + each(0, 1), at => u8(at % 251))
   expect copied(bytes, Layout.full(bytes.size)).0 == bytes
