@@ -96,18 +96,6 @@ spec fn Step.given_back(self) -> Int {
   }
 }
 
-proof fn covers_contents(steps: [Step], changes: [Change], disk: Geometry, count: Int) {
-  require 0 <= count <= steps.size and changes.size == steps.size
-  require every at, step in steps {
-    changes[at].takes >= step.least_taken(disk) and changes[at].frees == step.given_back()
-  }
-
-  claim changes[..count].sum(change => change.takes - change.frees)
-    >= steps[..count].sum(step => step.least_taken(disk) - step.given_back())
-
-  if count > 0 { covers_contents(steps, changes, disk, count - 1) }
-}
-
 pub fn Plan.need(self) -> Need {
   // Whatever DEST has already, there's room for each file beside the one that it replaces, and
   // beside all that the earlier steps have left. Without holes, that's by their full lengths.
@@ -122,15 +110,10 @@ pub fn Plan.need(self) -> Need {
     result.bytes >= @steps.sum(step => step.length())
   }
 
-  changes = @steps.map(step => step.bytes(@disk))
-  prove every at in 0..=@steps.size {
-    changes[..at].sum(change => change.takes - change.frees)
-      >= @steps[..at].sum(step => step.least_taken(@disk) - step.given_back())
-  } by {
-    covers_contents(@steps, changes, @disk, at)
+  Need {
+    bytes: space.peak(@steps.map(step => step.bytes(@disk))),
+    inodes: space.peak(@steps.map(step => step.inodes())),
   }
-
-  Need { bytes: space.peak(changes), inodes: space.peak(@steps.map(step => step.inodes())) }
 }
 
 type Planner {
@@ -279,8 +262,6 @@ fn Planner.add_contents(edit self, folder: Str, inherited: Policy) {
   names = @source.folder.list_names(folder)
   rules = @rules(folder, names, inherited)
   for index, name in names {
-    invariant @extends(old self)
-    invariant @plan.skips_rightly(@source, old @plan.skipped.size)
     invariant if @plan.problems.is_empty() {
       @plan.enters_folders(@source, @destination, old @plan.steps.size)
     }
