@@ -171,6 +171,22 @@ fn Planner.file_work(edit self, path: Str, original: Metadata, file_policy: Poli
     result.layout.length == original.size and result.policy == file_policy
   }
 
+  // The layout is that of the source's file at `path`, and has all the nonzero bytes on its map.
+  claim before kernel.map(top, _, mapped, file, length) {
+    top.name == (old self).source.folder.name
+      and mapped == path
+      and file == original
+      and length == original.size
+  }
+
+  claim every contents: List<u8> {
+    if succeeds and io.holds(@source.folder.name_of(path), contents) {
+      every at in 0..original.size {
+        if zeros.is_nonzero(contents, at) and is_on_kernel_map(at) { result.layout.data.has(at) }
+      }
+    }
+  }
+
   length = Offset.of(original.size) else fail @source.folder.error(path, :too_large)
   @check_length(path, length)
 
@@ -219,6 +235,7 @@ fn Planner.rules(self, folder: Str, names: [Text], inherited: Policy) -> FolderR
 fn Planner.add_entry(edit self, folder: Str, name: Str, rules: FolderRules) {
   claim @extends(old self)
   claim @plan.skips_rightly(@source, old @plan.skipped.size)
+  claim @plan.describes(@source, old @plan.steps.size)
   claim if succeeds { @plan.covers(joined(folder, name)) }
   claim if succeeds and rules.marked.has(name) { @plan.fills(joined(folder, name)) }
   claim if succeeds and @plan.problems.is_empty() { @plan.covers_listings() }
@@ -250,6 +267,7 @@ fn Planner.add_entry(edit self, folder: Str, name: Str, rules: FolderRules) {
 fn Planner.add_contents(edit self, folder: Str, inherited: Policy) {
   claim @extends(old self)
   claim @plan.skips_rightly(@source, old @plan.skipped.size)
+  claim @plan.describes(@source, old @plan.steps.size)
   claim if succeeds and @plan.problems.is_empty() {
     @plan.has_walked(@source, @destination, folder)
   }
@@ -290,6 +308,7 @@ fn Planner.add_contents(edit self, folder: Str, inherited: Policy) {
 
 pub fn make(from: Source, to: Destination, disk: Geometry, request: Request) -> Plan {
   claim if succeeds { result.disk == disk and result.request == request }
+  claim if succeeds { result.describes(from, 0) }
 
   // Unless there's a problem, the walk lists the top and each folder below it, leaves out no
   // name, and fills in each file that has a line `allocated NAME` in SOURCE or in DEST.

@@ -8,6 +8,28 @@ spec fn is_special(from: Source, path: [u8]) -> Bool {
   }
 }
 
+// Whether the step is for what was found at its own path in the source.
+spec fn Step.describes(self, from: Source) -> Bool {
+  (any file_details.metadata_in(top, path) returned some(found) {
+    top.name == from.folder.name and path == @path and found == @original
+  })
+    and match @work {
+      :folder => true
+      :link(target) => any file_details.link_target_in(top, path) returned found {
+        top.name == from.folder.name and path == @path and found == target
+      }
+      :file(work) => any Planner.file_work(_, path, original, _) returned found {
+        path == @path and original == @original and found == work
+      }
+    }
+}
+
+spec fn Plan.describes(self, from: Source, first: Int) -> Bool {
+  every index, step in @steps {
+    if index >= first { step.describes(from) }
+  }
+}
+
 spec fn Plan.covers(self, path: [u8]) -> Bool {
   (any step in @steps { step.path == path }) or any skipped in @skipped { skipped == path }
 }
