@@ -51,28 +51,55 @@ those below it until one has its own. Lines that start with `#` are comments.
 A mark in DEST's own `.holecopy` counts too, so a marked file there is never replaced by a sparse one.
 
 ## What's proved
-These are proved of the functions that decide them. That the walk hands each file to those functions
-is only tested.
+The proofs are about the calls that the program makes and the answers that it gets. They take on trust
+that listings and maps are right, that calls do what they say, and that a file doesn't change while
+it's read.
+
+Nothing is left out
+- A plan with no problems has listed SOURCE and every folder below it. Each name there has a step,
+  made from the entry at that path, unless it's a pipe, a socket or a device. That it has only one
+  step is only tested.
+- Apart from a dry run and `--help`, exit code 0 means that there was such a plan for the two folders
+  that you named, and that every step was carried out.
+
+Bytes
 - A copy is given the source's length. Under any policy, every nonzero byte that's on the kernel's
-  map is written, and every write has the source's bytes from the same place. That assumes that the
-  file doesn't change meanwhile.
-- A marked or filled file is written from end to end. Reading the marks is only tested.
-- If the destination can't keep holes, the estimate counts every file's full length. Otherwise a
-  file's contents count as exactly the destination's blocks that they touch. When files are replaced,
-  the estimate is the most that's in use at any step.
-- No copy starts in a dry run, or after the plan has found a problem, or if the estimate is more
-  than the free bytes or inodes that the disk reports.
-- A file is renamed into place only after it has been written and synced, and by a rename that can
-  replace a file only with `--replace`.
+  map is written, and every write has the source's bytes from the same place.
+- Each file is copied from its own path in SOURCE into a new draft. That draft gets the file's name
+  only after it has been written and then synced, and the source has been found unchanged.
+
+Marks
+- A file that has a line `allocated NAME` in its folder's `.holecopy`, in SOURCE or in DEST, is
+  planned as `fill`, and a `fill` file is written from end to end. Which policy an unmarked file gets,
+  and that a link doesn't replace a marked file, are only tested.
+
+Room
+- The estimate has room for each file beside the one that it replaces, and beside what the earlier
+  steps have left, less only what the files that they replaced occupied. If the destination can't keep
+  holes, that's by full lengths, and otherwise by the destination's blocks that the contents touch.
+  That the allowance for the file system's own records is enough is only tested.
+- The copy starts if, and only if, it isn't a dry run, the plan has no problems, and the estimate is
+  within the free bytes and inodes that the probe found for DEST. The probe is only tested.
+
+What's changed
+- A rename that can replace a file is only used with `--replace`. No file but the draft is ever
+  created, removed or renamed, and the only folder that's removed is an empty one.
 
 ## What's checked at run time
 - The source's size, times and identity are compared before and after each file is read.
 - A marked or filled copy is mapped before it's kept, in case the disk made holes in it.
 - The runtime only lets the program read SOURCE and change DEST. src/kernel.c, which asks for the
-  maps, runs outside those limits. It opens files only to read.
+  maps, runs outside those limits and the proofs. It opens files only to read.
 
 ## What's only tested
-- The kernel's maps, the probe of the destination, the allowance for the file system's own records,
-  that `dig` finds every long run, the report, permissions and links.
-- Kills, power cuts, failing disks and two runs at once, mostly in simulation.
+- The kernel's maps, the probe of the destination, that `dig` finds every long run, that holes are
+  kept, the report and permissions.
+- That an ordinary tree gets a plan with no problems, and that its copy succeeds. Random real trees
+  are compared with a model, which also checks that the source is untouched.
+- The allowance for the file system's records is a guess, tried on ext4 with scattered data and
+  preallocated space. Badly fragmented free space, or a folder of DEST that has to grow, may take more.
+  So may replacing a file whose room is held by a snapshot or an open program. The files that don't
+  fit then fail, with exit code 1.
+- Kills, power cuts, failing disks and two runs at once, mostly in simulation. That includes that the
+  new names are on the disk by the time that the program exits with 0.
 - The real file systems tried are ext4 and tmpfs. A destination without holes is only simulated.
