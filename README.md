@@ -77,7 +77,7 @@ Room
 - The estimate has room for each file beside the one that it replaces, and beside what the earlier
   steps have left, less only what the files that they replaced occupied. If the destination can't keep
   holes, that's by full lengths, and otherwise by the destination's blocks that the contents touch.
-  That the allowance for the file system's own records is enough is only tested.
+  Finding what DEST has already, and the allowance for the file system's own records, are only tested.
 - The copy starts if, and only if, it isn't a dry run, the plan has no problems, and the estimate is
   within the free bytes and inodes that the probe found for DEST. The probe is only tested.
 
