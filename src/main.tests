@@ -104,6 +104,20 @@ test "nothing is replaced, or copied at all, without --replace" with scenarios {
   })
 }
 
+test "a mark that only the destination has isn't erased" with scenarios {
+  with_tool(() => {
+    write_file("s/.holecopy", "dig")
+    write_file("d/.holecopy", "allocated a")
+    expect run_command("--replace s d")
+      == refused("d/.holecopy: a would lose its mark. Mark it in the source too, or unmark it here")
+    expect read_file("d/.holecopy") == "allocated a"
+
+    (path, text) = each(("s/.holecopy", "allocated a"), ("d/.holecopy", ""))
+    write_file(path, text)
+    expect run_command("--replace s d").exit_code == 0
+  })
+}
+
 test "a file that fails is reported by the exit code, and the others are copied" with scenarios {
   with_tool(() => {
     write_file("s/.holecopy", "allocated a")
