@@ -88,7 +88,14 @@ def check_copy(seed):
     run("--dry-run", "--replace", "--policy", default, s, d)
     assert snapshot(d) == before, seed
 
-    report = run("--replace", "--policy", default, s, d).stdout
+    # The marks that DEST started with still hold when the command is repeated.
+    for _ in range(2):
+        report = run("--replace", "--policy", default, s, d).stdout
+        check_outcome(seed, report, source, before, default)
+
+
+def check_outcome(seed, report, source, before, default):
+    s, d = f"s{seed}", f"d{seed}"
     after = snapshot(d)
     assert snapshot(s) == source, seed
     assert after.keys() == source.keys() | before.keys(), seed
