@@ -6,9 +6,10 @@
   merely has no holes isn't marked, or there would be nothing to turn into holes.
 - **Where do per-folder policies live?** Here they're in the source tree, in files named `.holecopy`,
   so that a forgotten option can't lose a mark, and a copy carries its marks with it.
-- **Does a mark in DEST count?** Here it does, or `--replace` could put holes in a marked file. It
-  counts even if the same run replaces that `.holecopy`, so a mark that's been taken out of SOURCE
-  holds for one more run, unless it's taken out of DEST too.
+- **Does a mark in DEST count?** Here it does, or `--replace` could put holes in a marked file. And a
+  run is refused if SOURCE's `.holecopy` would replace DEST's and so unmark a name that's being
+  copied. To unmark a file, take the line out on both sides. The alternative is to let SOURCE's file
+  win, and then a mark that only DEST has is gone by the next run.
 - **How long is a "long" run of zeros?** Here it's 64 KiB, unless the policy gives a length.
 
 ## Rules that must always hold
@@ -39,7 +40,7 @@ Policies
 - Only `.holecopy` files at or below SOURCE give policies. They're copied like any other file.
 - A `.holecopy` in a folder of DEST that's copied into only gives marks. It stops the copy if it can't
   be read or understood, or if a link would replace a file that it marks. A mark there that names no
-  file is ignored.
+  file is ignored, and one on a name that SOURCE lacks goes when that `.holecopy` is replaced.
 - Spaces around a marked name are dropped, so a name that starts or ends with one can't be marked.
 - A run of zeros includes any holes in it. Only the whole blocks inside it can become a hole.
 - Where the source's file system can't show preallocated space, as on tmpfs, `keep` only keeps it for

@@ -49,6 +49,7 @@ those below it until one has its own. Lines that start with `#` are comments.
 | `allocated NAME` | Mark a file in this folder as fully allocated. It's filled in, whatever the policy |
 
 A mark in DEST's own `.holecopy` counts too, so a marked file there is never replaced by a sparse one.
+If SOURCE's `.holecopy` would replace that one and lacks the mark, the copy is refused.
 
 ## What's proved
 The proofs are about the calls that the program makes and the answers that it gets. They take on trust
@@ -71,7 +72,7 @@ Bytes
 Marks
 - A file that has a line `allocated NAME` in its folder's `.holecopy`, in SOURCE or in DEST, is
   planned as `fill`, and a `fill` file is written from end to end. Which policy an unmarked file gets,
-  and that a link doesn't replace a marked file, are only tested.
+  that a link doesn't replace a marked file, and that DEST's marks outlast a run, are only tested.
 
 Room
 - The estimate has room for each file beside the one that it replaces, and beside what the earlier

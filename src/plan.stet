@@ -216,8 +216,20 @@ fn Planner.find_existing(self, path: Str, original: Metadata) -> Metadata? {
   existing
 }
 
-// A mark in the destination counts even if the copy will replace its policy file, since the run may
-// stop between the two.
+// The source's policy file will replace the destination's, and the next run would know nothing of a
+// mark that only the old one had.
+fn Planner.check_marks_last(self, folder: Str, names: [Text], own: Set<Text>, theirs: Set<Text>) {
+  if not names.has(policy.file_name) { return }
+
+  lost = names.first_where(name => theirs.has(name) and not own.has(name)) else return
+  fail problem.at(
+    @destination.folder,
+    path_below(folder, policy.file_name),
+    "{lost} would lose its mark. Mark it in the source too, or unmark it here",
+  )
+}
+
+// A mark on either side counts.
 fn Planner.rules(self, folder: Str, names: [Text], inherited: Policy) -> FolderRules {
   claim if succeeds and names.has(policy.file_name) {
     policy.has_marks_of(result.marked, @source.folder, joined(folder, policy.file_name))
@@ -229,7 +241,9 @@ fn Planner.rules(self, folder: Str, names: [Text], inherited: Policy) -> FolderR
   }
 
   own = @source.rules(folder, names, inherited)
-  FolderRules { policy: own.policy, marked: own.marked.union(@destination.marks(folder)) }
+  theirs = @destination.marks(folder)
+  @check_marks_last(folder, names, own.marked, theirs)
+  FolderRules { policy: own.policy, marked: own.marked.union(theirs) }
 }
 
 fn Planner.add_entry(edit self, folder: Str, name: Str, rules: FolderRules) {

@@ -86,16 +86,27 @@ test "the nearest policy applies, and a mark applies to one file" {
   }
 }
 
-test "a mark in the destination counts, whatever the source's policy file says" {
-  for path in ["db", "new", "other", "sub/db"] { Fs.files["s/{path}"] = [0] }
+test "a mark in the destination counts, whatever the source's policy is" {
+  for path in ["db", "new", "other", "sub/db"] { Fs.files["s/in/{path}"] = [0] }
   if each(true, false) { io.save("s/.holecopy", "dig") }
-  Fs.files["d/db"] = [1]
-  io.save("d/.holecopy", "fill\nallocated db\nallocated new\nallocated sub\nallocated gone")
+  Fs.files["d/in/db"] = [1]
+  io.save("d/in/.holecopy", "fill\nallocated db\nallocated new\nallocated sub\nallocated gone")
 
   plan = planned(may_replace: true)
   expect plan.problems.is_empty()
-  expect plan.file("db").policy == :fill and plan.file("new").policy == :fill
-  expect plan.file("other").policy != :fill and plan.file("sub/db").policy != :fill
+  expect plan.file("in/db").policy == :fill and plan.file("in/new").policy == :fill
+  expect plan.file("in/other").policy != :fill and plan.file("in/sub/db").policy != :fill
+}
+
+test "a policy file is only replaced if the names that are copied keep their marks" {
+  for name in ["a", "b"] { Fs.files["s/sub/{name}"] = [0] }
+  Fs.files["d/sub/.holecopy"] = copy "allocated a\nallocated b\nallocated gone".bytes
+  io.save("s/sub/.holecopy", "allocated a")
+  expect planned(may_replace: true).problems
+    == ["d/sub/.holecopy: b would lose its mark. Mark it in the source too, or unmark it here"]
+
+  io.save("s/sub/.holecopy", "allocated b\nallocated a")
+  expect planned(may_replace: true).problems.is_empty()
 }
 
 test "a link doesn't replace a marked file" {

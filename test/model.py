@@ -64,6 +64,15 @@ def policy_of(path, source, destination, default):
         folder = os.path.dirname(folder)
 
 
+def marks_at_risk(source, destination):
+    """The source's paths that only DEST marks, in a policy file that the copy would replace."""
+    for path in source:
+        folder, name = os.path.split(path)
+        if os.path.join(folder, ".holecopy") in source:
+            if f"allocated {name}" in set(lines_in(destination, folder)) - set(lines_in(source, folder)):
+                yield folder, name
+
+
 def data_blocks(path):
     return [at for start, end in data_ranges(path) for at in range(start, end, BLOCK)]
 
@@ -81,6 +90,12 @@ def check_copy(seed):
     make_tree(rng, d, rng.randrange(3))
     default = rng.choice(["keep", "dig 1", "fill"])
     source, before = snapshot(s), snapshot(d)
+
+    for folder, name in marks_at_risk(source, before):
+        assert "would lose its mark" in run("--replace", s, d, code=2).stderr, seed
+        with open(os.path.join(s, folder, ".holecopy"), "a") as file:
+            file.write(f"\nallocated {name}")
+    source = snapshot(s)
 
     # A name that's taken stops the whole copy, and a dry run changes nothing.
     if any(path in before and contents is not None for path, (contents, _) in source.items()):
