@@ -27,8 +27,19 @@ test "a file that has changed since the plan isn't copied, and the others are" {
 
 test "a name that's been taken since the plan isn't replaced" {
   for name in ["a", "b"] { Fs.files["s/{name}"] = [1] }
-  expect copy_tree(() => io.save("d/a", [2])).failures == [io.error("d/a", :exists).unquoted()]
+  outcome = copy_tree(plan.Request { may_replace: each(false, true) }, () => io.save("d/a", [2]))
+  expect outcome.failures == [io.error("d/a", :exists).unquoted()]
   expect io.read("d/a") == [2] and io.list_names("d") == ["a", "b"]
+}
+
+// The fake disk ignores case on both sides, so this copies links, which the plan has already read.
+test "on a disk that ignores case, one copy doesn't replace another" {
+  io.make_folders("s")
+  file_details.make_symlink("first", "s/DB")
+  file_details.make_symlink("second", "s/db")
+  outcome = copy_tree(plan.Request { may_replace: true }, () => { Fs.ignores_case = true })
+  expect outcome.failures == [io.error("d/db", :exists).unquoted()]
+  expect file_details.link_target("d/DB") == "first".bytes
 }
 
 test "a disk that fills up gets no half file, and the failure names the real one" {

@@ -109,6 +109,15 @@ test "a policy file is only replaced if the names that are copied keep their mar
   expect planned(may_replace: true).problems.is_empty()
 }
 
+test "on a disk that ignores case, a marked file isn't replaced under another spelling" {
+  Fs.ignores_case = true
+  Fs.files["s/db"] = [0]
+  Fs.files["d/DB"] = [1]
+  io.save("d/.holecopy", "allocated DB")
+  expect planned(may_replace: true).problems
+    == ["d/db: the destination has this name with another spelling, and can't hold both"]
+}
+
 test "a link doesn't replace a marked file" {
   io.make_folders("s/sub")
   file_details.make_symlink("sparse", "s/sub/db")
