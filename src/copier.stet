@@ -171,6 +171,11 @@ pub fn run(from: Source, to: Destination, plan: Plan) -> Outcome {
   claim if not plan.request.may_replace { io.Folder.rename never called }
   claim before io.Folder.remove(_, path, _) { path == draft_name }
 
+  // Only what the plan found is replaced, and so never a copy that took a free name in this run.
+  claim before io.Folder.rename(_, _, path, _, _) {
+    any step in plan.steps { step.path == path and step.existing is not none }
+  }
+
   // If no failure is reported, every step has been carried out.
   claim if result.failures.is_empty() {
     every step in plan.steps { is_done(step, from, to) }

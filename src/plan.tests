@@ -118,6 +118,19 @@ test "on a disk that ignores case, a marked file isn't replaced under another sp
     == ["d/db: the destination has this name with another spelling, and can't hold both"]
 }
 
+test "whatever a disk takes for the same name, a step only lands on the name that it has" {
+  spellings = ["sub/é", "sub/É", "sub/e\u{301}", "SUB/é"]
+  (ours, theirs) = (each(spellings), each(spellings))
+  Fs.ignores_case = each(false, true)
+  Fs.files["s/{ours}"] = [1]
+  Fs.files["d/{theirs}"] = [2]
+
+  plan = planned(may_replace: true)
+  had = io.walk("d", _ => true).map(entry => entry.name)
+  for step in plan.steps { expect (step.existing is not none) == had.has(step.path) }
+  expect plan.problems.is_empty() == (ours == theirs or not Fs.ignores_case)
+}
+
 test "a link doesn't replace a marked file" {
   io.make_folders("s/sub")
   file_details.make_symlink("sparse", "s/sub/db")
