@@ -51,7 +51,10 @@ The destination
   left. A source with that name at its top is refused.
 - A second run into the same DEST is refused while the first is going.
 - SOURCE and DEST can't overlap, and a folder of DEST that's on another disk is refused.
-- `--replace` replaces files and links, and never a folder. What only DEST has is left alone.
+- `--replace` replaces files and links, and never a folder. What only DEST has is left alone, and
+  so is a name that's taken after the plan is made.
+- On a disk that ignores case, a name that DEST has with another spelling stops the copy. If two
+  names in SOURCE clash there and DEST has neither, the second file fails, and two folders merge.
 
 What's copied
 - Symbolic links are copied as they are, with no owner or time, and never followed.

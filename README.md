@@ -83,8 +83,9 @@ Room
   within the free bytes and inodes that the probe found for DEST. The probe is only tested.
 
 What's changed
-- A rename that can replace a file is only used with `--replace`. No file but the draft is ever
-  created, removed or renamed, and the only folder that's removed is an empty one.
+- A rename that can replace a file is only used with `--replace`, and for a name that the plan found
+  taken. No file but the draft is ever created, removed or renamed, and the only folder that's removed
+  is an empty one.
 
 ## What's checked at run time
 - The source's size, times and identity are compared before and after each file is read.
@@ -103,4 +104,5 @@ What's changed
   fit then fail, with exit code 1.
 - Kills, power cuts, failing disks and two runs at once, mostly in simulation. That includes that the
   new names are on the disk by the time that the program exits with 0.
-- The real file systems tried are ext4 and tmpfs. A destination without holes is only simulated.
+- The real file systems tried are ext4 and tmpfs. A destination that has no holes, or that ignores
+  case, is only simulated.

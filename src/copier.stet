@@ -38,6 +38,10 @@ spec fn Copier.found_unchanged(self, step: Step) -> Bool {
   }
 }
 
+// A name that was free for the plan may have been taken since, even by an earlier step, if the disk
+// ignores case.
+fn Copier.replaces(self, step: Step) -> Bool { @may_replace and step.existing is not none }
+
 fn Copier.copy_file(self, step: Step, work: FileWork) -> Copied {
   // The step's own source is copied by its layout into a new draft, and nothing else writes there.
   claim before transfer.copy_contents(from, to, layout) {
@@ -101,7 +105,7 @@ fn Copier.copy_file(self, step: Step, work: FileWork) -> Copied {
   }
 
   metadata = file_details.metadata_of(draft)
-  @to.publish(step.path, @may_replace)
+  @to.publish(step.path, @replaces(step))
   Copied { metadata, has_permissions }
 }
 
@@ -128,7 +132,7 @@ fn Copier.run_step(edit self, step: Step) {
     :folder => @to.folder.make_folders(step.path, mode: 0o700, durable: false)
     :link(target) => @to.drafting(step.path, () => {
       @to.new_draft_link(target)
-      @to.publish(step.path, @may_replace)
+      @to.publish(step.path, @replaces(step))
     })
     :file(work) => {
       copied = @to.drafting(step.path, () => @copy_file(step, work))

@@ -77,6 +77,11 @@ pub fn open(path: Path, real_source: Str) -> Destination {
   opened
 }
 
+// The names in a folder, as the disk spells them. There are none if the folder is missing.
+pub fn Destination.names(self, folder: Str) -> Set<Text> {
+  if @folder.stat(folder) is none { Set() } else { Set.of(@folder.list_names(folder)) }
+}
+
 pub spec fn Destination.lacks_policy_file(self, folder: [u8]) -> Bool {
   any file_details.metadata_in(top, path) returned none {
     top.name == @folder.name and path == joined(folder, policy.file_name)

@@ -246,7 +246,8 @@ fn Planner.rules(self, folder: Str, names: [Text], inherited: Policy) -> FolderR
   FolderRules { policy: own.policy, marked: own.marked.union(theirs) }
 }
 
-fn Planner.add_entry(edit self, folder: Str, name: Str, rules: FolderRules) {
+// `taken` has the names in the destination's folder.
+fn Planner.add_entry(edit self, folder: Str, name: Str, rules: FolderRules, taken: Set<Text>) {
   claim @extends(old self)
   claim @plan.skips_rightly(@source, old @plan.skipped.size)
   claim @plan.describes(@source, old @plan.steps.size)
@@ -263,6 +264,16 @@ fn Planner.add_entry(edit self, folder: Str, name: Str, rules: FolderRules) {
   if original.kind is not :file | :folder | :link { return @plan.skipped.push(path) }
 
   existing = @find_existing(path, original)
+
+  // A disk that ignores case would let two names share one file, or hide a file from its mark.
+  if existing is not none and not taken.has(name) {
+    fail problem.at(
+      @destination.folder,
+      path,
+      "the destination has this name with another spelling, and can't hold both",
+    )
+  }
+
   if original.kind is :link and existing?.kind == :file and rules.marked.has(name) {
     fail problem.at(@destination.folder, path, "it's marked, so a link can't take its place")
   }
@@ -291,7 +302,8 @@ fn Planner.add_contents(edit self, folder: Str, inherited: Policy) {
     @plan.enters_folders(@source, @destination, old @plan.steps.size)
   }
 
-  names = @source.folder.list_names(folder)
+  names = @source.names(folder)
+  taken = @destination.names(folder)
   rules = @rules(folder, names, inherited)
   for index, name in names {
     invariant if @plan.problems.is_empty() {
@@ -306,7 +318,7 @@ fn Planner.add_contents(edit self, folder: Str, inherited: Policy) {
     }
 
     invariant if @plan.problems.is_empty() {
-      every io.Folder.list_names(_, listed) returned found {
+      every Source.names(_, listed) returned found {
         (listed == folder and found == names)
           or every other in found { @plan.covers(joined(listed, other)) }
       }
@@ -314,7 +326,7 @@ fn Planner.add_contents(edit self, folder: Str, inherited: Policy) {
 
     if tasks.is_canceled() { fail @source.folder.error(folder, :canceled) }
 
-    if problem.attempt(() => @add_entry(folder, name, rules)) is some(message) {
+    if problem.attempt(() => @add_entry(folder, name, rules, taken)) is some(message) {
       @plan.problems.push(message)
     }
   }

@@ -25,6 +25,16 @@ pub fn path_below(folder: Str, name: Str) -> Text {
   if folder.is_empty() { name } else { "{folder}/{name}" }
 }
 
+pub fn Source.names(self, folder: Str) -> List<Text> {
+  claim if succeeds {
+    any io.Folder.list_names(top, path) returned names {
+      top.name == @folder.name and path == folder and names == result
+    }
+  }
+
+  @folder.list_names(folder)
+}
+
 // Reads the policy file of a folder that holds `names`.
 pub fn Source.rules(self, folder: Str, names: [Text], inherited: Policy) -> FolderRules {
   claim if succeeds and names.has(policy.file_name) {

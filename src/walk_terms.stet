@@ -34,9 +34,9 @@ spec fn Plan.covers(self, path: [u8]) -> Bool {
   (any step in @steps { step.path == path }) or any skipped in @skipped { skipped == path }
 }
 
-// Every name that has been listed has a step, or is skipped.
+// Every name that has been listed in the source has a step, or is skipped.
 spec fn Plan.covers_listings(self) -> Bool {
-  every io.Folder.list_names(_, folder) returned names {
+  every Source.names(_, folder) returned names {
     every name in names { @covers(joined(folder, name)) }
   }
 }
@@ -68,8 +68,8 @@ spec fn Plan.obeys_marks(self, top: io.Folder, folder: [u8], names: [Text]) -> B
 
 // Whether the folder has been listed, and its marks on both sides are obeyed.
 spec fn Plan.has_walked(self, from: Source, to: Destination, folder: [u8]) -> Bool {
-  any io.Folder.list_names(top, path) returned names {
-    top.name == from.folder.name
+  any Source.names(listed, path) returned names {
+    listed.folder.name == from.folder.name
       and path == folder
       and (not names.has(policy.file_name) or @obeys_marks(from.folder, folder, names))
       and (to.lacks_policy_file(folder) or @obeys_marks(to.folder, folder, names))
