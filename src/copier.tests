@@ -77,6 +77,23 @@ test "files and folders keep their owners, permissions and times" {
   expect metadata("d/shared/disk").modified == then and metadata("d/shared").modified == then
 }
 
+test "a file from a private folder is never open to others at the top of the destination" {
+  Fs.files["s/private/disk"] = [1]
+  file_details.chmod("s/private/disk", 0o666)
+  file_details.chmod("s/private", 0o700)
+  io.make_folders("d")
+
+  // The snapshot is what another user would find, just before one of the copy's changes.
+  changes = each(0..20)
+  expect copy_tree(() => { Fs.snapshot_at = changes }).failures.is_empty()
+  expect metadata("d/private/disk").mode == 0o666 and metadata("d/private").mode == 0o700
+  if not Fs.has_snapshot() { return }
+
+  with Fs, Disk, FileInfo, FileControl = Fs.at_snapshot() {
+    for name in io.list_names("d") { expect (metadata("d/{name}").mode & 0o077) == 0 }
+  }
+}
+
 test "a folder that was there keeps its own permissions" {
   Fs.files["s/sub/disk"] = [1]
   io.make_private_folders("d/sub")
