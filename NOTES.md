@@ -63,5 +63,7 @@ What's copied
 - Permissions, ACLs, modification times and, where allowed, owners are kept. If permissions or times
   can't be, there's a warning, which doesn't change the exit code. A file's set-ID bits and other
   extended attributes aren't kept, and a folder's owner always has full rights to it.
-- A subfolder that DEST already had keeps its permissions unless `--replace` is given. DEST itself
-  only gets the source's if this run made it.
+- A file gets those just after it gets its name, and a folder at the end. So a crash may leave a whole
+  file that only the user who ran the copy can read, until the copy is run again.
+- A subfolder that DEST already had keeps its permissions, until the end if `--replace` is given. DEST
+  itself only gets the source's if this run made it.

@@ -86,6 +86,7 @@ What's changed
 - A rename that can replace a file is only used with `--replace`, and for a name that the plan found
   taken. No file but the draft is ever created, removed or renamed, and the only folder that's removed
   is an empty one.
+- A file's draft is made for its owner alone, and only gets the source's permissions after its name.
 
 ## What's checked at run time
 - The source's size, times and identity are compared before and after each file is read.

@@ -98,7 +98,6 @@ fn Copier.copy_file(self, step: Step, work: FileWork) -> Copied {
   draft = @to.new_draft()
   transfer.copy_contents(original, draft, work.layout)
   source.check_unchanged(original, step.original)
-  has_permissions = permissions.pass_on(original, draft, step.original)
   draft.sync()
   if work.policy is :fill and @to.has_holes(draft, work.layout.length) {
     fail problem.at(
@@ -108,9 +107,10 @@ fn Copier.copy_file(self, step: Step, work: FileWork) -> Copied {
     )
   }
 
-  metadata = file_details.metadata_of(draft)
   @to.publish(step.path, @replaces(step))
-  Copied { metadata, has_permissions }
+  has_permissions = permissions.pass_on(original, draft, step.original)
+  draft.sync()
+  Copied { metadata: file_details.metadata_of(draft), has_permissions }
 }
 
 // Whether the step has been carried out. copy_file's claims say what that means for a file.
