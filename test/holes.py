@@ -105,6 +105,26 @@ def test_the_estimate_covers_random_files_under_every_policy():
             expect_same_bytes(f"{name}/disk", f"{name} {policy}/disk")
 
 
+def expect_estimate_covers_names(old_names, new_names, folder=""):
+    """Copies empty files into a folder of DEST that has some already."""
+    with tempfile.TemporaryDirectory(dir=".") as top:
+        s, d = f"{top}/s", f"{top}/d"
+        for side, names in [(s, new_names), (d, old_names)]:
+            os.makedirs(f"{side}/{folder}")
+            for name in names:
+                open(f"{side}/{folder}/{name}", "w").close()
+        run("--dry-run", s, d)  # The probe's own name is there before the room is measured.
+        before = occupied(f"{d}/{folder}")
+        needed = int(run("--bytes", s, d).stdout.splitlines()[1].split()[1])
+        taken = occupied(f"{d}/{folder}") - before
+        assert taken <= needed, (len(old_names), len(new_names), folder, taken, needed)
+
+
+def test_the_estimate_covers_a_folder_that_has_to_grow():
+    """These 15 names fill a block of ext4's, and one more takes an index and two blocks."""
+    expect_estimate_covers_names([f"{i:0255}" for i in range(15)], ["x" * 255])
+
+
 def test_filled_and_marked_files_have_no_holes():
     length = 20 * MIB + 3
     for name in ["plain", "marked", "full/a", "full/b/c"]:
