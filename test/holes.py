@@ -125,6 +125,15 @@ def test_the_estimate_covers_a_folder_that_has_to_grow():
     expect_estimate_covers_names([f"{i:0255}" for i in range(15)], ["x" * 255])
 
 
+def test_the_estimate_covers_names_that_join_any_others():
+    rng = random.Random(3)
+    for _ in range(100):
+        length = rng.choice([16, 100, 255])
+        names = lambda count: [rng.randbytes(128).hex()[:length] for _ in range(count)]
+        old_count = rng.randrange(5) * (4 * KIB // (length + 8)) + rng.randrange(-2, 2)
+        expect_estimate_covers_names(names(old_count), names(rng.randrange(1, 9)), rng.choice(["", "sub"]))
+
+
 def test_filled_and_marked_files_have_no_holes():
     length = 20 * MIB + 3
     for name in ["plain", "marked", "full/a", "full/b/c"]:
