@@ -99,8 +99,8 @@ What's changed
   kept, the report and permissions.
 - That an ordinary tree gets a plan with no problems, and that its copy succeeds. Random real trees
   are compared with a model, which also checks that the source is untouched.
-- The allowance for the file system's records is a guess, tried on ext4 with scattered data and
-  preallocated space. Badly fragmented free space, or a folder of DEST that has to grow, may take more.
+- The allowance for the file system's records is a guess, tried on ext4 with scattered data,
+  preallocated space and full folders. Badly fragmented free space may take more.
   So may replacing a file whose room is held by a snapshot or an open program. The files that don't
   fit then fail, with exit code 1.
 - Kills, power cuts, failing disks and two runs at once, mostly in simulation. That includes that the

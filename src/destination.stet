@@ -82,6 +82,12 @@ pub fn Destination.names(self, folder: Str) -> Set<Text> {
   if @folder.stat(folder) is none { Set() } else { Set.of(@folder.list_names(folder)) }
 }
 
+// The space that a folder's own list of names takes.
+pub fn Destination.occupied(self, folder: Str) -> i128 {
+  found = file_details.metadata_in(@folder, folder) else fail @folder.error(folder, :missing)
+  source.occupied(found)
+}
+
 pub spec fn Destination.lacks_policy_file(self, folder: [u8]) -> Bool {
   any file_details.metadata_in(top, path) returned none {
     top.name == @folder.name and path == joined(folder, policy.file_name)

@@ -14,7 +14,7 @@ import ./policy { FolderRules, Policy }
 import ./probe
 import ./problem
 import ./source { Source, joined, path_below }
-import ./space { Change, Geometry, Need }
+import ./space { Change, Geometry, Growth, Need }
 import ./zeros
 
 pub type Work = folder | file(FileWork) | link(target: List<u8>)
@@ -46,6 +46,7 @@ pub data Plan {
   steps: List<Step> = [],     // A folder comes before what it holds.
   skipped: List<Text> = [],   // the paths of pipes, sockets and devices
   problems: List<Text> = [],  // Any of these stops the copy from starting.
+  growth: Growth = 0,         // the room for the destination's own folders to take more names
 }
 
 // What the step frees. A file that has another name keeps its room.
@@ -111,7 +112,7 @@ pub fn Plan.need(self) -> Need {
   }
 
   Need {
-    bytes: space.peak(@steps.map(step => step.bytes(@disk))),
+    bytes: @growth + space.peak(@steps.map(step => step.bytes(@disk))),
     inodes: space.peak(@steps.map(step => step.inodes())),
   }
 }
@@ -304,6 +305,10 @@ fn Planner.add_contents(edit self, folder: Str, inherited: Policy) {
 
   names = @source.names(folder)
   taken = @destination.names(folder)
+  if not taken.is_empty() and not names.all(name => taken.has(name)) {
+    @plan.growth += space.folder_growth(@destination.occupied(folder), @plan.disk)
+  }
+
   rules = @rules(folder, names, inherited)
   for index, name in names {
     invariant if @plan.problems.is_empty() {

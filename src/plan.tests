@@ -14,6 +14,9 @@ fn planned(keeps_holes: Bool = true, may_replace: Bool = false) -> Plan {
   )
 }
 
+// What one of the fake disk's folders may grow by, when it has a name and gets another.
+const growth = 4096 + 2 * 4
+
 fn Plan.file(self, path: Str) -> FileWork {
   :file(work) = (@steps.first_where(step => step.path == path) else panic("no such step")).work
     else panic("not a file")
@@ -54,7 +57,7 @@ test "a destination without holes needs full lengths when it has some of the nam
 
   // The last step's old file is still there while its replacement is written.
   Fs.files["d/sub/b"] = List.filled(512, u8(1))
-  expect planned(keeps_holes: false, may_replace: true).need().bytes == 516 + 2 * 1512
+  expect planned(keeps_holes: false, may_replace: true).need().bytes == growth + 516 + 2 * 1512
   Fs.files["d/sub/a"] = List.filled(512, u8(1))
   expect planned(keeps_holes: false, may_replace: true).need().bytes == 516 + 2 * 1512 - 512
 }
@@ -182,9 +185,9 @@ test "digging lowers the estimate, but not for a marked file or a disk without h
 
 test "an old file's room is counted on, unless another name keeps it" {
   for path in ["s/a", "s/b", "d/a"] { Fs.files[path] = List.filled(512, u8(1)) }
-  expect planned(may_replace: true).need() == Need { bytes: 1536, inodes: 1 }
+  expect planned(may_replace: true).need() == Need { bytes: growth + 1536, inodes: 1 }
   file_details.make_hard_link("d/a", "kept")
-  expect planned(may_replace: true).need() == Need { bytes: 2048, inodes: 2 }
+  expect planned(may_replace: true).need() == Need { bytes: growth + 2048, inodes: 2 }
 }
 
 test "the draft's name can't be copied to" {

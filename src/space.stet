@@ -100,6 +100,12 @@ pub fn file_bytes(layout: Layout, disk: Geometry) -> i128 {
 
 pub fn folder_or_link_bytes(disk: Geometry) -> i128 { disk.block_size + bytes_per_name }
 
+pub type Growth = i128 where it >= 0
+
+// A folder that has names already may be full. Then one more name can split any of its blocks, or
+// make it start an index.
+pub fn folder_growth(occupied: i128, disk: Geometry) -> Growth { occupied + 2 * disk.block_size }
+
 // What a step takes while it's made, and what it frees afterward by replacing something.
 pub data Change { takes: i128, frees: i128 }
 
