@@ -49,6 +49,19 @@ test "a copy that won't fit isn't started, and one that just fits is made" with 
   })
 }
 
+// A snapshot, a clone or an open program keeps a replaced file's room, and nothing here shows it.
+test "a copy that counts on the room of the files that it replaces says so" with scenarios {
+  with_tool(() => {
+    for path in ["d/a", "d/sub/b"] { write_file(path, "x".repeat(8192)) }
+    main_host().edit_disk(disk => disk.free_bytes = 13_831)
+    expect run_command("-n --replace s d").stdout
+      .contains("free: it fits only if the files that it replaces give their room back\n")
+
+    main_host().edit_disk(disk => disk.free_bytes = 13_832)
+    expect run_command("-n --replace s d").stdout.contains("free: it fits\n")
+  })
+}
+
 test "a disk that's too full to probe has no room either" with scenarios {
   with_tool(() => {
     main_host().edit_disk(disk => disk.free_bytes = 0)
