@@ -62,6 +62,22 @@ test "a copy that counts on the room of the files that it replaces says so" with
   })
 }
 
+type Sectors = Int where 0 <= it <= 40
+
+test "a plain \"it fits\" holds even if no room is given back" (
+  old_a: Sectors,
+  old_b: Sectors,
+  free: Sectors,
+) with scenarios {
+  with_tool(() => {
+    write_file("d/a", "x".repeat(old_a * 512))
+    write_file("d/sub/b", "x".repeat(old_b * 512))
+    main_host().edit_disk(disk => disk.free_bytes = free * 512)
+    is_promised = run_command("-n --replace s d").stdout.contains("free: it fits\n")
+    expect is_promised == (run_command("s empty").exit_code == 0)
+  })
+}
+
 test "a disk that's too full to probe has no room either" with scenarios {
   with_tool(() => {
     main_host().edit_disk(disk => disk.free_bytes = 0)
