@@ -10,6 +10,10 @@
   run is refused if SOURCE's `.holecopy` would replace DEST's and so unmark a name that's being
   copied. To unmark a file, take the line out on both sides. The alternative is to let SOURCE's file
   win, and then a mark that only DEST has is gone by the next run.
+- **May the estimate count on the room of the files that it replaces?** Here it does, and the forecast
+  says so if the copy depends on it. Where a snapshot or an open program keeps that room, rule 4 is
+  broken: the copy starts, and some files fail and keep their old contents. The alternative is to
+  refuse, and then `--replace` needs room for a whole second copy.
 - **How long is a "long" run of zeros?** Here it's 64 KiB, unless the policy gives a length.
 
 ## Rules that must always hold

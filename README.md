@@ -101,8 +101,9 @@ What's changed
   are compared with a model, which also checks that the source is untouched.
 - The allowance for the file system's records is a guess, tried on ext4 with scattered data,
   preallocated space and full folders. Badly fragmented free space may take more.
-  So may replacing a file whose room is held by a snapshot or an open program. The files that don't
-  fit then fail, with exit code 1.
+  The files that don't fit then fail, with exit code 1.
+- That the forecast says so when a copy fits only if the files that it replaces give their room back.
+  One that a snapshot, a clone or an open program holds doesn't, and the program can't see that.
 - Kills, power cuts, failing disks and two runs at once, mostly in simulation. That includes that the
   new names are on the disk by the time that the program exits with 0.
 - The real file systems tried are ext4 and tmpfs. A destination that has no holes, or that ignores

@@ -75,7 +75,8 @@ fn copy_if_it_fits(
 
   units: Units = if options.bytes { :exact } else { :rounded }
   need = planned.need()
-  Console.print("{report.forecast(planned.disk, need, free, units)}\n")
+  forecast = report.forecast(planned.disk, need, planned.need_if_none_freed(), free, units)
+  Console.print("{forecast}\n")
   if space.judge(need, free) is not :fits {
     Console.print(report.estimates(planned, units))
     warn("the copy won't fit, so nothing was copied")

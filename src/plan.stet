@@ -117,6 +117,14 @@ pub fn Plan.need(self) -> Need {
   }
 }
 
+// The same, if the files that are replaced keep their room. A snapshot, a clone or a program that
+// has one open does that, and the plan can't see it.
+pub fn Plan.need_if_none_freed(self) -> Need {
+  claim result.bytes >= @steps.sum(step => step.least_taken(@disk))
+
+  Need { bytes: @growth + @steps.sum(step => step.bytes(@disk).takes), inodes: @steps.size }
+}
+
 type Planner {
   source: read Source,
   destination: read Destination,

@@ -25,7 +25,8 @@ fn Units.show(self, bytes: i128) -> Text {
   }
 }
 
-pub fn forecast(disk: Geometry, need: Need, free: Free, units: Units) -> Text {
+// `most` is the need if no replaced file gives its room back.
+pub fn forecast(disk: Geometry, need: Need, most: Need, free: Free, units: Units) -> Text {
   holes = if disk.keeps_holes {
     "keeps holes"
   } else {
@@ -34,6 +35,8 @@ pub fn forecast(disk: Geometry, need: Need, free: Free, units: Units) -> Text {
 
   free_bytes = if free.bytes is some(bytes) { units.show(bytes) } else { "unknown" }
   verdict = match space.judge(need, free) {
+    :fits if space.judge(most, free) is not :fits =>
+      "it fits only if the files that it replaces give their room back"
     :fits => if free.bytes is none { "it may fit" } else { "it fits" }
     :too_few_bytes(bytes) => "it won't fit, by {units.show(need.bytes - bytes)}"
     :too_few_inodes(inodes) => "it won't fit, as it needs {need.inodes} inodes, with {inodes} free"

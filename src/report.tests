@@ -1,14 +1,14 @@
 test "the forecast says what's short" {
   disk = Geometry { block_size: 4096, keeps_holes: true }
   need = Need { bytes: 3 << 30, inodes: 5 }
-  expect forecast(disk, need, Free { bytes: 1 << 30, inodes: none }, :rounded) == """
+  expect forecast(disk, need, need, Free { bytes: 1 << 30, inodes: none }, :rounded) == """
     Destination: block size 4.0 KiB, keeps holes
     Room: 3.0 GiB needed, 1.0 GiB free: it won't fit, by 2.0 GiB
     """
-  expect forecast(disk, need, Free { bytes: 4 << 30, inodes: 4 }, :exact).ends_with(
+  expect forecast(disk, need, need, Free { bytes: 4 << 30, inodes: 4 }, :exact).ends_with(
     "3221225472 needed, 4294967296 free: it won't fit, as it needs 5 inodes, with 4 free"
   )
-  expect forecast(disk, need, Free { bytes: none, inodes: none }, :exact)
+  expect forecast(disk, need, need, Free { bytes: none, inodes: none }, :exact)
     .ends_with("unknown free: it may fit")
 }
 
