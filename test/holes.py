@@ -205,6 +205,14 @@ def test_a_file_in_memory_may_be_too_long_for_the_disk():
             assert "d/disk: it's too large" in run(f"{memory}/s", "d", code=2).stderr
 
 
+def test_a_disk_image_under_the_name_of_a_policy_file_is_refused():
+    for side in ["s", "d"]:
+        write(f"{side}-case/s/disk", "bytes")
+        make(f"{side}-case/{side}/.holecopy", TIB)
+        refusal = run(f"{side}-case/s", f"{side}-case/d", code=2).stderr
+        assert f"{side}/.holecopy: it's too large" in refusal
+
+
 def test_a_copy_that_cannot_fit_is_refused():
     disk = os.statvfs(".")
     for name in range(disk.f_blocks * disk.f_frsize // TIB + 1):
