@@ -46,6 +46,7 @@ Policies
 - A `.holecopy` in a folder of DEST that's copied into only gives marks. It stops the copy if it can't
   be read or understood, or if a link would replace a file that it marks. A mark there that names no
   file is ignored, and one on a name that SOURCE lacks goes when that `.holecopy` is replaced.
+- A `.holecopy` has to be a plain file of at most 64 MiB.
 - Spaces around a marked name are dropped, so a name that starts or ends with one can't be marked.
 - A run of zeros includes any holes in it. Only the whole blocks inside it can become a hole.
 - Where the source's file system can't show preallocated space, as on tmpfs, `keep` only keeps it for

@@ -7,6 +7,10 @@ import ./zeros { RunLength }
 
 pub const file_name = ".holecopy"
 
+// This holds millions of marks. Without a limit, a sparse file of that name would use up the
+// memory.
+const max_file_bytes = 64 << 20
+
 const default_min_run = 64 << 10
 
 pub type Policy = keep | dig(min_run: RunLength) | fill
@@ -120,7 +124,7 @@ pub spec fn has_marks_of(marked: Set<Text>, top: io.Folder, path: [u8]) -> Bool 
 pub fn load(top: io.Folder, path: Str, inherited: Policy) -> FolderRules {
   claim if succeeds { has_marks_of(result.marked, top, path) }
 
-  text = system.decode_file_name(top.read(path))
+  text = system.decode_file_name(top.read(path, max_file_bytes))
   parse(text, inherited) catch bad {
     fail problem.at(top, path, "line {bad.number}: {bad.mistake.message}")
   }
