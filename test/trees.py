@@ -1,6 +1,7 @@
 #!/usr/bin/env -S python3 -B
 """Checks real trees that have more in them than plain files."""
 import os
+import resource
 from common import *
 
 
@@ -56,6 +57,25 @@ def test_a_path_may_be_longer_than_the_kernel_takes():
     run("s", "d")
     copy = os.open("disk", os.O_RDONLY, dir_fd=descend("d", lambda folder: None))
     assert os.pread(copy, 9, MIB - 1) == b"\0x"
+
+
+def seconds_to_plan(*arguments):
+    """The time that the program itself computes for, which other work on the machine hardly changes."""
+    before = resource.getrusage(resource.RUSAGE_CHILDREN).ru_utime
+    run("--dry-run", *arguments)
+    return resource.getrusage(resource.RUSAGE_CHILDREN).ru_utime - before
+
+
+def test_marking_every_file_costs_little():
+    names = [f"disk-{number:06}.img" for number in range(60_000)]
+    os.mkdir("s")
+    for name in names:
+        open(f"s/{name}", "w").close()
+    unmarked = seconds_to_plan("s", "d")
+    for side in ["s", "d"]:
+        write(f"{side}/.holecopy", "".join(f"allocated {name}\n" for name in names))
+    marked = seconds_to_plan("--replace", "s", "d")
+    assert marked < 3 * unmarked + 0.5, (marked, unmarked)
 
 
 run_tests(globals())
