@@ -47,8 +47,9 @@ pub fn Source.rules(self, folder: Str, names: [Text], inherited: Policy) -> Fold
   rules = policy.load(@folder, path, inherited)
 
   // After a typo or a rename, the file that was meant would quietly gain holes.
+  listed = Set.of(names)
   for name in rules.marked {
-    is_file = names.has(name) and @folder.stat(path_below(folder, name))?.kind == :file
+    is_file = listed.has(name) and @folder.stat(path_below(folder, name))?.kind == :file
     if not is_file {
       fail problem.at(@folder, path, "{name} is marked, but isn't a file in this folder")
     }
