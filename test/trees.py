@@ -59,6 +59,20 @@ def test_a_path_may_be_longer_than_the_kernel_takes():
     assert os.pread(copy, 9, MIB - 1) == b"\0x"
 
 
+def test_a_limit_on_the_size_of_files_is_found_beforehand():
+    write("s/a", "bytes")
+    make("s/b", MIB + 1)
+    limits = resource.getrlimit(resource.RLIMIT_FSIZE)
+    try:
+        resource.setrlimit(resource.RLIMIT_FSIZE, (MIB, limits[1]))
+        assert "d/b: it's too large" in run("s", "d", code=2).stderr
+        assert not os.path.exists("d")
+        resource.setrlimit(resource.RLIMIT_FSIZE, (MIB + 1, limits[1]))
+        run("s", "d")
+    finally:
+        resource.setrlimit(resource.RLIMIT_FSIZE, limits)
+
+
 def seconds_to_plan(*arguments):
     """The time that the program itself computes for, which other work on the machine hardly changes."""
     before = resource.getrusage(resource.RUSAGE_CHILDREN).ru_utime
