@@ -27,7 +27,8 @@
 ## Other rules that a user would notice
 Planning
 - Any problem that the plan finds stops the whole copy: an unreadable file, a name that's taken, a
-  bad policy line, a mark that names no file, or a file that's too long for the destination.
+  bad policy line, a mark that names no file, or a file that's too long for the destination or
+  for `ulimit -f`.
 - A failure during the copy only loses that one file. The rest go on.
 - The destination is probed with a small temporary file, so even a dry run has to be able to write
   there. A missing DEST is made for that, and removed again if the copy doesn't start. Its parent has

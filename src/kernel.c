@@ -5,6 +5,7 @@
 #include <linux/fs.h>
 #include <string.h>
 #include <sys/ioctl.h>
+#include <sys/resource.h>
 #include <sys/stat.h>
 #include <unistd.h>
 #include "stet.h"
@@ -108,8 +109,12 @@ static StetOutcome kernel_map(Target target, StetOutcome ok(FileMap result)) {
 }
 
 // A seek is refused past the file system's largest file. Growing a file would show that too, but a
-// disk without holes would write the whole length.
+// disk without holes would write the whole length. A seek ignores the process's own limit.
 static StetOutcome kernel_allows_length(Target target, StetOutcome ok(bool result)) {
+  struct rlimit limit;
+  if (getrlimit(RLIMIT_FSIZE, &limit) < 0) return stet_fail("%s", strerror(errno));
+  if ((rlim_t)target.length > limit.rlim_cur) return ok(false);
+
   int file = open_target(target);
   if (file < 0) return stet_fail("%s", strerror(errno));
 

@@ -38,7 +38,7 @@ pub fn map(top: io.Folder, real_top: Str, path: Str, file: Metadata, length: Off
   }
 }
 
-// Whether its file system would let that file grow to `length`.
+// Whether its file system and `ulimit -f` would let that file grow to `length`.
 pub fn allows_length(
   top: io.Folder,
   real_top: Str,
