@@ -147,6 +147,17 @@ test "a mark that only the destination has isn't erased" with scenarios {
   })
 }
 
+test "a file that only the destination has keeps its mark" with scenarios {
+  with_tool(() => {
+    write_file("s/.holecopy", "dig")
+    write_file("d/db", "\0\0")
+    write_file("d/.holecopy", "allocated db")
+    expect run_command("--replace s d")
+      == refused("d/.holecopy: db would lose its mark. Unmark it here, or move it away")
+    expect read_file("d/.holecopy") == "allocated db"
+  })
+}
+
 test "a file that fails is reported by the exit code, and the others are copied" with scenarios {
   with_tool(() => {
     write_file("s/.holecopy", "allocated a")
