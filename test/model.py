@@ -64,6 +64,10 @@ def policy_of(path, source, destination, default):
         folder = os.path.dirname(folder)
 
 
+def marked_paths(tree):
+    return {path for path in tree if f"allocated {os.path.basename(path)}" in lines_in(tree, os.path.dirname(path))}
+
+
 def marks_at_risk(source, destination):
     """The source's paths that only DEST marks, in a policy file that the copy would replace."""
     for path in source:
@@ -116,6 +120,7 @@ def check_outcome(seed, report, source, before, default):
     assert after.keys() == source.keys() | before.keys(), seed
     assert all(after[path] == before[path] for path in before.keys() - source.keys()), seed
     assert all(after[path][0] == source[path][0] for path in source), seed
+    assert marked_paths(after) >= marked_paths(source) | marked_paths(before), seed
 
     files = {path: contents for path, (contents, _) in source.items() if type(contents) is bytes}
     assert f"(total of {len(files)} file" in report, seed
