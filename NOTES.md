@@ -7,9 +7,9 @@
 - **Where do per-folder policies live?** Here they're in the source tree, in files named `.holecopy`,
   so that a forgotten option can't lose a mark, and a copy carries its marks with it.
 - **Does a mark in DEST count?** Here it does, or `--replace` could put holes in a marked file. And a
-  run is refused if SOURCE's `.holecopy` would replace DEST's and so unmark a name that's being
-  copied. To unmark a file, take the line out on both sides. The alternative is to let SOURCE's file
-  win, and then a mark that only DEST has is gone by the next run.
+  run is refused if SOURCE's `.holecopy` would replace DEST's and so unmark a name that either
+  side has. To unmark a file, take the line out on both sides, even if it's gone from SOURCE. The
+  alternative is to let SOURCE's file win, and then a mark that only DEST has is gone by the next run.
 - **May the estimate count on the room of the files that it replaces?** Here it does, and the forecast
   says so if the copy depends on it. Where a snapshot or an open program keeps that room, rule 4 is
   broken: the copy starts, and some files fail and keep their old contents. The alternative is to
@@ -46,7 +46,7 @@ Policies
 - Only `.holecopy` files at or below SOURCE give policies. They're copied like any other file.
 - A `.holecopy` in a folder of DEST that's copied into only gives marks. It stops the copy if it can't
   be read or understood, or if a link would replace a file that it marks. A mark there that names no
-  file is ignored, and one on a name that SOURCE lacks goes when that `.holecopy` is replaced.
+  file on either side is ignored, and goes when that `.holecopy` is replaced.
 - A `.holecopy` has to be a plain file of at most 64 MiB.
 - Spaces around a marked name are dropped, so a name that starts or ends with one can't be marked.
 - A run of zeros includes any holes in it. Only the whole blocks inside it can become a hole.

@@ -227,19 +227,38 @@ fn Planner.find_existing(self, path: Str, original: Metadata) -> Metadata? {
 
 // The source's policy file will replace the destination's, and the next run would know nothing of a
 // mark that only the old one had.
-fn Planner.check_marks_last(self, folder: Str, names: [Text], own: Set<Text>, theirs: Set<Text>) {
+fn Planner.check_marks_last(
+  self,
+  folder: Str,
+  names: [Text],
+  taken: Set<Text>,
+  dropped: Set<Text>,
+) {
   if not names.has(policy.file_name) { return }
 
-  lost = names.first_where(name => theirs.has(name) and not own.has(name)) else return
+  copied = Set.of(names)
+  lost = dropped.keys().first_where(name => copied.has(name) or taken.has(name)) else return
+  advice = if copied.has(lost) {
+    "Mark it in the source too, or unmark it here"
+  } else {
+    "Unmark it here, or move it away"
+  }
+
   fail problem.at(
     @destination.folder,
     path_below(folder, policy.file_name),
-    "{lost} would lose its mark. Mark it in the source too, or unmark it here",
+    "{lost} would lose its mark. {advice}",
   )
 }
 
 // A mark on either side counts.
-fn Planner.rules(self, folder: Str, names: [Text], inherited: Policy) -> FolderRules {
+fn Planner.rules(
+  self,
+  folder: Str,
+  names: [Text],
+  taken: Set<Text>,
+  inherited: Policy,
+) -> FolderRules {
   claim if succeeds and names.has(policy.file_name) {
     policy.has_marks_of(result.marked, @source.folder, joined(folder, policy.file_name))
   }
@@ -251,7 +270,7 @@ fn Planner.rules(self, folder: Str, names: [Text], inherited: Policy) -> FolderR
 
   own = @source.rules(folder, names, inherited)
   theirs = @destination.marks(folder)
-  @check_marks_last(folder, names, own.marked, theirs)
+  @check_marks_last(folder, names, taken, theirs.difference(own.marked))
   FolderRules { policy: own.policy, marked: own.marked.union(theirs) }
 }
 
@@ -317,7 +336,7 @@ fn Planner.add_contents(edit self, folder: Str, inherited: Policy) {
     @plan.growth += space.folder_growth(@destination.occupied(folder), @plan.disk)
   }
 
-  rules = @rules(folder, names, inherited)
+  rules = @rules(folder, names, taken, inherited)
   for index, name in names {
     invariant if @plan.problems.is_empty() {
       @plan.enters_folders(@source, @destination, old @plan.steps.size)

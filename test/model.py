@@ -69,8 +69,8 @@ def marked_paths(tree):
 
 
 def marks_at_risk(source, destination):
-    """The source's paths that only DEST marks, in a policy file that the copy would replace."""
-    for path in source:
+    """The paths that only DEST marks, in a policy file that the copy would replace."""
+    for path in sorted(source.keys() | destination.keys()):
         folder, name = os.path.split(path)
         if os.path.join(folder, ".holecopy") in source:
             if f"allocated {name}" in set(lines_in(destination, folder)) - set(lines_in(source, folder)):
@@ -97,9 +97,12 @@ def check_copy(seed):
 
     for folder, name in marks_at_risk(source, before):
         assert "would lose its mark" in run("--replace", s, d, code=2).stderr, seed
-        with open(os.path.join(s, folder, ".holecopy"), "a") as file:
-            file.write(f"\nallocated {name}")
-    source = snapshot(s)
+        if os.path.join(folder, name) in source:
+            with open(os.path.join(s, folder, ".holecopy"), "a") as file:
+                file.write(f"\nallocated {name}")
+        else:
+            os.remove(os.path.join(d, folder, name))
+    source, before = snapshot(s), snapshot(d)
 
     # A name that's taken stops the whole copy, and a dry run changes nothing.
     if any(path in before and contents is not None for path, (contents, _) in source.items()):
