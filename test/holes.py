@@ -1,8 +1,10 @@
 #!/usr/bin/env -S python3 -B
 """Checks the holes in real copies, by asking the kernel."""
+import errno
 import filecmp
 import os
 import random
+import struct
 import tempfile
 from common import *
 
@@ -132,6 +134,33 @@ def test_the_estimate_covers_names_that_join_any_others():
         names = lambda count: [rng.randbytes(128).hex()[:length] for _ in range(count)]
         old_count = rng.randrange(5) * (4 * KIB // (length + 8)) + rng.randrange(-2, 2)
         expect_estimate_covers_names(names(old_count), names(rng.randrange(1, 9)), rng.choice(["", "sub"]))
+
+
+def share(path, users):
+    """Gives the file or folder an ACL that lets these users read it."""
+    owner, user, group, mask, others = 1, 2, 4, 16, 32
+    entries = [(owner, 7, -1), *((user, 5, id) for id in users), (group, 0, -1), (mask, 5, -1), (others, 0, -1)]
+    acl = struct.pack("<I", 2) + b"".join(struct.pack("<HHi", *entry) for entry in entries)
+    try:
+        os.setxattr(path, "system.posix_acl_access", acl)
+    except OSError as error:
+        assert error.errno == errno.EOPNOTSUPP  # Then the tree is tested without ACLs.
+
+
+def expect_estimate_covers_tree(s, d):
+    os.mkdir(d + " empty")
+    needed = int(run("--bytes", s, d).stdout.splitlines()[1].split()[1])
+    below = [f"{folder}/{name}" for folder, folders, files in os.walk(d) for name in folders + files]
+    taken = sum(map(occupied, [d, *below])) - occupied(d + " empty")
+    assert taken <= needed, (s, taken, needed)
+
+
+def test_the_estimate_covers_files_that_are_shared_with_many_users():
+    """An ACL this long doesn't fit in ext4's inode, and takes a block."""
+    for number in range(100):
+        make(f"s/{number}", GIB)
+        share(f"s/{number}", range(1000 + number, 1012 + number))
+    expect_estimate_covers_tree("s", "d")
 
 
 def test_filled_and_marked_files_have_no_holes():
