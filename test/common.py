@@ -31,7 +31,7 @@ def write(path, text):
 
 
 def occupied(path):
-    return os.stat(path).st_blocks * 512
+    return os.lstat(path).st_blocks * 512
 
 
 def data_ranges(path):

@@ -163,6 +163,21 @@ def test_the_estimate_covers_files_that_are_shared_with_many_users():
     expect_estimate_covers_tree("s", "d")
 
 
+def test_the_estimate_covers_all_that_comes_with_a_name():
+    rng = random.Random(4)
+    for seed in range(60):
+        paths = [f"s{seed}"]
+        os.mkdir(paths[0])
+        for number in range(rng.randrange(4)):
+            paths.append(f"{rng.choice(list(filter(os.path.isdir, paths)))}/{number}")
+            rng.choice([os.mkdir, lambda path: make(path, MIB), lambda path: write(path, "x")])(paths[-1])
+        for path in rng.sample(paths, rng.randrange(len(paths) + 1)):
+            share(path, sorted(rng.sample(range(1000, 2000), rng.choice([1, 12, 400]))))
+            if rng.random() < 0.3:
+                os.symlink("x" * rng.choice([1, 4000]), f"s{seed}/link to {os.path.basename(path)}")
+        expect_estimate_covers_tree(f"s{seed}", f"d{seed}")
+
+
 def test_filled_and_marked_files_have_no_holes():
     length = 20 * MIB + 3
     for name in ["plain", "marked", "full/a", "full/b/c"]:
