@@ -36,7 +36,7 @@ Planning
 - The estimate adds 512 bytes for each name, a block for each folder or link, 64 bytes for each extent
   of a file that has several, and 1/1024 of the data. Data and preallocated space are separate
   extents, and in a file where they meet, each extent adds 256 bytes. A folder of DEST that has names
-  and gets more adds its own size and two blocks.
+  and gets more adds its own size and two blocks. An ACL adds its size, in whole blocks.
 - Room that's reserved for root isn't counted as free. Quotas and compression aren't foreseen. A disk
   that doesn't report its free room is assumed to have enough.
 - The estimate for `dig` comes from reading the file's data, so what it keeps is read twice.

@@ -100,7 +100,7 @@ What's changed
 - That an ordinary tree gets a plan with no problems, and that its copy succeeds. Random real trees
   are compared with a model, which also checks that the source is untouched.
 - The allowance for the file system's records is a guess, tried on ext4 with scattered data,
-  preallocated space and full folders. Badly fragmented free space may take more.
+  preallocated space, full folders and ACLs. Badly fragmented free space may take more.
   The files that don't fit then fail, with exit code 1.
 - That the forecast says so when a copy fits only if the files that it replaces give their room back.
   One that a snapshot, a clone or an open program holds doesn't, and the program can't see that.

@@ -1,10 +1,28 @@
 // Gives a copy the source's permissions, owner and modification time, as far as the user may.
 import file_details { Opened }
 import io
-import unix { Metadata }
+import unix { FileInfo, Metadata }
 
 // A folder's owner keeps these, so that a later run can replace what's in it.
 const owner_rights = 0o700
+
+const acl_attribute = "system.posix_acl_access"
+
+// The size of the ACL that a copy of the file or folder at `path` would get, or 0 if it has none.
+pub fn acl_size(top: io.Folder, path: Str, original: Metadata) -> Size {
+  found = match original.kind {
+    :file => FileInfo.get_attribute(top.open(path).handle, acl_attribute)
+    :folder if path.is_empty() => FileInfo.get_attribute(top.handle, acl_attribute)
+    :folder => FileInfo.get_attribute(top.subfolder(path).handle, acl_attribute)
+    else => return 0
+  }
+
+  match found {
+    :ok(acl) => acl.size
+    :failed(:missing | :unsupported) => 0
+    :failed(reason) => fail top.error(path, reason)
+  }
+}
 
 // Returns false if the user or the disk doesn't allow the change.
 fn is_allowed(change: fn() -> Bool fails io.Error) -> Bool {

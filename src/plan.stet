@@ -10,6 +10,7 @@ import ./destination { Destination }
 import ./extents { Offset }
 import ./kernel
 import ./layout { Layout }
+import ./permissions
 import ./policy { FolderRules, Policy }
 import ./probe
 import ./problem
@@ -29,6 +30,7 @@ pub type Step {
   pub readonly original: Metadata,
   pub readonly existing: Metadata?,
   pub readonly work: Work,
+  acl_size: Size,
 }
   // A copy is of the same kind as its original, and a file has the same length.
   claim match @work {
@@ -46,7 +48,7 @@ pub data Plan {
   steps: List<Step> = [],     // A folder comes before what it holds.
   skipped: List<Text> = [],   // the paths of pipes, sockets and devices
   problems: List<Text> = [],  // Any of these stops the copy from starting.
-  growth: Growth = 0,         // the room for the destination's own folders to take more names
+  growth: Growth = 0,         // the room for the destination's own folders: more names, or an ACL
 }
 
 // What the step frees. A file that has another name keeps its room.
@@ -65,7 +67,7 @@ fn Step.bytes(self, disk: Geometry) -> Change {
   }
 
   Change {
-    takes,
+    takes: takes + space.acl_bytes(@acl_size, disk),
     frees: if @released() is some(old_entry) { source.occupied(old_entry) } else { 0 },
   }
 }
@@ -312,7 +314,8 @@ fn Planner.add_entry(edit self, folder: Str, name: Str, rules: FolderRules, take
     else => :file(@file_work(path, original, rules.policy_for(name)))
   }
 
-  @plan.steps.push(Step { path, original, existing, work })
+  acl_size = permissions.acl_size(@source.folder, path, original)
+  @plan.steps.push(Step { path, original, existing, work, acl_size })
   if original.kind is :folder { @add_contents(path, rules.policy) }
 }
 
@@ -378,7 +381,12 @@ pub fn make(from: Source, to: Destination, disk: Geometry, request: Request) -> 
   }
 
   var planner = Planner { source: from, destination: to, plan: Plan { disk, request } }
-  _ = planner.find_existing("", file_details.metadata_of(from.folder))
+  top = file_details.metadata_of(from.folder)
+  _ = planner.find_existing("", top)
+  if to.is_new {
+    planner.plan.growth += space.acl_bytes(permissions.acl_size(from.folder, "", top), disk)
+  }
+
   planner.add_contents("", request.policy)
   take planner.plan
 }

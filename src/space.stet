@@ -100,6 +100,9 @@ pub fn file_bytes(layout: Layout, disk: Geometry) -> i128 {
 
 pub fn folder_or_link_bytes(disk: Geometry) -> i128 { disk.block_size + bytes_per_name }
 
+// An ACL that doesn't fit in its inode takes whole blocks.
+pub fn acl_bytes(size: Size, disk: Geometry) -> Int { size.round_up(disk.block_size) }
+
 pub type Growth = i128 where it >= 0
 
 // A folder that has names already may be full. Then one more name can split any of its blocks, or
