@@ -88,7 +88,10 @@ fn Copier.copy_file(self, step: Step, work: FileWork) -> Copied {
   claim if succeeds { @to.has_published(step.path) }
 
   // Nobody else has any right to the copy until it's behind the folders that guard it.
-  claim before io.Folder.create_new(_, _, _, mode, _) { mode == 0o600 }
+  claim before io.Folder.create_new(_, _, modeled_on, mode, _) {
+    modeled_on is none and mode == 0o600
+  }
+
   claim before permissions.pass_on(_, _, _) { @to.has_published(step.path) }
 
   // The plan's layout only describes the file as it was then.

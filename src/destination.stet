@@ -136,6 +136,10 @@ pub fn Destination.new_draft(self) -> io.File { @folder.create_new(draft_name, n
 
 // The target is kept exactly, wherever it leads. This program never follows it.
 pub fn Destination.new_draft_link(self, target: [u8]) {
+  claim if succeeds {
+    any FileControl.any_link_in(made, _, _) returned :done { made == target }
+  }
+
   if FileControl.any_link_in(target, @folder.handle, draft_name.bytes) is :failed(reason) {
     fail @folder.error(draft_name, reason)
   }

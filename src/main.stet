@@ -180,6 +180,7 @@ fn main() -> u8 {
   claim before io.Folder.rename(_, from, _, _, _) { from == destination.draft_name }
   claim before io.Folder.rename_new(_, from, _, _, _) { from == destination.draft_name }
   claim before io.Folder.create_new(_, path, _, _, _) { path == destination.draft_name }
+  claim before FileControl.any_link_in(_, _, name) { name == destination.draft_name.bytes }
   claim never uses Destination.publish except [copier.run]
   claim never uses files except [
     files.read,

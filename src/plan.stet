@@ -99,6 +99,21 @@ spec fn Step.given_back(self) -> Int {
   }
 }
 
+// The changes in room add up to no less than what the steps' contents leave.
+proof fn changes_cover(steps: [Step], changes: [Change], disk: Geometry, count: Int) {
+  require 0 <= count <= steps.size and changes.size == steps.size
+  require every at, step in steps {
+    changes[at].takes >= step.least_taken(disk) and changes[at].frees == step.given_back()
+  }
+
+  claim every at in 0..=count {
+    changes[..at].sum(change => change.takes - change.frees)
+      >= steps[..at].sum(done => done.least_taken(disk) - done.given_back())
+  }
+
+  if count > 0 { changes_cover(steps, changes, disk, count - 1) }
+}
+
 pub fn Plan.need(self) -> Need {
   // Whatever DEST has already, there's room for each file beside the one that it replaces, and
   // beside all that the earlier steps have left. Without holes, that's by their full lengths.
@@ -113,8 +128,10 @@ pub fn Plan.need(self) -> Need {
     result.bytes >= @steps.sum(step => step.length())
   }
 
+  changes = @steps.map(step => step.bytes(@disk))
+  proof changes_cover(@steps, changes, @disk, @steps.size)
   Need {
-    bytes: @growth + space.peak(@steps.map(step => step.bytes(@disk))),
+    bytes: @growth + space.peak(changes),
     inodes: space.peak(@steps.map(step => step.inodes())),
   }
 }

@@ -72,10 +72,17 @@ pub fn copy_contents(from: io.File, to: io.File, layout: Layout) {
     }
   }
 
+  // Setting space aside past the end would make the file longer.
+  claim before Disk.reserve(_, at, count) { at + count <= layout.length }
+
   claim never uses files except [files.read, io.File.resize, io.File.write_at, Disk.reserve]
 
   // No write would make a hole at the very end, so the length is set by itself.
   to.resize(layout.length)
+
+  prove every extent in layout.allocated.list {
+    layout.allocated.has(extent.end - 1) and extent.end <= layout.length
+  }
 
   needs_only_data = layout.allocated == layout.data or preallocate(to, layout.allocated.list)
   to_write = if needs_only_data { layout.data } else { layout.allocated }
