@@ -14,6 +14,10 @@
   says so if the copy depends on it. Where a snapshot or an open program keeps that room, rule 4 is
   broken: the copy starts, and some files fail and keep their old contents. The alternative is to
   refuse, and then `--replace` needs room for a whole second copy.
+- **Should the estimate allow for the worst that a disk's own records can take?** Here it doesn't, so
+  rule 4 can be broken on a nearly full disk. On ext2 or ext3, blocks of data that lie megabytes apart
+  take twice the estimate. On ext4 whose free space is all single blocks, a file takes 0.2% more. The
+  alternative is to add index blocks for every extent, which refuses many copies that would fit.
 - **How long is a "long" run of zeros?** Here it's 64 KiB, unless the policy gives a length.
 
 ## Rules that must always hold
@@ -67,9 +71,11 @@ What's copied
 - Symbolic links are copied as they are, with no owner or time, and never followed.
 - Pipes, sockets and devices are skipped with a warning, which doesn't change the exit code.
 - Each name of a hard-linked file becomes a file of its own, and is counted and marked separately.
+  If DEST has a link to it too, replacing that counts as a change, and the names after it fail.
 - Permissions, ACLs, modification times and, where allowed, owners are kept. If permissions or times
-  can't be, there's a warning, which doesn't change the exit code. A file's set-ID bits and other
-  extended attributes aren't kept, and a folder's owner always has full rights to it.
+  can't be, there's a warning, which doesn't change the exit code. A file's set-ID bits, a folder's
+  default ACL and other extended attributes aren't kept, and a folder's owner always has full rights
+  to it. A time that the disk can't hold becomes the nearest that it can, with no warning.
 - A file gets those just after it gets its name, and a folder at the end. So a crash may leave a whole
   file that only the user who ran the copy can read, until the copy is run again.
 - A subfolder that DEST already had keeps its permissions, until the end if `--replace` is given. DEST

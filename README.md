@@ -35,7 +35,8 @@ Stop a virtual machine before you copy its disk: a file that's seen to change is
 | `-b`, `--bytes` | Give sizes exactly |
 
 It exits with 0 if all is well, 1 if something failed during the copy, 2 if it refused to start, and
-3 if there's no room.
+3 if there's no room. If the report can't be written it exits with 101, and a closed pipe stops it
+with 141.
 
 ## Policies
 A file named `.holecopy` in a source folder may give one policy, which holds for that folder and
@@ -78,7 +79,8 @@ Room
 - The estimate has room for each file beside the one that it replaces, and beside what the earlier
   steps have left, less only what the files that they replaced occupied. If the destination can't keep
   holes, that's by full lengths, and otherwise by the destination's blocks that the contents touch.
-  Finding what DEST has already, and the allowance for the file system's own records, are only tested.
+  Finding what DEST has already, the count of inodes, and the allowance for the file system's own
+  records, are only tested.
 - The copy starts if, and only if, it isn't a dry run, the plan has no problems, and the estimate is
   within the free bytes and inodes that the probe found for DEST. The probe is only tested.
 
@@ -100,8 +102,8 @@ What's changed
 - That an ordinary tree gets a plan with no problems, and that its copy succeeds. Random real trees
   are compared with a model, which also checks that the source is untouched.
 - The allowance for the file system's records is a guess, tried on ext4 with scattered data,
-  preallocated space, full folders and ACLs. Badly fragmented free space may take more.
-  The files that don't fit then fail, with exit code 1.
+  preallocated space, full folders and ACLs. Badly fragmented free space takes more, and so does
+  scattered data on ext2 or ext3. The files that don't fit then fail, with exit code 1.
 - That the forecast says so when a copy fits only if the files that it replaces give their room back.
   One that a snapshot, a clone or an open program holds doesn't, and the program can't see that.
 - Kills, power cuts, failing disks and two runs at once, mostly in simulation. That includes that the
