@@ -1,38 +1,68 @@
 # Notes
 
 ## Open questions about the spec
-- **How is a file "marked as fully allocated"?** The spec doesn't say. Here it's a line
-  `allocated NAME` in the policy file of the file's own folder, and it beats any policy. A file that
-  merely has no holes isn't marked, or there would be nothing to turn into holes.
-- **Where do per-folder policies live?** Here they're in the source tree, in files named `.holecopy`,
-  so that a forgotten option can't lose a mark, and a copy carries its marks with it.
-- **Does a mark in DEST count?** Here it does, or `--replace` could put holes in a marked file. And a
-  run is refused if SOURCE's `.holecopy` would replace DEST's and so unmark a name that either
-  side has. To unmark a file, take the line out on both sides, even if it's gone from SOURCE. The
-  alternative is to let SOURCE's file win, and then a mark that only DEST has is gone by the next run.
-- **May the estimate count on the room of the files that it replaces?** Here it does, and the forecast
-  says so if the copy depends on it. Where a snapshot or an open program keeps that room, rule 4 is
-  broken: the copy starts, and some files fail and keep their old contents. The alternative is to
-  refuse, and then `--replace` needs room for a whole second copy.
-- **Should the estimate allow for the worst that a disk's own records can take?** Here it doesn't, so
-  rule 4 can be broken on a nearly full disk. On ext2 or ext3, blocks of data that lie megabytes apart
-  take twice the estimate. On ext4 whose free space is all single blocks, a file takes 0.2% more. The
-  alternative is to add index blocks for every extent, which refuses many copies that would fit.
-- **How long is a "long" run of zeros?** Here it's 64 KiB, unless the policy gives a length.
+- **Is a source file that vanishes during planning "seen to change"?** Here it is, as is one that
+  another file replaces, since a running machine does both. The alternative is to stop the run.
+- **Does `--refresh` refuse a current file that `--replace` couldn't copy?** Here it does, as the
+  refusals are to be the same: a source that can't be opened, or that's too long for `ulimit -f`,
+  stops the run. The alternative is to pass over it.
 
 ## Rules that must always hold
 1. My copy has exactly the source's length and bytes, including a hole at the very end.
 2. A file that I marked as fully allocated never gains holes.
 3. If the destination can't keep holes, the estimate uses full lengths.
-4. I'm told beforehand if the copy won't fit, and then nothing is copied.
+4. I'm told beforehand if the copy won't fit, and then nothing is copied. This has the two limits
+   under "Room" below.
 5. I never find half a copy under a real name, whatever stopped the run.
 6. My source is never changed, and nothing in the destination is replaced unless I ask.
+7. A file is passed over as current only if it is. So when a real run of `--refresh --by-content`
+   exits with 0, every copy has exactly its source's length and bytes.
+8. A marked file whose copy has holes is never called current.
+9. A current file's data is never written again.
 
 ## Other rules that a user would notice
+Marks
+- A file is "marked as fully allocated" by a line `allocated NAME` in the policy file of its own
+  folder, and that beats any policy. A file that merely has no holes isn't marked.
+- Policies live in the source tree, in files named `.holecopy`, so a copy carries its marks with it.
+- A mark in DEST counts. A run is refused if SOURCE's `.holecopy` would replace DEST's and so unmark a
+  name that either side has. To unmark a file, take the line out on both sides, even if it's gone
+  from SOURCE.
+- A "long" run of zeros is 64 KiB, unless the policy gives a length.
+
+Room
+- The estimate counts on the room of the files that it replaces, and the forecast says so if the copy
+  depends on it. Where a snapshot or an open program keeps that room, the copy starts, and some files
+  fail and keep their old contents.
+- The estimate doesn't allow for the worst that a disk's own records can take, so files can fail on a
+  nearly full disk. On ext2 or ext3, blocks of data that lie megabytes apart take twice the estimate.
+  On ext4 whose free space is all single blocks, a file takes 0.2% more.
+
+Refreshing
+- `--refresh` is `--replace`, but passes over what's current: a link with the same target, or a plain
+  file with the same length and time (with `--by-content`, bytes) that has no holes if it's marked or
+  filled. `--by-content` and `--brief` need it, and `--replace` can't go with it.
+- Preallocated space in a copy isn't a hole. Where the disk can't show it, as on tmpfs, it's taken for
+  one, and a marked or filled file is copied again.
+- A copy that can't be read when it has to be isn't current, and is replaced.
+- A current file gets the source's permissions, ACL, time and, where allowed, owner. If it has another
+  name, it's never altered: it's only current if it has the source's already, or all that a new copy
+  would get.
+- Both sides of a current file are looked at again when its turn comes. If the source has changed
+  since the plan, or the copy is no longer current, that file fails and its copy is left alone.
+- The estimate has nothing for what's current or for a folder that DEST has, but an ACL that differs.
+- The table's row of current files is there even if there are none. It doesn't count links, and has
+  the copies' real sizes in a dry run too.
+- A file that fails is in neither of `--brief`'s counts. One that has holes, and also another name
+  under which it would be altered, is `changed`.
+
 Planning
 - Any problem that the plan finds stops the whole copy: an unreadable file, a name that's taken, a
   bad policy line, a mark that names no file, or a file that's too long for the destination or
   for `ulimit -f`.
+- A source file that's seen to change during planning is busy, and doesn't stop the copy unless it's
+  a `.holecopy`. It's named on standard error, and left out of the estimate and the report. Its
+  earlier copy stays, and an exit code of 0 becomes 1, in a dry run too.
 - A failure during the copy only loses that one file. The rest go on.
 - The destination is probed with a small temporary file, so even a dry run has to be able to write
   there. A missing DEST is made for that, and removed again if the copy doesn't start. Its parent has
@@ -78,5 +108,5 @@ What's copied
   to it. A time that the disk can't hold becomes the nearest that it can, with no warning.
 - A file gets those just after it gets its name, and a folder at the end. So a crash may leave a whole
   file that only the user who ran the copy can read, until the copy is run again.
-- A subfolder that DEST already had keeps its permissions, until the end if `--replace` is given. DEST
-  itself only gets the source's if this run made it.
+- A subfolder that DEST already had keeps its permissions, until the end if `--replace` or
+  `--refresh` is given. DEST itself only gets the source's if this run made it.
