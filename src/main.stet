@@ -31,12 +31,13 @@ Options is cli.Cli {
   source as "SOURCE", destination as "DEST", dry_run as "-n --dry-run", bytes as "-b --bytes"
 }
 
-table Ending | exit_code: u8 {
-  copied     | 0
-  would_fit  | 0
-  incomplete | 1
-  refused    | 2
-  no_room    | 3
+table Ending          | exit_code: u8 {
+  copied              | 0
+  would_fit           | 0
+  incomplete          | 1
+  would_be_incomplete | 1
+  refused             | 2
+  no_room             | 3
 }
 
 fn warn(message: Str) { Log.line("holecopy: {system.unquoted_line(message)}") }
@@ -48,6 +49,7 @@ fn copy_if_it_fits(
   free: Free,
   options: Options,
 ) -> Ending {
+  claim if result.exit_code == 0 { planned.busy.is_empty() }
   claim if result is :copied {
     every step in planned.steps { copier.is_done(step, from, to) }
   }
@@ -70,6 +72,10 @@ fn copy_if_it_fits(
     warn("{from.folder.name_of(path)}: skipped, as it isn't a file, a folder or a link")
   }
 
+  for path in planned.busy {
+    warn("{from.folder.name_of(path)}: it has changed while the copy was planned, so it's left out")
+  }
+
   for problem in planned.problems { warn(problem) }
   if not planned.problems.is_empty() { return :refused }
 
@@ -85,7 +91,7 @@ fn copy_if_it_fits(
 
   if options.dry_run {
     Console.print(report.estimates(planned, units))
-    return :would_fit
+    return if planned.busy.is_empty() { :would_fit } else { :would_be_incomplete }
   }
 
   outcome = copier.run(from, to, planned)
@@ -95,7 +101,7 @@ fn copy_if_it_fits(
   }
 
   for failure in outcome.failures { warn(failure) }
-  if outcome.failures.is_empty() { :copied } else { :incomplete }
+  if outcome.failures.is_empty() and planned.busy.is_empty() { :copied } else { :incomplete }
 }
 
 // Runs work that can only fail before anything is copied.
@@ -114,8 +120,8 @@ fn ending_of(work: fn() -> Ending fails io.Error | Problem) -> Ending {
   }
 }
 
-// Whether a plan with no problems has been made for these two folders, and each of its steps is
-// done.
+// Whether a plan with no problems and no busy files has been made for these two folders, and each
+// of its steps is done.
 spec fn is_copied(source_path: Path, destination_path: Path) -> Bool {
   any plan.make(from, to, _, _) returned planned {
     (any source.open(path) returned opened {
@@ -125,6 +131,7 @@ spec fn is_copied(source_path: Path, destination_path: Path) -> Bool {
         identical(path, destination_path) and identical(opened, to)
       })
       and planned.problems.is_empty()
+      and planned.busy.is_empty()
       and every step in planned.steps { copier.is_done(step, from, to) }
   }
 }
@@ -151,7 +158,7 @@ fn run(source_path: Path, destination_path: Path, options: Options) -> Ending {
   })
 
   // The folder had to be there to be probed, but nothing has been copied into it.
-  if to.is_new and ending is :would_fit | :refused | :no_room {
+  if to.is_new and ending is :would_fit | :would_be_incomplete | :refused | :no_room {
     _ = as_cleanup(() => io.remove_folder_if_empty(destination_path))
   }
 

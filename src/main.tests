@@ -3,6 +3,7 @@ import server/scenarios {
   CommandResult, check_all_or_nothing, check_concurrent, main_host, read_file, run_command,
   write_file,
 }
+import tasks
 import ./fakes { FakeKernel }
 import ./kernel { Kernel }
 
@@ -199,5 +200,38 @@ test "the destination may be the working folder" with scenarios {
     write_file("/tmp/s/disk", "bytes")
     expect run_command("/tmp/s .").exit_code == 0
     expect read_file("disk") == "bytes"
+  })
+}
+
+// Runs the command while a machine keeps writing to s/a.
+fn run_beside_machine(arguments: Str) -> CommandResult {
+  tasks.all(
+    () => run_command(arguments),
+    () => for _ in 0..200 {
+      write_file("s/a", "busy\0")
+      _ = tasks.sleep(5ms)
+    },
+  ).0
+}
+
+const a_is_busy = "holecopy: s/a: it has changed while the copy was planned, so it's left out\n"
+
+test "a busy file keeps its earlier copy, and the others are copied" with scenarios {
+  with_tool(() => {
+    write_file("d/a", "old")
+    busy = run_beside_machine("--replace s d")
+    expect busy.exit_code == 1 and busy.stderr == a_is_busy
+    expect busy.stdout.ends_with("(total of 1 file)\n")
+    expect read_file("d/a") == "old" and read_file("d/sub/b") == "\0two"
+  })
+}
+
+test "a busy file fails a dry run too, but doesn't hide that there's no room" with scenarios {
+  (free_bytes, exit_code) = each((9220, 1), (9219, 3))
+  with_tool(() => {
+    main_host().edit_disk(disk => disk.free_bytes = free_bytes)
+    busy = run_beside_machine("-n s d")
+    expect busy.exit_code == exit_code and busy.stderr.starts_with(a_is_busy)
+    expect not has_folder("d")
   })
 }

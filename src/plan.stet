@@ -47,6 +47,7 @@ pub data Plan {
   request: Request,
   steps: List<Step> = [],     // A folder comes before what it holds.
   skipped: List<Text> = [],   // the paths of pipes, sockets and devices
+  busy: List<Text> = [],      // the paths of files that changed while they were planned
   problems: List<Text> = [],  // Any of these stops the copy from starting.
   growth: Growth = 0,         // the room for the destination's own folders: more names, or an ACL
 }
@@ -293,6 +294,31 @@ fn Planner.rules(
   FolderRules { policy: own.policy, marked: own.marked.union(theirs) }
 }
 
+// A busy file is left out. But what was planned by a policy file's rules can't be trusted if that
+// has changed.
+fn Planner.add_busy(edit self, path: Str, name: Str) {
+  if name == policy.file_name { fail @source.folder.error(path, :changed) }
+
+  @plan.busy.push(path)
+}
+
+fn Planner.step_for(
+  edit self,
+  path: Str,
+  original: Metadata,
+  existing: Metadata?,
+  file_policy: Policy,
+) -> Step {
+  work: Work = match original.kind {
+    :folder => :folder
+    :link => :link(file_details.link_target_in(@source.folder, path))
+    else => :file(@file_work(path, original, file_policy))
+  }
+
+  acl_size = permissions.acl_size(@source.folder, path, original)
+  Step { path, original, existing, work, acl_size }
+}
+
 // `taken` has the names in the destination's folder.
 fn Planner.add_entry(edit self, folder: Str, name: Str, rules: FolderRules, taken: Set<Text>) {
   claim @extends(old self)
@@ -306,8 +332,7 @@ fn Planner.add_entry(edit self, folder: Str, name: Str, rules: FolderRules, take
   }
 
   path = path_below(folder, name)
-  original =
-    file_details.metadata_in(@source.folder, path) else fail @source.folder.error(path, :missing)
+  original = file_details.metadata_in(@source.folder, path) else return @add_busy(path, name)
   if original.kind is not :file | :folder | :link { return @plan.skipped.push(path) }
 
   existing = @find_existing(path, original)
@@ -325,14 +350,14 @@ fn Planner.add_entry(edit self, folder: Str, name: Str, rules: FolderRules, take
     fail problem.at(@destination.folder, path, "it's marked, so a link can't take its place")
   }
 
-  work: Work = match original.kind {
-    :folder => :folder
-    :link => :link(file_details.link_target_in(@source.folder, path))
-    else => :file(@file_work(path, original, rules.policy_for(name)))
+  // A change can make any call fail, as when a file is cut short while it's being mapped.
+  step = @step_for(path, original, existing, rules.policy_for(name)) catch failure {
+    if original.kind is :folder or not @source.has_changed(path, original) { fail failure }
+
+    return @add_busy(path, name)
   }
 
-  acl_size = permissions.acl_size(@source.folder, path, original)
-  @plan.steps.push(Step { path, original, existing, work, acl_size })
+  @plan.steps.push(step)
   if original.kind is :folder { @add_contents(path, rules.policy) }
 }
 
@@ -352,11 +377,8 @@ fn Planner.add_contents(edit self, folder: Str, inherited: Policy) {
 
   names = @source.names(folder)
   taken = @destination.names(folder)
-  if not taken.is_empty() and not names.all(name => taken.has(name)) {
-    @plan.growth += space.folder_growth(@destination.occupied(folder), @plan.disk)
-  }
-
   rules = @rules(folder, names, taken, inherited)
+  var gains_names = false
   for index, name in names {
     invariant if @plan.problems.is_empty() {
       @plan.enters_folders(@source, @destination, old @plan.steps.size)
@@ -378,9 +400,16 @@ fn Planner.add_contents(edit self, folder: Str, inherited: Policy) {
 
     if tasks.is_canceled() { fail @source.folder.error(folder, :canceled) }
 
+    steps_before = @plan.steps.size
     if problem.attempt(() => @add_entry(folder, name, rules, taken)) is some(message) {
       @plan.problems.push(message)
     }
+
+    if @plan.steps.size > steps_before and not taken.has(name) { gains_names = true }
+  }
+
+  if gains_names and not taken.is_empty() {
+    @plan.growth += space.folder_growth(@destination.occupied(folder), @plan.disk)
   }
 }
 

@@ -194,3 +194,50 @@ test "the draft's name can't be copied to" {
   Fs.files["s/.holecopy-draft"] = []
   expect planned().problems == ["s/.holecopy-draft: this name is kept for unfinished copies"]
 }
+
+// The plan waits for 2 s at the first file that has only just been made. `change` is called then.
+fn planned_during(change: fn() fails io.Error) -> Plan {
+  tasks.all(
+    () => planned(),
+    () => {
+      _ = tasks.sleep(1s)
+      change()
+    },
+  ).0
+}
+
+type Disturbance = written | cut | replaced | removed
+
+fn Disturbance.apply(self, path: Path) {
+  match self {
+    :written => io.open_to_write(path).write_at(0, [9])
+    :cut => io.open_to_write(path).resize(0)
+    :replaced => io.save(path, [1])
+    :removed => io.remove(path)
+  }
+}
+
+test "a file that changes in any way is busy, and needs no room" {
+  Fs.files["s/a"] = [1]
+  Fs.files["d/other"] = [1]
+  Kernel.failing = each("", "a")
+  disturbance = each(Disturbance.all)
+  plan = planned_during(() => disturbance.apply("s/a"))
+  expect plan.busy == ["a"] and plan.problems.is_empty() and plan.steps.is_empty()
+  expect plan.need() == Need { bytes: 0, inodes: 0 }
+}
+
+test "a file that's gone by its turn is busy" {
+  for name in ["a", "b"] { Fs.files["s/{name}"] = [1] }
+  plan = planned_during(() => io.remove("s/b"))
+  expect plan.busy == ["b"] and plan.problems.is_empty()
+  expect plan.steps.map(step => step.path) == ["a"]
+}
+
+test "a policy file that changes is a problem" {
+  Fs.files["s/sub/.holecopy"] = copy "keep".bytes
+  disturbance = each(Disturbance.all)
+  plan = planned_during(() => disturbance.apply("s/sub/.holecopy"))
+  expect plan.problems == ["s/sub/.holecopy: it has changed since it was read"]
+  expect plan.busy.is_empty()
+}

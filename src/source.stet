@@ -84,6 +84,19 @@ pub fn wait_until_changes_show(file: Metadata) {
 }
 
 // The time of the last change counts too, since a program can put the modification time back.
+pub fn is_unchanged(now: Metadata, was: Metadata) -> Bool {
+  now.is_same_file(was)
+    and now.size == was.size
+    and now.modified == was.modified
+    and now.changed == was.changed
+}
+
+// Whether the entry at `path` has been changed, replaced or removed.
+pub fn Source.has_changed(self, path: Str, was: Metadata) -> Bool {
+  now = file_details.metadata_in(@folder, path) else return true
+  not is_unchanged(now, was)
+}
+
 pub fn check_unchanged(file: io.File, was: Metadata) {
   claim if succeeds {
     any file_details.metadata_of<io.File>(asked) returned now {
@@ -93,10 +106,5 @@ pub fn check_unchanged(file: io.File, was: Metadata) {
     }
   }
 
-  now = file_details.metadata_of(file)
-  is_same = now.is_same_file(was)
-    and now.size == was.size
-    and now.modified == was.modified
-    and now.changed == was.changed
-  if not is_same { fail file.error(:changed) }
+  if not is_unchanged(file_details.metadata_of(file), was) { fail file.error(:changed) }
 }

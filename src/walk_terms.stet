@@ -30,11 +30,15 @@ spec fn Plan.describes(self, from: Source, first: Int) -> Bool {
   }
 }
 
-spec fn Plan.covers(self, path: [u8]) -> Bool {
-  (any step in @steps { step.path == path }) or any skipped in @skipped { skipped == path }
+spec fn Plan.leaves_out(self, path: [u8]) -> Bool {
+  (any skipped in @skipped { skipped == path }) or any busy in @busy { busy == path }
 }
 
-// Every name that has been listed in the source has a step, or is skipped.
+spec fn Plan.covers(self, path: [u8]) -> Bool {
+  (any step in @steps { step.path == path }) or @leaves_out(path)
+}
+
+// Every name that has been listed in the source has a step, or is skipped or busy.
 spec fn Plan.covers_listings(self) -> Bool {
   every Source.names(_, folder) returned names {
     every name in names { @covers(joined(folder, name)) }
@@ -52,8 +56,7 @@ spec fn Step.may_leave_holes(self) -> Bool { @work is :file(work) and work.polic
 
 // Whether the file at `path` is to be filled in, if the source has a file there.
 spec fn Plan.fills(self, path: [u8]) -> Bool {
-  (any step in @steps { step.path == path and not step.may_leave_holes() })
-    or any skipped in @skipped { skipped == path }
+  (any step in @steps { step.path == path and not step.may_leave_holes() }) or @leaves_out(path)
 }
 
 // Whether the folder's policy file below `top` has been read, and each name that it marks is filled
@@ -91,5 +94,6 @@ spec fn Planner.extends(self, earlier: Planner) -> Bool {
     and @plan.request == earlier.plan.request
     and earlier.plan.steps.is_prefix_of(@plan.steps)
     and earlier.plan.skipped.is_prefix_of(@plan.skipped)
+    and earlier.plan.busy.is_prefix_of(@plan.busy)
     and earlier.plan.problems.size <= @plan.problems.size
 }
