@@ -1,0 +1,87 @@
+import file_details
+import system { FakeDisk, FileTime }
+import ./fakes { FakeKernel }
+import ./kernel { FileMap, Kernel }
+import ./samples { extents_of }
+
+with Kernel = FakeKernel {}, Fs, Disk, FileInfo, FileControl = FakeDisk.new()
+
+fn metadata(path: Path) -> Metadata {
+  file_details.metadata(path, follow: false) else panic("it's missing")
+}
+
+// Judges d/a as a copy of s/a.
+fn judged(basis: Basis = :times, is_filled: Bool = false) -> Standing {
+  from = source.open("s")
+  to = destination.open("d", from.real_path)
+  pair = Pair { from, to, path: "a", original: metadata("s/a"), existing: metadata("d/a") }
+  pair.judge(Terms { basis, is_filled })
+}
+
+// The two files have the same time.
+fn make_pair(original: [u8], existing: [u8]) {
+  Fs.files["s/a"] = copy original
+  Fs.files["d/a"] = copy existing
+}
+
+fn set_time(path: Path, nanos: Int) {
+  file_details.set_times(path, FileTime.from_nanos(nanos), FileTime.from_nanos(nanos))
+}
+
+fn map_of(data: [(Int, Int)], preallocated: [(Int, Int)] = []) -> FileMap {
+  FileMap {
+    data: extents_of(data).list,
+    preallocated: extents_of(preallocated).list,
+    knows_preallocated: true,
+  }
+}
+
+test "a copy with the source's length and time is current, and no data is read" {
+  make_pair([1, 2], [3, 4])
+  expect judged(is_filled: each(false, true)) == :current
+  expect Disk.read_at never called
+}
+
+test "a copy that's a nanosecond older or newer has changed" {
+  make_pair([1], [1])
+  set_time("s/a", 5000)
+  set_time("d/a", each(4999, 5001))
+  expect judged() == :changed
+}
+
+test "a copy of another length has changed" {
+  make_pair([1, 0], List.filled(each(1, 3), u8(1)))
+  expect judged() == :changed
+}
+
+test "a link is no copy of a file, even with its length and time" {
+  Fs.files["s/a"] = [1]
+  Fs.files["d/b"] = [1]
+  file_details.make_symlink("b", "d/a")
+  file_details.set_metadata(io.Folder.open_to_edit("d"), "a", modified: metadata("s/a").modified)
+  expect judged() == :changed
+}
+
+test "holes only matter in a file that's to be filled" {
+  make_pair([0, 0, 0], [0, 0, 0])
+  Kernel.data["a"] = extents_of([each((0, 2), (1, 3))]).list
+  expect judged() == :current and judged(is_filled: true) == :holes
+
+  set_time("d/a", 1)
+  expect judged(is_filled: true) == :changed
+}
+
+test "preallocated space isn't a hole, and nor has an empty file any" {
+  make_pair([1, 0, 0], [1, 0, 0])
+  Kernel.map.answer_next(map_of([(0, 1)], [(1, 3)]))
+  expect judged(is_filled: true) == :current
+
+  make_pair([], [])
+  expect judged(is_filled: true) == :current
+}
+
+test "a copy that occupies its whole length may still have holes" {
+  make_pair([1, 0, 0], [1, 0, 0])
+  Kernel.map.answer_next(FileMap { ..map_of([(0, 1)]), knows_preallocated: false })
+  expect source.occupied(metadata("d/a")) >= 3 and judged(is_filled: true) == :holes
+}
