@@ -1,6 +1,7 @@
 // Gives a copy the source's permissions, owner and modification time, as far as the user may.
 import file_details { Opened }
 import io
+import system { FileTime }
 import unix { FileInfo, Metadata }
 
 // A folder's owner keeps these, so that a later run can replace what's in it.
@@ -8,20 +9,38 @@ const owner_rights = 0o700
 
 const acl_attribute = "system.posix_acl_access"
 
-// The size of the ACL that a copy of the file or folder at `path` would get, or 0 if it has none.
-pub fn acl_size(top: io.Folder, path: Str, original: Metadata) -> Size {
-  found = match original.kind {
+// The ACL of the file or folder at `path`, which is empty if it has none.
+pub fn acl_at(top: io.Folder, path: Str, entry: Metadata) -> List<u8> {
+  found = match entry.kind {
     :file => FileInfo.get_attribute(top.open(path).handle, acl_attribute)
     :folder if path.is_empty() => FileInfo.get_attribute(top.handle, acl_attribute)
     :folder => FileInfo.get_attribute(top.subfolder(path).handle, acl_attribute)
-    else => return 0
+    else => return []
   }
 
   match found {
-    :ok(acl) => acl.size
-    :failed(:missing | :unsupported) => 0
+    :ok(acl) => acl
+    :failed(:missing | :unsupported) => []
     :failed(reason) => fail top.error(path, reason)
   }
+}
+
+// All that `pass_on` can alter in a file.
+pub data Details { mode: Int, acl: List<u8>, user: Int, group: Int, modified: FileTime }
+
+pub fn details_at(top: io.Folder, path: Str, file: Metadata) -> Details {
+  Details {
+    mode: file.mode,
+    acl: acl_at(top, path, file),
+    user: file.user,
+    group: file.group,
+    modified: file.modified,
+  }
+}
+
+// What a copy of the file at `path` gets, if the user and the disk allow it all.
+pub fn details_for_copy(top: io.Folder, path: Str, original: Metadata) -> Details {
+  Details { ..details_at(top, path, original), mode: original.mode & 0o777 }
 }
 
 // Returns false if the user or the disk doesn't allow the change.

@@ -315,7 +315,7 @@ fn Planner.step_for(
     else => :file(@file_work(path, original, file_policy))
   }
 
-  acl_size = permissions.acl_size(@source.folder, path, original)
+  acl_size = permissions.acl_at(@source.folder, path, original).size
   Step { path, original, existing, work, acl_size }
 }
 
@@ -430,7 +430,7 @@ pub fn make(from: Source, to: Destination, disk: Geometry, request: Request) -> 
   top = file_details.metadata_of(from.folder)
   _ = planner.find_existing("", top)
   if to.is_new {
-    planner.plan.growth += space.acl_bytes(permissions.acl_size(from.folder, "", top), disk)
+    planner.plan.growth += space.acl_bytes(permissions.acl_at(from.folder, "", top).size, disk)
   }
 
   planner.add_contents("", request.policy)

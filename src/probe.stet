@@ -1,10 +1,11 @@
 // Finds out how the destination stores files, by trying one there.
 import file_details
 import io
-import unix { FileInfo }
+import unix { FileInfo, Metadata }
 import ./destination { Destination }
 import ./extents { Offset }
 import ./kernel
+import ./permissions { Details }
 import ./source { occupied }
 import ./space { BlockSize, Free, Geometry }
 
@@ -50,6 +51,17 @@ pub fn try_length(to: Destination, path: Str, length: Offset) {
     if not kernel.allows_length(to.folder, to.real_path, destination.draft_name, sample, length) {
       fail to.folder.error(path, :too_large)
     }
+  })
+}
+
+// What a new copy of `file` would get. The user may not be allowed to give it the source's owner,
+// and the disk may not hold its permissions or its time. The sample stays empty, so it gives
+// nothing away.
+pub fn try_details(to: Destination, path: Str, file: io.File, original: Metadata) -> Details {
+  to.drafting(path, () => {
+    sample = to.new_draft()
+    _ = permissions.pass_on(file, sample, original)
+    permissions.details_at(to.folder, destination.draft_name, file_details.metadata_of(sample))
   })
 }
 

@@ -4,6 +4,8 @@ import unix { Metadata }
 import ./destination { Destination }
 import ./extents { Extents, Offset }
 import ./kernel
+import ./permissions
+import ./probe
 import ./source { Source }
 
 // How what DEST has under a name stands to the source's. With `holes`, nothing else is wrong.
@@ -27,12 +29,27 @@ pub data Pair {
 // Preallocated space isn't a hole. But the room that a file occupies may lie past its end, so only
 // the map is believed.
 fn Pair.copy_has_holes(self, length: Offset) -> Bool {
+  _ = @to.folder.open(@path)  // This says why it can't be read, which a failed map doesn't.
   found = kernel.map(@to.folder, @to.real_path, @path, @existing, length)
   Extents.of(found.data + found.preallocated) != Extents.whole(length)
 }
 
+// A file that's mounted in two places has two names, but one link.
+pub fn Pair.copy_has_another_name(self) -> Bool {
+  @existing.links != 1 or @existing.is_same_file(@original)
+}
+
+// Whether giving the copy the source's permissions, owner and time would alter it.
+fn Pair.would_alter_copy(self, file: io.File) -> Bool {
+  has = permissions.details_at(@to.folder, @path, @existing)
+  has != permissions.details_for_copy(@from.folder, @path, @original)
+    and has != probe.try_details(@to, @path, file, @original)
+}
+
 fn Pair.compare(self, file: io.File, terms: Terms) -> Standing {
   if @existing.kind is not :file or @existing.size != @original.size { return :changed }
+
+  if @copy_has_another_name() and @would_alter_copy(file) { return :changed }
 
   length = Offset.of(@original.size) else fail file.error(:too_large)
   is_same = match terms.basis {
@@ -44,11 +61,21 @@ fn Pair.compare(self, file: io.File, terms: Terms) -> Standing {
   if terms.is_filled and @copy_has_holes(length) { :holes } else { :current }
 }
 
+// A copy that's unreadable, damaged or being changed can be replaced like any other.
+fn Pair.is_fault_of_copy(self, failure: io.Error) -> Bool {
+  failure.path == @to.folder.name_of(@path) and failure.reason is :denied | :other | :changed
+}
+
 // Fails if the source is no longer as `original` has it.
 pub fn Pair.judge(self, terms: Terms) -> Standing {
   file = @from.folder.open(@path)
   source.wait_until_changes_show(@original)
-  found = @compare(file, terms)
+  found = @compare(file, terms) catch io.Error(failure) {
+    if not @is_fault_of_copy(failure) { fail failure }
+
+    :changed
+  }
+
   source.check_unchanged(file, @original)
   found
 }

@@ -85,3 +85,55 @@ test "a copy that occupies its whole length may still have holes" {
   Kernel.map.answer_next(FileMap { ..map_of([(0, 1)]), knows_preallocated: false })
   expect source.occupied(metadata("d/a")) >= 3 and judged(is_filled: true) == :holes
 }
+
+// The fake disk has no ACLs, so test/refresh.py tries those.
+type Detail = mode | set_id | user | group
+
+fn Detail.alter(self, folder: Path) {
+  top = io.Folder.open_to_edit(folder)
+  match self {
+    :mode => file_details.set_metadata(top, "a", mode: 0o604)
+    :set_id => file_details.set_metadata(top, "a", mode: metadata("{folder}/a").mode | 0o4000)
+    :user => file_details.set_metadata(top, "a", user: 7)
+    :group => file_details.set_metadata(top, "a", group: 7)
+  }
+}
+
+test "a copy that has another name is only current if it needn't be altered" {
+  make_pair([1], [1])
+  file_details.make_hard_link("d/a", "last week")
+  expect judged() == :current
+
+  detail = each(Detail.all)
+  detail.alter("d")
+  expect judged() == :changed
+  Kernel.data["a"] = []
+  expect judged(is_filled: true) == :changed
+
+  io.remove("last week")
+  expect judged() == :current and io.list_names("d") == ["a"]
+}
+
+test "the source's details count for a copy with another name, but for set-ID bits" {
+  make_pair([1], [1])
+  file_details.make_hard_link("d/a", "last week")
+  detail = each(Detail.all)
+  detail.alter("s")
+  expect judged() == if detail is :set_id { :current } else { :changed }
+}
+
+test "an owner that can't be given doesn't alter a copy" {
+  make_pair([1], [1])
+  file_details.make_hard_link("d/a", "last week")
+  file_details.chown("s/a", 8, 0)
+  file_details.chown("d", 7, 0)
+  file_details.chown("d/a", 7, 0)
+  Fs.user = 7
+  expect judged() == :current
+}
+
+test "a copy that can't be read isn't current, if it has to be looked into" {
+  make_pair([1], [1])
+  file_details.chmod("d/a", 0)
+  expect judged() == :current and judged(is_filled: true) == :changed
+}
