@@ -10,10 +10,12 @@ import ./plan { FileWork, Plan, Step }
 import ./problem
 import ./report { Row }
 import ./source { Source }
+import ./standing { Pair, Terms }
 import ./transfer
 
 pub data Outcome {
   copied: List<Row> = [],
+  current: List<Row> = [],
   inexact: List<Text> = [],  // the paths whose permissions or times couldn't be kept
   failures: List<Text> = [],
 }
@@ -25,7 +27,7 @@ type Copier {
   outcome: Outcome = Outcome {},
 }
 
-// What's known of a file that has been copied.
+// What's known of a file that has been copied, or found current.
 data Copied { metadata: Metadata, has_permissions: Bool }
 
 // Whether the file that's open is the one at `path` below `top`.
@@ -116,11 +118,34 @@ fn Copier.copy_file(self, step: Step, work: FileWork) -> Copied {
   Copied { metadata: file_details.metadata_of(draft), has_permissions }
 }
 
-// Whether the step has been carried out. copy_file's claims say what that means for a file.
+// Hours may have passed since the plan, so both sides are looked at again.
+fn Copier.pass_over(self, step: Step, terms: Terms) -> Copied {
+  source.check_unchanged(@from.folder.open(step.path), step.original)
+
+  // The copy also seems changed if it has gained or lost a name, as it may have in this run.
+  existing = @to.metadata(step.path)
+  pair = Pair { from: @from, to: @to, path: step.path, original: step.original, existing }
+  is_as_planned = step.existing is some(was) and source.is_unchanged(existing, was)
+  if not is_as_planned and pair.judge(terms) is not :current {
+    fail @to.folder.error(step.path, :changed)
+  }
+
+  has_permissions = pair.copy_has_another_name()
+    or permissions.renew(@from.folder, @to.folder, step.path, step.original, existing)
+  Copied { metadata: @to.metadata(step.path), has_permissions }
+}
+
+// Whether the step has been carried out. The claims of copy_file and pass_over say what that means
+// for a file.
 pub spec fn is_done(step: Step, from: Source, to: Destination) -> Bool {
   match step.work {
     :folder => any io.Folder.make_folders(top, path, _, _) returned _ {
       top.name == to.folder.name and path == step.path
+    }
+    :link(target) if step.standing is :current => any Destination.has_link(
+      asked, path, found,
+    ) returned true {
+      identical(asked, to) and path == step.path and found == target
     }
     :link(target) => to.has_published(step.path)
       and any Destination.new_draft_link(_, made) returned _ { made == target }
@@ -128,6 +153,9 @@ pub spec fn is_done(step: Step, from: Source, to: Destination) -> Bool {
       and any Copier.copy_file(copier, copied, how) returned _ {
         identical(copier.from, from) and identical(copier.to, to) and copied == step and how == work
       }
+    :current_file(terms) => any Copier.pass_over(copier, passed, how) returned _ {
+      identical(copier.from, from) and identical(copier.to, to) and passed == step and how == terms
+    }
   }
 }
 
@@ -137,6 +165,9 @@ fn Copier.run_step(edit self, step: Step) {
   match step.work {
     // It's private until it's finished.
     :folder => @to.folder.make_folders(step.path, mode: 0o700, durable: false)
+    :link(target) if step.standing is :current => if not @to.has_link(step.path, target) {
+      fail @to.folder.error(step.path, :changed)
+    }
     :link(target) => @to.drafting(step.path, () => {
       @to.new_draft_link(target)
       @to.publish(step.path, @replaces(step))
@@ -150,6 +181,11 @@ fn Copier.run_step(edit self, step: Step) {
         original: report.sizes_of(step.original),
         copied: report.sizes_of(copied.metadata),
       })
+    }
+    :current_file(terms) => {
+      kept = @pass_over(step, terms)
+      if not kept.has_permissions { @outcome.inexact.push(step.path) }
+      @outcome.current.push(report.current_row(step, kept.metadata))
     }
   }
 }

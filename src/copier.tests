@@ -157,3 +157,62 @@ test "through crashes and disk faults, a sparse copy is missing or whole, and su
     },
   )
 }
+
+const refresh = plan.Request { may_replace: true, refresh: :times }
+
+test "a current file gets the source's permissions and owner, and isn't written" {
+  for path in ["s/a", "d/a"] { Fs.files[path] = [1] }
+  file_details.set_metadata(io.Folder.open_to_edit("s"), "a", mode: 0o4440, user: 7, group: 8)
+  file_details.chmod("d/a", each(0, 0o400, 0o4777))
+  inode = metadata("d/a").inode
+  outcome = copy_tree(refresh, () => {})
+  expect outcome.failures.is_empty() and outcome.inexact.is_empty()
+  expect outcome.copied.is_empty() and outcome.current.size == 1
+  expect metadata("d/a") is Metadata { mode: 0o440, user: 7, group: 8, .. }
+  expect metadata("d/a").inode == inode and Disk.write_at never called
+}
+
+test "a current file whose group can't be kept isn't left open to another group" {
+  for path in ["s/a", "d/a"] { Fs.files[path] = [1] }
+  file_details.set_metadata(io.Folder.open_to_edit("s"), "a", mode: 0o640, user: 7, group: 8)
+  file_details.chown("d/a", 7, 0)
+  Fs.user = 7
+  outcome = copy_tree(refresh, () => {})
+  expect outcome.failures.is_empty() and outcome.inexact.has("a")
+  expect outcome.current.size == 1 and metadata("d/a").mode == 0o600
+}
+
+test "a file isn't passed over if either side has changed since the plan" {
+  for path in ["s/a", "d/a"] { Fs.files[path] = [1] }
+  side = each("s", "d")
+  outcome = copy_tree(refresh, () => io.open_to_write("./{side}/a").write_at(0, [2]))
+  expect outcome.failures == ["{side}/a: it has changed since it was read"]
+  expect outcome.current.is_empty() and metadata("s/a").modified != metadata("d/a").modified
+}
+
+test "nor is a link" {
+  for side in ["s", "d"] {
+    io.make_folders("./{side}")
+    file_details.make_symlink("x", "./{side}/a")
+  }
+
+  expect copy_tree(refresh, () => {}).failures.is_empty() and FileControl.any_link_in never called
+  expect copy_tree(refresh, () => io.remove("d/a")).failures
+    == ["d/a: it has changed since it was read"]
+}
+
+test "a copy that has got another name since the plan isn't altered" {
+  for path in ["s/a", "d/a"] { Fs.files[path] = [1] }
+  file_details.chmod("s/a", 0o600)
+  outcome = copy_tree(refresh, () => file_details.make_hard_link("d/a", "last week"))
+  expect outcome.failures.size == 1 and metadata("last week").mode == 0o644
+}
+
+test "a copy stays current when this run replaces its other name" {
+  Fs.files["s/a"] = [2, 2]
+  for path in ["s/b", "d/b"] { Fs.files[path] = [1] }
+  file_details.make_hard_link("d/b", "d/a")
+  outcome = copy_tree(refresh, () => {})
+  expect outcome.failures.is_empty() and outcome.current.size == 1
+  expect io.read("d/a") == [2, 2] and io.read("d/b") == [1]
+}

@@ -2,7 +2,7 @@
 // when it's whole.
 import file_details
 import io
-import unix { FileControl, FileInfo }
+import unix { FileControl, FileInfo, Metadata }
 import ./extents { Extents, Offset }
 import ./kernel
 import ./policy
@@ -82,11 +82,12 @@ pub fn Destination.names(self, folder: Str) -> Set<Text> {
   if @folder.stat(folder) is none { Set() } else { Set.of(@folder.list_names(folder)) }
 }
 
-// The space that a folder's own list of names takes.
-pub fn Destination.occupied(self, folder: Str) -> i128 {
-  found = file_details.metadata_in(@folder, folder) else fail @folder.error(folder, :missing)
-  source.occupied(found)
+pub fn Destination.metadata(self, path: Str) -> Metadata {
+  file_details.metadata_in(@folder, path) else fail @folder.error(path, :missing)
 }
+
+// The space that a folder's own list of names takes.
+pub fn Destination.occupied(self, folder: Str) -> i128 { source.occupied(@metadata(folder)) }
 
 pub spec fn Destination.lacks_policy_file(self, folder: [u8]) -> Bool {
   any file_details.metadata_in(top, path) returned none {
@@ -106,6 +107,11 @@ pub fn Destination.marks(self, folder: Str) -> Set<Text> {
   if file_details.metadata_in(@folder, path) is none { return Set() }
 
   policy.load(@folder, path, :keep).marked
+}
+
+pub fn Destination.has_link(self, path: Str, target: [u8]) -> Bool {
+  file_details.metadata_in(@folder, path)?.kind == :link
+    and file_details.link_target_in(@folder, path) == target
 }
 
 pub fn Destination.remove_draft(self) { @folder.remove(draft_name, durable: false) }

@@ -205,6 +205,7 @@ fn main() -> u8 {
     io.File.resize,
     Disk.reserve,
     permissions.pass_on,
+    permissions.renew,
     io.File.sync,
     io.Folder.sync,
     io.sync_parent,

@@ -75,3 +75,27 @@ pub fn pass_on(from: any Opened, to: any Opened, original: Metadata) -> Bool {
 
   has_rights and has_time
 }
+
+// Does the same for the earlier copy at `path` below `to`, unless it has it all already.
+pub fn renew(
+  from: io.Folder,
+  to: io.Folder,
+  path: Str,
+  original: Metadata,
+  existing: Metadata,
+) -> Bool {
+  wanted = details_for_copy(from, path, original)
+  had: Details? = details_at(to, path, existing) catch io.Error { reason: :denied, .. } { none }
+  if had == wanted { return true }
+
+  // It starts as private as a draft, so it can be opened, and isn't left open to the wrong group.
+  _ = is_allowed(() => {
+    file_details.set_metadata(to, path, mode: 0o600)
+    true
+  })
+
+  file = to.open(path) catch io.Error { reason: :denied, .. } { return false }
+  is_exact = pass_on(from.open(path), file, original)
+  file.sync()
+  is_exact
+}

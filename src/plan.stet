@@ -16,9 +16,10 @@ import ./probe
 import ./problem
 import ./source { Source, joined, path_below }
 import ./space { Change, Geometry, Growth, Need }
+import ./standing { Basis, Pair, Standing, Terms }
 import ./zeros
 
-pub type Work = folder | file(FileWork) | link(target: List<u8>)
+pub type Work = folder | file(FileWork) | current_file(Terms) | link(target: List<u8>)
 
 pub type FileWork { pub readonly policy: Policy, pub readonly layout: Layout }
   // A file that's marked, or whose folder is filled in, is written from end to end.
@@ -29,18 +30,23 @@ pub type Step {
   pub readonly path: Text,
   pub readonly original: Metadata,
   pub readonly existing: Metadata?,
+  pub readonly standing: Standing,
   pub readonly work: Work,
-  acl_size: Size,
+  acl_size: Size,  // of the ACL that has to be written
 }
   // A copy is of the same kind as its original, and a file has the same length.
   claim match @work {
     :folder => @original.kind is :folder
     :link(_) => @original.kind is :link
     :file(work) => @original.kind is :file and work.layout.length == @original.size
+    :current_file(_) => @original.kind is :file
   }
+  // A file is either current or copied.
+  claim if @original.kind is :file { (@standing is :current) == (@work is :current_file(_)) }
 
-// What the user asked for. `policy` applies where no folder names one.
-pub data Request { policy: Policy = :keep, may_replace: Bool = false }
+// What the user asked for. `policy` applies where no folder names one. With `refresh`, what's
+// current is passed over.
+pub data Request { policy: Policy = :keep, may_replace: Bool = false, refresh: Basis? = none }
 
 pub data Plan {
   disk: Geometry,
@@ -54,6 +60,8 @@ pub data Plan {
 
 // What the step frees. A file that has another name keeps its room.
 fn Step.released(self) -> Metadata? {
+  if @standing is :current { return none }
+
   old_entry = try @existing
   if old_entry.kind is not :folder and old_entry.links == 1 { old_entry } else { none }
 }
@@ -63,8 +71,9 @@ fn Step.bytes(self, disk: Geometry) -> Change {
   claim result.frees == @given_back()
 
   takes = match @work {
-    :folder | :link(_) => space.folder_or_link_bytes(disk)
     :file(work) => space.file_bytes(work.layout, disk)
+    :folder | :link(_) if @standing is not :current => space.folder_or_link_bytes(disk)
+    else => 0
   }
 
   Change {
@@ -74,7 +83,10 @@ fn Step.bytes(self, disk: Geometry) -> Change {
 }
 
 fn Step.inodes(self) -> Change {
-  Change { takes: 1, frees: if @released() is none { 0 } else { 1 } }
+  Change {
+    takes: if @standing is :current { 0 } else { 1 },
+    frees: if @released() is none { 0 } else { 1 },
+  }
 }
 
 spec fn Step.length(self) -> Int {
@@ -93,7 +105,10 @@ spec fn Step.least_taken(self, disk: Geometry) -> Int {
 
 // Only a file or a link that loses its last name gives room back, and only what it occupied.
 spec fn Step.given_back(self) -> Int {
-  if @existing is some(gone) and gone.kind is not :folder and gone.links == 1 {
+  if @standing is not :current
+      and @existing is some(gone)
+      and gone.kind is not :folder
+      and gone.links == 1 {
     gone.blocks * 512
   } else {
     0
@@ -142,7 +157,10 @@ pub fn Plan.need(self) -> Need {
 pub fn Plan.need_if_none_freed(self) -> Need {
   claim result.bytes >= @steps.sum(step => step.least_taken(@disk))
 
-  Need { bytes: @growth + @steps.sum(step => step.bytes(@disk).takes), inodes: @steps.size }
+  Need {
+    bytes: @growth + @steps.sum(step => step.bytes(@disk).takes),
+    inodes: @steps.sum(step => step.inodes().takes),
+  }
 }
 
 type Planner {
@@ -195,14 +213,14 @@ fn Planner.lay_out(
   }
 }
 
-fn Planner.file_work(edit self, path: Str, original: Metadata, file_policy: Policy) -> FileWork {
+fn Planner.file_work(self, path: Str, original: Metadata, file_policy: Policy) -> FileWork {
   claim if succeeds {
     result.layout.length == original.size and result.policy == file_policy
   }
 
   // The layout is that of the source's file at `path`, and has all the nonzero bytes on its map.
   claim before kernel.map(top, _, mapped, file, length) {
-    top.name == (old self).source.folder.name
+    top.name == @source.folder.name
       and mapped == path
       and file == original
       and length == original.size
@@ -217,8 +235,6 @@ fn Planner.file_work(edit self, path: Str, original: Metadata, file_policy: Poli
   }
 
   length = Offset.of(original.size) else fail @source.folder.error(path, :too_large)
-  @check_length(path, length)
-
   file = @source.folder.open(path)
   source.wait_until_changes_show(original)
   work = FileWork {
@@ -302,6 +318,53 @@ fn Planner.add_busy(edit self, path: Str, name: Str) {
   @plan.busy.push(path)
 }
 
+fn Planner.folder_standing(self, existing: Metadata?) -> Standing {
+  if existing is none { return :new }
+
+  if @plan.request.refresh is none { :changed } else { :current }
+}
+
+fn Planner.link_standing(self, path: Str, target: [u8], existing: Metadata?) -> Standing {
+  if existing is none { return :new }
+
+  is_current = @plan.request.refresh is not none and @destination.has_link(path, target)
+  if is_current { :current } else { :changed }
+}
+
+fn Planner.plan_file(
+  edit self,
+  path: Str,
+  original: Metadata,
+  existing: Metadata?,
+  file_policy: Policy,
+) -> (Standing, Work) {
+  length = Offset.of(original.size) else fail @source.folder.error(path, :too_large)
+  @check_length(path, length)
+
+  var found: Standing = if existing is none { :new } else { :changed }
+  if existing is some(earlier) and @plan.request.refresh is some(basis) {
+    terms = Terms { basis, is_filled: file_policy is :fill }
+    found = Pair { from: @source, to: @destination, path, original, existing: earlier }.judge(terms)
+    if found is :current { return (found, :current_file(terms)) }
+  }
+
+  (found, :file(@file_work(path, original, file_policy)))
+}
+
+// An ACL takes no new room if it's there already. A copy that can't be opened may lack it.
+fn Planner.acl_size(self, path: Str, original: Metadata, found: Standing) -> Size {
+  acl = permissions.acl_at(@source.folder, path, original)
+  if acl.is_empty() or found is not :current { return acl.size }
+
+  had = permissions.acl_at(
+    @destination.folder, path, original,
+  ) catch io.Error { reason: :denied, .. } {
+    return acl.size
+  }
+
+  if had == acl { 0 } else { acl.size }
+}
+
 fn Planner.step_for(
   edit self,
   path: Str,
@@ -309,14 +372,23 @@ fn Planner.step_for(
   existing: Metadata?,
   file_policy: Policy,
 ) -> Step {
-  work: Work = match original.kind {
-    :folder => :folder
-    :link => :link(file_details.link_target_in(@source.folder, path))
-    else => :file(@file_work(path, original, file_policy))
+  (found, work) = match original.kind {
+    :folder => (@folder_standing(existing), Work.folder)
+    :link => {
+      target = file_details.link_target_in(@source.folder, path)
+      (@link_standing(path, target, existing), Work.link(target))
+    }
+    else => @plan_file(path, original, existing, file_policy)
   }
 
-  acl_size = permissions.acl_at(@source.folder, path, original).size
-  Step { path, original, existing, work, acl_size }
+  Step {
+    path,
+    original,
+    existing,
+    standing: found,
+    work,
+    acl_size: @acl_size(path, original, found),
+  }
 }
 
 // `taken` has the names in the destination's folder.

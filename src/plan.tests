@@ -241,3 +241,60 @@ test "a policy file that changes is a problem" {
   expect plan.problems == ["s/sub/.holecopy: it has changed since it was read"]
   expect plan.busy.is_empty()
 }
+
+fn planned_refresh() -> Plan {
+  make(
+    source.open("s"),
+    destination.open("d", "/here/s"),
+    Geometry { block_size: 4, keeps_holes: true },
+    Request { may_replace: true, refresh: :times },
+  )
+}
+
+fn Plan.standings(self) -> List<Text> { @steps.map(step => "{step.standing.name} {step.path}") }
+
+test "what's current takes no room and frees none, and isn't mapped to be dug" {
+  for path in ["s/sub/a", "d/sub/a", "s/z", "d/z"] { Fs.files[path] = List.filled(512, u8(1)) }
+  for path in ["s/.holecopy", "d/.holecopy"] { Fs.files[path] = copy "dig".bytes }
+  file_details.make_symlink("z", "s/link")
+  file_details.make_symlink("z", "d/link")
+  plan = planned_refresh()
+  expect plan.steps.all(step => step.standing is :current) and plan.steps.size == 5
+  expect plan.need() == Need { bytes: 0, inodes: 0 } and plan.need_if_none_freed() == plan.need()
+  expect Kernel.map never called
+
+  Fs.files["d/z"] = [1]
+  expect planned_refresh().need() == Need { bytes: 1024, inodes: 1 }
+}
+
+test "a link is only current if it's a link with the same target" {
+  Fs.files["d/file"] = [1]
+  io.make_folders("s")
+  for name in ["file", "moved", "new", "same"] { file_details.make_symlink("x", "s/{name}") }
+  file_details.make_symlink("y", "d/moved")
+  file_details.make_symlink("x", "d/same")
+  expect planned_refresh().standings()
+    == ["changed file", "changed moved", "new new", "current same"]
+}
+
+test "a copy with holes isn't current if either side marks it, or its folder is filled" {
+  for path in ["s/a", "d/a"] { Fs.files[path] = [0] }
+  Kernel.data["a"] = []
+  expect planned_refresh().standings() == ["current a"]
+
+  (path, line) = each(("s", "allocated a"), ("d", "allocated a"), ("s", "fill"))
+  io.save("./{path}/.holecopy", line)
+  expect planned_refresh().standings().last() == "holes a"
+}
+
+test "a file that changes is busy, even if its copy looked current" {
+  for path in ["s/a", "d/a"] { Fs.files[path] = [1] }
+  (plan, _) = tasks.all(
+    () => planned_refresh(),
+    () => {
+      _ = tasks.sleep(1s)
+      Disturbance.written.apply("s/a")
+    },
+  )
+  expect plan.busy == ["a"] and plan.steps.is_empty()
+}

@@ -2,7 +2,7 @@
 import printf
 import unicode
 import unix { Metadata }
-import ./plan { Plan }
+import ./plan { Plan, Step }
 import ./source
 import ./space { Free, Geometry, Need }
 
@@ -13,6 +13,10 @@ pub fn sizes_of(file: Metadata) -> Sizes {
 }
 
 pub data Row { path: Text, policy: Text, original: Sizes, copied: Sizes }
+
+pub fn current_row(step: Step, existing: Metadata) -> Row {
+  Row { path: step.path, policy: "", original: sizes_of(step.original), copied: sizes_of(existing) }
+}
 
 pub type Units = exact | rounded
 

@@ -21,6 +21,7 @@ spec fn Step.describes(self, from: Source) -> Bool {
       :file(work) => any Planner.file_work(_, path, original, _) returned found {
         path == @path and original == @original and found == work
       }
+      :current_file(_) => true
     }
 }
 
@@ -52,7 +53,13 @@ spec fn Plan.skips_rightly(self, from: Source, first: Int) -> Bool {
   }
 }
 
-spec fn Step.may_leave_holes(self) -> Bool { @work is :file(work) and work.policy is not :fill }
+spec fn Step.may_leave_holes(self) -> Bool {
+  match @work {
+    :file(work) => work.policy is not :fill
+    :current_file(terms) => not terms.is_filled
+    else => false
+  }
+}
 
 // Whether the file at `path` is to be filled in, if the source has a file there.
 spec fn Plan.fills(self, path: [u8]) -> Bool {
