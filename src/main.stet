@@ -23,12 +23,21 @@ data Options {
   destination: cli.File,
   policy: Policy = :keep,  // keep, dig, "dig SIZE" or fill, where no .holecopy file says
   replace: Bool,           // replace files that DEST already has
+  refresh: Bool,           // the same, but pass over those that are current
   dry_run: Bool,           // say whether the copy would fit, and copy nothing
   bytes: Bool,             // give sizes exactly, in bytes
-}
+} where not (replace and refresh), "--replace can't go with --refresh"
 
 Options is cli.Cli {
   source as "SOURCE", destination as "DEST", dry_run as "-n --dry-run", bytes as "-b --bytes"
+}
+
+fn Options.request(self) -> plan.Request {
+  plan.Request {
+    policy: @policy,
+    may_replace: @replace or @refresh,
+    refresh: if @refresh { :times } else { none },
+  }
 }
 
 table Ending          | exit_code: u8 {
@@ -95,7 +104,9 @@ fn copy_if_it_fits(
   }
 
   outcome = copier.run(from, to, planned)
-  Console.print(report.results(outcome.copied, units))
+  Console.print(
+    report.results(outcome.copied, if options.refresh { outcome.current } else { none }, units)
+  )
   for path in outcome.inexact {
     warn("{to.folder.name_of(path)}: its permissions or time couldn't be kept")
   }
@@ -152,8 +163,7 @@ fn run(source_path: Path, destination_path: Path, options: Options) -> Ending {
   from = source.open(source_path)
   to = destination.open(destination_path, from.real_path)
   ending = ending_of(() => {
-    request = plan.Request { policy: options.policy, may_replace: options.replace }
-    planned = plan.make(from, to, probe.geometry(to), request)
+    planned = plan.make(from, to, probe.geometry(to), options.request())
     copy_if_it_fits(from, to, planned, probe.free_room(destination_path), options)
   })
 
@@ -173,9 +183,9 @@ fn main() -> u8 {
     }
   }
 
-  // Only --replace lets a rename replace anything, and nothing is copied in a dry run.
+  // Only --replace and --refresh let a rename replace anything, and nothing is copied in a dry run.
   claim before io.Folder.rename(_, _, _, _, _) {
-    any cli.read<Options>(_, _, _, _, _) returned options { options.replace }
+    any cli.read<Options>(_, _, _, _, _) returned options { options.replace or options.refresh }
   }
 
   claim before copier.run(_, _, _) {

@@ -180,9 +180,18 @@ test "whatever fails, a file is the old one or the new one, and a rerun finishes
   })
 }
 
+test "whatever fails in a refresh, what it leaves isn't taken for current" with scenarios {
+  set_time_limit(120s)
+  with_tool(() => {
+    write_file("d/b", "old")
+    check_all_or_nothing("--refresh s/sub d", ignored_files: ["d/.holecopy-draft"])
+  })
+}
+
 table Rival | arguments: Str {
   adds      | "s/sub d"
   replaces  | "--replace other d"
+  refreshes | "--refresh s/sub d"
   looks     | "--dry-run other d"
 }
 
@@ -233,5 +242,39 @@ test "a busy file fails a dry run too, but doesn't hide that there's no room" wi
     busy = run_beside_machine("-n s d")
     expect busy.exit_code == exit_code and busy.stderr.starts_with(a_is_busy)
     expect not has_folder("d")
+  })
+}
+
+test "a refresh lists what it copies, and sums up what's current" with scenarios {
+  with_tool(() => {
+    expect run_command("--refresh s d").stdout.ends_with(" (0 files already current)\n")
+    write_file("s/a", "longer")
+    main_host().edit_disk(disk => disk.free_bytes = 4612)
+    expect run_command("-n -b --refresh s d").stdout == """
+      Destination: block size 4096, can't keep holes, so files take their full lengths
+      Room: 4612 needed, 4612 free: it fits
+
+        SOURCE    SOURCE      COPY      COPY
+      APPARENT  OCCUPIED  APPARENT  ESTIMATE  POLICY  FILE
+             6       512         6      4096  keep    a
+             6       512         6      4096          (total of 1 file)
+             4       512         4       512          (1 file already current)
+
+      """
+    expect run_command("--refresh s d").exit_code == 0 and read_file("d/a") == "longer"
+    expect run_command("-b --refresh s d").stdout.ends_with("""
+      APPARENT  OCCUPIED  APPARENT  OCCUPIED  POLICY  FILE
+             0         0         0         0          (total of 0 files)
+            10      1024        10      1024          (2 files already current)
+
+      """)
+  })
+}
+
+test "options that don't go together are refused" with scenarios {
+  with_tool(() => {
+    refusal = run_command("--replace --refresh s d")
+    expect refusal.exit_code == 2 and refusal.stderr.contains("--refresh")
+    expect refusal.stdout == "" and not has_folder("d")
   })
 }

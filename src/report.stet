@@ -61,19 +61,28 @@ fn Row.cells(self, units: Units) -> List<Text> {
   sizes.map(bytes => units.show(bytes)) + [@policy, printf.replace_control_chars(@path)]
 }
 
-fn table_of(rows: [Row], last_size: Str, units: Units) -> Text {
-  totals = Row {
-    path: "(total of {rows.size.with_noun("file", "files")})",
+// `label` words the number of files.
+fn sum_of(rows: [Row], label: fn(Str) -> Text) -> Row {
+  Row {
+    path: label(rows.size.with_noun("file", "files")),
     policy: "",
     original: total(rows.map(row => row.original)),
     copied: total(rows.map(row => row.copied)),
+  }
+}
+
+// `current` is none unless it's a refresh.
+fn table_of(rows: [Row], current: [Row]?, last_size: Str, units: Units) -> Text {
+  var totals: List<Row> = [sum_of(rows, files => "(total of {files})")]
+  if current is some(passed) {
+    totals.push(sum_of(passed, files => "({files} already current)"))
   }
 
   headings: List<List<Text>> = [
     ["SOURCE", "SOURCE", "COPY", "COPY"],
     ["APPARENT", "OCCUPIED", "APPARENT", last_size, "POLICY", "FILE"],
   ]
-  lines = headings + rows.map(row => row.cells(units)) + [totals.cells(units)]
+  lines = headings + rows.map(row => row.cells(units)) + totals.map(row => row.cells(units))
   unicode.format_table(lines, [:right, :right, :right, :right]).trim_end()
 }
 
@@ -89,8 +98,14 @@ pub fn estimates(plan: Plan, units: Units) -> Text {
     Row { path: step.path, policy: work.policy.word(), original: sizes_of(step.original), copied }
   })
 
-  table_of(rows, "ESTIMATE", units)
+  current = plan.steps.filter_map(step => {
+    if step.work is :current_file(_) { current_row(step, try step.existing) } else { none }
+  })
+
+  table_of(rows, if plan.request.refresh is none { none } else { current }, "ESTIMATE", units)
 }
 
 // The sizes that the copies were found to have.
-pub fn results(rows: [Row], units: Units) -> Text { table_of(rows, "OCCUPIED", units) }
+pub fn results(rows: [Row], current: [Row]?, units: Units) -> Text {
+  table_of(rows, current, "OCCUPIED", units)
+}

@@ -16,6 +16,7 @@ test "a total may be past 64 bits, and a name can't break the table" {
   huge = Sizes { apparent: 1 << 61, occupied: 0 }
   lines = results(
     List.filled(8, Row { path: "a\nb", policy: "keep", original: huge, copied: huge }),
+    none,
     :rounded,
   ).lines()
   expect lines.size == 11
