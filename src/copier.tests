@@ -216,3 +216,37 @@ test "a copy stays current when this run replaces its other name" {
   expect outcome.failures.is_empty() and outcome.current.size == 1
   expect io.read("d/a") == [2, 2] and io.read("d/b") == [1]
 }
+
+const by_content = plan.Request { may_replace: true, refresh: :contents }
+
+test "a file that's current by its bytes gets the source's time" {
+  for path in ["s/a", "d/a"] { Fs.files[path] = [1] }
+  then = system.FileTime.from_seconds(1_000_000, 5)
+  file_details.set_times("s/a", then, then)
+  expect copy_tree(by_content, () => {}).current.size == 1 and metadata("d/a").modified == then
+}
+
+test "a copy that's written after it was compared isn't current, even with its time put back" {
+  for path in ["s/a", "d/a"] { Fs.files[path] = [1] }
+  then = metadata("d/a").modified
+  outcome = copy_tree(by_content, () => {
+    io.open_to_write("d/a").write_at(0, [2])
+    file_details.set_times("d/a", then, then)
+  })
+
+  expect outcome.failures == ["d/a: it has changed since it was read"]
+}
+
+test "through crashes and disk faults, a refresh by content only succeeds with the source's bytes" {
+  for path in ["s/a", "s/b", "d/a"] { Fs.files[path] = [1, 0] }
+  Fs.files["d/b"] = [1, 2]
+  file_details.chmod("s/a", 0o640)
+  succeeded = simulate(() => sim.with_crashes(() => {
+    copy_tree(by_content, () => {}).failures.is_empty() catch _ { false }
+  }))
+
+  expect io.read("d/a") == [1, 0]
+  if succeeded {
+    expect io.read("d/b") == [1, 0] and metadata("d/a").mode == 0o640
+  }
+}

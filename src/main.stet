@@ -24,9 +24,12 @@ data Options {
   policy: Policy = :keep,  // keep, dig, "dig SIZE" or fill, where no .holecopy file says
   replace: Bool,           // replace files that DEST already has
   refresh: Bool,           // the same, but pass over those that are current
+  by_content: Bool,        // with --refresh, compare bytes in place of times
   dry_run: Bool,           // say whether the copy would fit, and copy nothing
   bytes: Bool,             // give sizes exactly, in bytes
-} where not (replace and refresh), "--replace can't go with --refresh"
+}
+  where not (replace and refresh), "--replace can't go with --refresh",
+    refresh or not by_content, "--by-content needs --refresh"
 
 Options is cli.Cli {
   source as "SOURCE", destination as "DEST", dry_run as "-n --dry-run", bytes as "-b --bytes"
@@ -36,7 +39,7 @@ fn Options.request(self) -> plan.Request {
   plan.Request {
     policy: @policy,
     may_replace: @replace or @refresh,
-    refresh: if @refresh { :times } else { none },
+    refresh: if not @refresh { none } else if @by_content { :contents } else { :times },
   }
 }
 

@@ -273,7 +273,8 @@ test "a refresh lists what it copies, and sums up what's current" with scenarios
 
 test "options that don't go together are refused" with scenarios {
   with_tool(() => {
-    refusal = run_command("--replace --refresh s d")
+    refusal =
+      run_command(each("--replace --refresh s d", "--by-content s d", "--replace --by-content s d"))
     expect refusal.exit_code == 2 and refusal.stderr.contains("--refresh")
     expect refusal.stdout == "" and not has_folder("d")
   })

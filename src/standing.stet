@@ -1,6 +1,7 @@
 // Decides whether the copy that the destination has of a file is current.
 import io
 import unix { Metadata }
+import ./compare
 import ./destination { Destination }
 import ./extents { Extents, Offset }
 import ./kernel
@@ -12,7 +13,7 @@ import ./source { Source }
 pub type Standing = new | changed | holes | current
 
 // What's compared, besides the lengths.
-pub type Basis = times
+pub type Basis = times | contents
 
 // What a copy has to meet. `is_filled` is true of a marked file too.
 pub data Terms { basis: Basis, is_filled: Bool }
@@ -34,6 +35,17 @@ fn Pair.copy_has_holes(self, length: Offset) -> Bool {
   Extents.of(found.data + found.preallocated) != Extents.whole(length)
 }
 
+// Where neither side has data, both read as zeros.
+fn Pair.has_same_bytes(self, file: io.File, length: Offset) -> Bool {
+  earlier = @to.folder.open(@path)
+  source.wait_until_changes_show(@existing)
+  ours = kernel.map(@from.folder, @from.real_path, @path, @original, length)
+  theirs = kernel.map(@to.folder, @to.real_path, @path, @existing, length)
+  is_same = compare.agree_in(file, earlier, Extents.of(ours.data + theirs.data))
+  source.check_unchanged(earlier, @existing)
+  is_same
+}
+
 // A file that's mounted in two places has two names, but one link.
 pub fn Pair.copy_has_another_name(self) -> Bool {
   @existing.links != 1 or @existing.is_same_file(@original)
@@ -46,7 +58,7 @@ fn Pair.would_alter_copy(self, file: io.File) -> Bool {
     and has != probe.try_details(@to, @path, file, @original)
 }
 
-fn Pair.compare(self, file: io.File, terms: Terms) -> Standing {
+fn Pair.examine(self, file: io.File, terms: Terms) -> Standing {
   if @existing.kind is not :file or @existing.size != @original.size { return :changed }
 
   if @copy_has_another_name() and @would_alter_copy(file) { return :changed }
@@ -54,6 +66,7 @@ fn Pair.compare(self, file: io.File, terms: Terms) -> Standing {
   length = Offset.of(@original.size) else fail file.error(:too_large)
   is_same = match terms.basis {
     :times => @existing.modified == @original.modified
+    :contents => @has_same_bytes(file, length)
   }
 
   if not is_same { return :changed }
@@ -70,7 +83,7 @@ fn Pair.is_fault_of_copy(self, failure: io.Error) -> Bool {
 pub fn Pair.judge(self, terms: Terms) -> Standing {
   file = @from.folder.open(@path)
   source.wait_until_changes_show(@original)
-  found = @compare(file, terms) catch io.Error(failure) {
+  found = @examine(file, terms) catch io.Error(failure) {
     if not @is_fault_of_copy(failure) { fail failure }
 
     :changed

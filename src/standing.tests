@@ -39,7 +39,7 @@ fn map_of(data: [(Int, Int)], preallocated: [(Int, Int)] = []) -> FileMap {
 test "a copy with the source's length and time is current, and no data is read" {
   make_pair([1, 2], [3, 4])
   expect judged(is_filled: each(false, true)) == :current
-  expect Disk.read_at never called
+  expect Disk.read_at_yielding never called
 }
 
 test "a copy that's a nanosecond older or newer has changed" {
@@ -136,4 +136,48 @@ test "a copy that can't be read isn't current, if it has to be looked into" {
   make_pair([1], [1])
   file_details.chmod("d/a", 0)
   expect judged() == :current and judged(is_filled: true) == :changed
+}
+
+test "by content, bytes count and times don't" {
+  make_pair([1, 2], [1, 3])
+  expect judged(:contents) == :changed
+
+  make_pair([1, 2], [1, 2])
+  set_time("d/a", 1)
+  expect judged(:contents) == :current
+
+  // Its time would be altered.
+  file_details.make_hard_link("d/a", "last week")
+  expect judged(:contents) == :changed
+}
+
+test "a hole equals written zeros, and nothing else, on either side" {
+  (byte, has_data) = (each(u8(0), 1), each("s/a", "d/a"))
+  make_pair([0, 0], [0, 0])
+  Fs.files[has_data] = [0, byte]
+  for path in ["s/a", "d/a"] {
+    Kernel.map.answer_next(map_of(if path == has_data { [(1, 2)] } else { [] }))
+  }
+
+  expect judged(:contents) == if byte == 0 { :current } else { :changed }
+}
+
+test "two files that are all hole aren't read" {
+  make_pair([0, 0], [0, 0])
+  Kernel.data["a"] = []
+  expect judged(:contents) == :current and judged(:contents, is_filled: true) == :holes
+  expect Disk.read_at_yielding never called
+}
+
+test "a copy that can't be read has changed, but a source that can't be is a failure" {
+  make_pair([1], [1])
+  Disk.read_at_yielding.answer_next(:failed(:other))
+  expect judged(:contents) fails io.Error { path: "s/a", .. }
+
+  Disk.read_at_yielding.answer_next(:ok(1))
+  Disk.read_at_yielding.answer_next(:failed(:other))
+  expect judged(:contents) == :changed
+
+  file_details.chmod("d/a", 0)
+  expect judged(:contents) == :changed
 }
