@@ -8,7 +8,7 @@ import ./kernel
 import ./permissions
 import ./plan { FileWork, Plan, Step }
 import ./problem
-import ./report { Row }
+import ./report { Item, Row }
 import ./source { Source }
 import ./standing { Pair, Terms }
 import ./transfer
@@ -16,6 +16,7 @@ import ./transfer
 pub data Outcome {
   copied: List<Row> = [],
   current: List<Row> = [],
+  done: List<Item> = [],     // the files and links that were copied or passed over
   inexact: List<Text> = [],  // the paths whose permissions or times couldn't be kept
   failures: List<Text> = [],
 }
@@ -242,7 +243,9 @@ pub fn run(from: Source, to: Destination, plan: Plan) -> Outcome {
 
     if problem.attempt(() => copier.run_step(step)) is some(message) {
       copier.outcome.failures.push(message)
-    } else if step.work is :folder {
+    } else if report.item_of(step) is some(item) {
+      copier.outcome.done.push(item)
+    } else {
       folders.push(step)
     }
   }

@@ -5,7 +5,7 @@ import io
 import sockets { Signals }
 import system { Disk }
 import unix { FileControl }
-import ./copier
+import ./copier { Outcome }
 import ./destination { Destination }
 import ./kernel
 import ./permissions
@@ -25,11 +25,13 @@ data Options {
   replace: Bool,           // replace files that DEST already has
   refresh: Bool,           // the same, but pass over those that are current
   by_content: Bool,        // with --refresh, compare bytes in place of times
+  brief: Bool,             // with --refresh, list only what's copied, and why
   dry_run: Bool,           // say whether the copy would fit, and copy nothing
   bytes: Bool,             // give sizes exactly, in bytes
 }
   where not (replace and refresh), "--replace can't go with --refresh",
-    refresh or not by_content, "--by-content needs --refresh"
+    refresh or not by_content, "--by-content needs --refresh",
+    refresh or not brief, "--brief needs --refresh"
 
 Options is cli.Cli {
   source as "SOURCE", destination as "DEST", dry_run as "-n --dry-run", bytes as "-b --bytes"
@@ -43,6 +45,10 @@ fn Options.request(self) -> plan.Request {
   }
 }
 
+fn Options.units(self) -> Units {
+  if @bytes { :exact } else { :rounded }
+}
+
 table Ending          | exit_code: u8 {
   copied              | 0
   would_fit           | 0
@@ -53,6 +59,24 @@ table Ending          | exit_code: u8 {
 }
 
 fn warn(message: Str) { Log.line("holecopy: {system.unquoted_line(message)}") }
+
+fn report_of_plan(planned: Plan, options: Options) -> Text {
+  if options.brief {
+    return report.brief(planned.steps.filter_map(report.item_of), "to copy")
+  }
+
+  report.estimates(planned, options.units())
+}
+
+fn report_of_outcome(outcome: Outcome, options: Options) -> Text {
+  if options.brief { return report.brief(outcome.done, "copied") }
+
+  report.results(
+    outcome.copied,
+    if options.refresh { outcome.current } else { none },
+    options.units(),
+  )
+}
 
 fn copy_if_it_fits(
   from: Source,
@@ -91,25 +115,25 @@ fn copy_if_it_fits(
   for problem in planned.problems { warn(problem) }
   if not planned.problems.is_empty() { return :refused }
 
-  units: Units = if options.bytes { :exact } else { :rounded }
   need = planned.need()
-  forecast = report.forecast(planned.disk, need, planned.need_if_none_freed(), free, units)
-  Console.print("{forecast}\n")
+  most = planned.need_if_none_freed()
+  if not (options.brief and report.plainly_fits(need, most, free)) {
+    Console.print("{report.forecast(planned.disk, need, most, free, options.units())}\n")
+  }
+
   if space.judge(need, free) is not :fits {
-    Console.print(report.estimates(planned, units))
+    Console.print(report_of_plan(planned, options))
     warn("the copy won't fit, so nothing was copied")
     return :no_room
   }
 
   if options.dry_run {
-    Console.print(report.estimates(planned, units))
+    Console.print(report_of_plan(planned, options))
     return if planned.busy.is_empty() { :would_fit } else { :would_be_incomplete }
   }
 
   outcome = copier.run(from, to, planned)
-  Console.print(
-    report.results(outcome.copied, if options.refresh { outcome.current } else { none }, units)
-  )
+  Console.print(report_of_outcome(outcome, options))
   for path in outcome.inexact {
     warn("{to.folder.name_of(path)}: its permissions or time couldn't be kept")
   }

@@ -3,6 +3,7 @@ import server/scenarios {
   CommandResult, check_all_or_nothing, check_concurrent, main_host, read_file, run_command,
   write_file,
 }
+import printf
 import tasks
 import ./fakes { FakeKernel }
 import ./kernel { Kernel }
@@ -273,9 +274,54 @@ test "a refresh lists what it copies, and sums up what's current" with scenarios
 
 test "options that don't go together are refused" with scenarios {
   with_tool(() => {
-    refusal =
-      run_command(each("--replace --refresh s d", "--by-content s d", "--replace --by-content s d"))
+    refusal = run_command(
+      each(
+        "--replace --refresh s d",
+        "--by-content s d",
+        "--brief s d",
+        "--replace --by-content s d",
+      )
+    )
     expect refusal.exit_code == 2 and refusal.stderr.contains("--refresh")
     expect refusal.stdout == "" and not has_folder("d")
+  })
+}
+
+fn printed(stdout: Str) -> CommandResult { CommandResult { exit_code: 0, stdout } }
+
+test "a brief report has files and links, and says why each is copied" with scenarios {
+  with_tool(() => {
+    write_file("s/x\ny", "")
+    main_host().run_function(() => file_details.make_symlink("a", "s/link"))
+    write_file("d/a", "old")
+    copies = "changed a\nnew link\nnew sub/b\nnew {printf.replace_control_chars("x\ny")}\n"
+    expect run_command("-n --refresh --brief s d") == printed("{copies}4 to copy, 0 current\n")
+    expect run_command("--refresh --brief s d") == printed("{copies}4 copied, 0 current\n")
+    expect run_command("--refresh --brief s d") == printed("0 copied, 4 current\n")
+  })
+}
+
+test "a brief report keeps any forecast but a plain \"it fits\"" with scenarios {
+  with_tool(() => {
+    for path in ["d/a", "d/sub/b"] { write_file(path, "x".repeat(8192)) }
+    copies = "changed a\nchanged sub/b\n"
+    main_host().edit_disk(disk => disk.free_bytes = 4611)
+    short = run_command("-b --refresh --brief s d")
+    expect short.exit_code == 3
+    expect short.stdout.ends_with("it won't fit, by 1\n\n{copies}2 to copy, 0 current\n")
+
+    main_host().edit_disk(disk => disk.free_bytes = 4612)
+    expect run_command("--refresh --brief s d").stdout
+      .ends_with("give their room back\n\n{copies}2 copied, 0 current\n")
+  })
+}
+
+test "a brief report leaves out a file that fails or is busy" with scenarios {
+  with_tool(() => {
+    write_file("s/sub/.holecopy", "fill")
+    Kernel.data[destination.draft_name] = []
+    write_file("s/c", "")
+    failed = run_beside_machine("--refresh --brief s d")
+    expect failed.exit_code == 1 and failed.stdout == "new c\n1 copied, 0 current\n"
   })
 }

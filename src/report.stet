@@ -5,6 +5,7 @@ import unix { Metadata }
 import ./plan { Plan, Step }
 import ./source
 import ./space { Free, Geometry, Need }
+import ./standing { Standing }
 
 pub data Sizes { apparent: i128, occupied: i128 }
 
@@ -29,6 +30,11 @@ fn Units.show(self, bytes: i128) -> Text {
   }
 }
 
+// Whether the forecast is a plain "it fits".
+pub fn plainly_fits(need: Need, most: Need, free: Free) -> Bool {
+  free.bytes is not none and space.judge(need, free) is :fits and space.judge(most, free) is :fits
+}
+
 // `most` is the need if no replaced file gives its room back.
 pub fn forecast(disk: Geometry, need: Need, most: Need, free: Free, units: Units) -> Text {
   holes = if disk.keeps_holes {
@@ -41,7 +47,7 @@ pub fn forecast(disk: Geometry, need: Need, most: Need, free: Free, units: Units
   verdict = match space.judge(need, free) {
     :fits if space.judge(most, free) is not :fits =>
       "it fits only if the files that it replaces give their room back"
-    :fits => if free.bytes is none { "it may fit" } else { "it fits" }
+    :fits => if plainly_fits(need, most, free) { "it fits" } else { "it may fit" }
     :too_few_bytes(bytes) => "it won't fit, by {units.show(need.bytes - bytes)}"
     :too_few_inodes(inodes) => "it won't fit, as it needs {need.inodes} inodes, with {inodes} free"
   }
@@ -108,4 +114,19 @@ pub fn estimates(plan: Plan, units: Units) -> Text {
 // The sizes that the copies were found to have.
 pub fn results(rows: [Row], current: [Row]?, units: Units) -> Text {
   table_of(rows, current, "OCCUPIED", units)
+}
+
+// A file or a link, for the brief report.
+pub data Item { path: Text, standing: Standing }
+
+pub fn item_of(step: Step) -> Item? {
+  if step.work is :folder { none } else { Item { path: step.path, standing: step.standing } }
+}
+
+// `copied` is the word for those that aren't current.
+pub fn brief(items: [Item], copied: Str) -> Text {
+  lines = items
+    .filter(item => item.standing is not :current)
+    .map(item => "{item.standing.name} {printf.replace_control_chars(item.path)}\n")
+  "{lines.join("")}{lines.size} {copied}, {items.size - lines.size} current"
 }

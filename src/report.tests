@@ -10,6 +10,7 @@ test "the forecast says what's short" {
   )
   expect forecast(disk, need, need, Free { bytes: none, inodes: none }, :exact)
     .ends_with("unknown free: it may fit")
+  expect not plainly_fits(need, need, Free { bytes: none, inodes: none })
 }
 
 test "a total may be past 64 bits, and a name can't break the table" {
