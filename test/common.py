@@ -1,6 +1,8 @@
 """Helpers for the scripts that run the built program, $PROGRAM, in an empty folder."""
 import errno
 import os
+import stat
+import struct
 import subprocess
 import sys
 
@@ -55,6 +57,34 @@ def expect_same_bytes(first, second):
             for at in range(start, end, MIB):
                 size = min(MIB, end - at)
                 assert os.pread(a.fileno(), size, at) == os.pread(b.fileno(), size, at), (second, at)
+
+
+def share(path, users):
+    """Gives the file or folder an ACL that lets these users read it."""
+    owner, user, group, mask, others = 1, 2, 4, 16, 32
+    entries = [(owner, 7, -1), *((user, 5, id) for id in users), (group, 0, -1), (mask, 5, -1), (others, 0, -1)]
+    acl = struct.pack("<I", 2) + b"".join(struct.pack("<HHi", *entry) for entry in entries)
+    try:
+        os.setxattr(path, "system.posix_acl_access", acl)
+    except OSError as error:
+        assert error.errno == errno.EOPNOTSUPP  # Then the tree is tested without ACLs.
+
+
+def snapshot(top):
+    """Gives each path below `top` its contents, which are none for a folder, and its identity."""
+    found = {}
+    for folder, folders, files in os.walk(top):
+        for path in (f"{folder}/{name}" for name in folders + files):
+            status = os.lstat(path)
+            if stat.S_ISDIR(status.st_mode):
+                contents = None
+            elif stat.S_ISLNK(status.st_mode):
+                contents = os.readlink(path)
+            else:
+                with open(path, "rb") as file:
+                    contents = file.read()
+            found[os.path.relpath(path, top)] = contents, (status.st_ino, status.st_ctime_ns)
+    return found
 
 
 def skip_unless_holes_work():

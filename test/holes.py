@@ -1,10 +1,8 @@
 #!/usr/bin/env -S python3 -B
 """Checks the holes in real copies, by asking the kernel."""
-import errno
 import filecmp
 import os
 import random
-import struct
 import tempfile
 from common import *
 
@@ -134,17 +132,6 @@ def test_the_estimate_covers_names_that_join_any_others():
         names = lambda count: [rng.randbytes(128).hex()[:length] for _ in range(count)]
         old_count = rng.randrange(5) * (4 * KIB // (length + 8)) + rng.randrange(-2, 2)
         expect_estimate_covers_names(names(old_count), names(rng.randrange(1, 9)), rng.choice(["", "sub"]))
-
-
-def share(path, users):
-    """Gives the file or folder an ACL that lets these users read it."""
-    owner, user, group, mask, others = 1, 2, 4, 16, 32
-    entries = [(owner, 7, -1), *((user, 5, id) for id in users), (group, 0, -1), (mask, 5, -1), (others, 0, -1)]
-    acl = struct.pack("<I", 2) + b"".join(struct.pack("<HHi", *entry) for entry in entries)
-    try:
-        os.setxattr(path, "system.posix_acl_access", acl)
-    except OSError as error:
-        assert error.errno == errno.EOPNOTSUPP  # Then the tree is tested without ACLs.
 
 
 def expect_estimate_covers_tree(s, d):

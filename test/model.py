@@ -2,7 +2,6 @@
 """Copies random trees over random trees, and compares the outcome with what README.md promises."""
 import os
 import random
-import stat
 from common import *
 
 skip_unless_holes_work()
@@ -27,23 +26,6 @@ def make_tree(rng, folder, depth):
         os.symlink(rng.choice(FILES), f"{folder}/link")
     for name in rng.sample(FOLDERS, rng.randrange(3) if depth > 0 else 0):
         make_tree(rng, f"{folder}/{name}", depth - 1)
-
-
-def snapshot(top):
-    """Gives each path below `top` its contents, which are none for a folder, and its identity."""
-    found = {}
-    for folder, folders, files in os.walk(top):
-        for path in (f"{folder}/{name}" for name in folders + files):
-            status = os.lstat(path)
-            if stat.S_ISDIR(status.st_mode):
-                contents = None
-            elif stat.S_ISLNK(status.st_mode):
-                contents = os.readlink(path)
-            else:
-                with open(path, "rb") as file:
-                    contents = file.read()
-            found[os.path.relpath(path, top)] = contents, (status.st_ino, status.st_ctime_ns)
-    return found
 
 
 def lines_in(tree, folder):
