@@ -2,6 +2,7 @@
 """Copies random trees over random trees, and compares the outcome with what README.md promises."""
 import os
 import random
+import stat
 from common import *
 
 skip_unless_holes_work()
@@ -117,6 +118,111 @@ def check_outcome(seed, report, source, before, default):
 def test_random_trees():
     for seed in range(60):
         check_copy(seed)
+
+
+def disturb(rng, top):
+    """Changes some of the files and links below `top`, but no policy file."""
+    for path, (contents, _) in sorted(snapshot(top).items()):
+        full = f"{top}/{path}"
+        if type(contents) is str and rng.random() < 0.3:
+            os.remove(full)
+            os.symlink(rng.choice(FILES), full)
+        if type(contents) is not bytes or path.endswith(".holecopy"):
+            continue
+        time, length = os.stat(full).st_mtime_ns, len(contents)
+        change = rng.choice(["byte", "length", "time", "mode", "holes", "zeros", *["nothing"] * 5])
+        if change == "byte" and length > 0:
+            make(full, length, [(0, contents), (rng.randrange(length), b"!")])
+        elif change == "length":
+            os.truncate(full, length + BLOCK)
+        elif change == "time":
+            time += rng.choice([-1, 1])
+        elif change == "mode":
+            os.chmod(full, rng.choice([0o600, 0o4644]))
+        elif change in ["holes", "zeros"]:
+            blocks = expected_blocks(full, contents, "dig 1" if change == "holes" else "fill")
+            make(full, length, [(at, contents[at : at + BLOCK]) for at in blocks])
+        os.utime(full, ns=(time, time))
+
+
+def details(path):
+    status = os.stat(path)
+    return stat.S_IMODE(status.st_mode), status.st_mtime_ns
+
+
+def details_for_copy(path):
+    mode, time = details(path)
+    return mode & 0o777, time
+
+
+def standing_of(s, d, path, source, before, policy, by_content):
+    """The ticket's rule."""
+    if path not in before:
+        return "new"
+    ours, theirs = source[path][0], before[path][0]
+    if type(ours) is str or type(theirs) is str:
+        return "current" if ours == theirs else "changed"
+    original, copy = os.stat(f"{s}/{path}"), os.stat(f"{d}/{path}")
+    is_same = ours == theirs if by_content else original.st_mtime_ns == copy.st_mtime_ns
+    is_altered = details(f"{d}/{path}") != details_for_copy(f"{s}/{path}")
+    if len(ours) != len(theirs) or not is_same or (copy.st_nlink > 1 and is_altered):
+        return "changed"
+    has_holes = data_blocks(f"{d}/{path}") != list(range(0, len(theirs), BLOCK))
+    return "holes" if policy == "fill" and has_holes else "current"
+
+
+def check_refresh(seed):
+    """Returns the standings that came up."""
+    rng = random.Random(seed)
+    s, d, week = f"s{seed}", f"d{seed}", f"week{seed}"
+    make_tree(rng, s, 2)
+    run(s, d)
+    disturb(rng, s)
+    disturb(rng, d)
+    os.mkdir(week)
+    for number, (path, (contents, _)) in enumerate(sorted(snapshot(d).items())):
+        if contents is not None and rng.random() < 0.1:
+            os.remove(f"{d}/{path}")
+        elif type(contents) is bytes and rng.random() < 0.4:
+            os.link(f"{d}/{path}", f"{week}/{number}")
+
+    default, by_content = rng.choice(["keep", "dig 1", "fill"]), rng.random() < 0.5
+    options = ["--refresh", "--brief", "--policy", default, *["--by-content"] * by_content]
+    source, before = snapshot(s), snapshot(d)
+    backup = lambda: {name: (file[0], details(f"{week}/{name}")) for name, file in snapshot(week).items()}
+    last_week = backup()
+    paths = sorted((path for path in source if source[path][0] is not None), key=lambda path: path.split("/"))
+    policies = {path: policy_of(path, source, before, default) for path in paths}
+    standings = {path: standing_of(s, d, path, source, before, policies[path], by_content) for path in paths}
+    copies = [f"{standing} {path}" for path, standing in standings.items() if standing != "current"]
+    counts = lambda word: f"{len(copies)} {word}, {len(paths) - len(copies)} current"
+
+    assert run("-n", *options, s, d).stdout.splitlines() == [*copies, counts("to copy")], seed
+    assert snapshot(d) == before, seed
+    assert run(*options, s, d).stdout.splitlines() == [*copies, counts("copied")], seed
+    after = snapshot(d)
+    assert snapshot(s) == source and backup() == last_week and after.keys() == source.keys(), seed
+    for path, standing in standings.items():
+        contents, (inode, _) = after[path]
+        if standing == "current":
+            assert (contents, inode) == (before[path][0], before[path][1][0]), (seed, path)
+        if standing != "current" or by_content:
+            assert contents == source[path][0], (seed, path)
+        if type(contents) is bytes:
+            assert details(f"{d}/{path}") == details_for_copy(f"{s}/{path}"), (seed, path)
+            if standing != "current" or policies[path] == "fill":
+                expected = expected_blocks(f"{s}/{path}", contents, policies[path])
+                assert data_blocks(f"{d}/{path}") == expected, (seed, path)
+
+    # A second run finds nothing to do, and touches no file.
+    assert run(*options, s, d).stdout == f"0 copied, {len(paths)} current\n", seed
+    again = snapshot(d)
+    assert all(again[path] == after[path] for path in paths), seed
+    return set(standings.values())
+
+
+def test_random_refreshes():
+    assert set().union(*map(check_refresh, range(80))) == {"new", "changed", "holes", "current"}
 
 
 run_tests(globals())
