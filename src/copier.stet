@@ -121,6 +121,27 @@ fn Copier.copy_file(self, step: Step, work: FileWork) -> Copied {
 
 // Hours may have passed since the plan, so both sides are looked at again.
 fn Copier.pass_over(self, step: Step, terms: Terms) -> Copied {
+  // The source is as the plan saw it. So is the copy, or else it's been found current again.
+  claim if succeeds { @found_unchanged(step) }
+  claim if succeeds {
+    any file_details.metadata_in(top, path) returned some(now) {
+      top.name == @to.folder.name
+        and path == step.path
+        and ((step.existing is some(was) and source.is_unchanged(now, was))
+          or standing.was_current(@from, @to, step.path, step.original, now, terms))
+    }
+  }
+
+  // Nothing is written, and a file that has another name isn't altered at all.
+  claim never uses files except [files.read, Pair.judge, permissions.renew]
+  claim before permissions.renew(_, to, renewed, _, _) {
+    to.name == @to.folder.name
+      and renewed == step.path
+      and any file_details.metadata_in(top, path) returned some(now) {
+        top.name == to.name and path == renewed and now.links == 1
+      }
+  }
+
   source.check_unchanged(@from.folder.open(step.path), step.original)
 
   // The copy also seems changed if it has gained or lost a name, as it may have in this run.
@@ -222,6 +243,11 @@ pub fn run(from: Source, to: Destination, plan: Plan) -> Outcome {
   // Only what the plan found is replaced, and so never a copy that took a free name in this run.
   claim before io.Folder.rename(_, _, path, _, _) {
     any step in plan.steps { step.path == path and step.existing is not none }
+  }
+
+  // What's current never gets a new copy.
+  claim before Destination.publish(_, path, _) {
+    any step in plan.steps { step.path == path and step.standing is not :current }
   }
 
   // If no failure is reported, every step has been carried out.

@@ -110,6 +110,12 @@ pub fn Destination.marks(self, folder: Str) -> Set<Text> {
 }
 
 pub fn Destination.has_link(self, path: Str, target: [u8]) -> Bool {
+  claim if succeeds and result {
+    any file_details.link_target_in(top, asked) returned found {
+      top.name == @folder.name and asked == path and found == target
+    }
+  }
+
   file_details.metadata_in(@folder, path)?.kind == :link
     and file_details.link_target_in(@folder, path) == target
 }

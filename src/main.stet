@@ -219,6 +219,14 @@ fn main() -> u8 {
     any cli.read<Options>(_, _, _, _, _) returned options { not options.dry_run }
   }
 
+  // Nothing is passed over without --refresh, and --by-content is never judged by times.
+  claim before plan.make(_, _, _, request) {
+    any cli.read<Options>(_, _, _, _, _) returned options {
+      (request.refresh is not none) == options.refresh
+        and (request.refresh is some(:contents)) == options.by_content
+    }
+  }
+
   // Only the draft is removed or renamed, or a DEST that's empty, and only a new file is written.
   claim before io.Folder.remove(_, path, _) { path == destination.draft_name }
   claim before io.Folder.rename(_, from, _, _, _) { from == destination.draft_name }

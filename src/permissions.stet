@@ -84,6 +84,8 @@ pub fn renew(
   original: Metadata,
   existing: Metadata,
 ) -> Bool {
+  claim never uses files except [files.read, file_details.set_metadata, pass_on, io.File.sync]
+
   wanted = details_for_copy(from, path, original)
   had: Details? = details_at(to, path, existing) catch io.Error { reason: :denied, .. } { none }
   if had == wanted { return true }

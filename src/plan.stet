@@ -372,6 +372,8 @@ fn Planner.step_for(
   existing: Metadata?,
   file_policy: Policy,
 ) -> Step {
+  proved require original.kind is :file | :folder | :link
+
   (found, work) = match original.kind {
     :folder => (@folder_standing(existing), Work.folder)
     :link => {
@@ -395,7 +397,7 @@ fn Planner.step_for(
 fn Planner.add_entry(edit self, folder: Str, name: Str, rules: FolderRules, taken: Set<Text>) {
   claim @extends(old self)
   claim @plan.skips_rightly(@source, old @plan.skipped.size)
-  claim @plan.describes(@source, old @plan.steps.size)
+  claim @plan.describes(@source, @destination, old @plan.steps.size)
   claim if succeeds { @plan.covers(joined(folder, name)) }
   claim if succeeds and rules.marked.has(name) { @plan.fills(joined(folder, name)) }
   claim if succeeds and @plan.problems.is_empty() { @plan.covers_listings() }
@@ -437,7 +439,7 @@ fn Planner.add_entry(edit self, folder: Str, name: Str, rules: FolderRules, take
 fn Planner.add_contents(edit self, folder: Str, inherited: Policy) {
   claim @extends(old self)
   claim @plan.skips_rightly(@source, old @plan.skipped.size)
-  claim @plan.describes(@source, old @plan.steps.size)
+  claim @plan.describes(@source, @destination, old @plan.steps.size)
   claim if succeeds and @plan.problems.is_empty() {
     @plan.has_walked(@source, @destination, folder)
   }
@@ -487,7 +489,7 @@ fn Planner.add_contents(edit self, folder: Str, inherited: Policy) {
 
 pub fn make(from: Source, to: Destination, disk: Geometry, request: Request) -> Plan {
   claim if succeeds { result.disk == disk and result.request == request }
-  claim if succeeds { result.describes(from, 0) }
+  claim if succeeds { result.describes(from, to, 0) }
 
   // Unless there's a problem, the walk lists the top and each folder below it, leaves out no
   // name, and fills in each file that has a line `allocated NAME` in SOURCE or in DEST.

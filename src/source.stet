@@ -85,6 +85,10 @@ pub fn wait_until_changes_show(file: Metadata) {
 
 // The time of the last change counts too, since a program can put the modification time back.
 pub fn is_unchanged(now: Metadata, was: Metadata) -> Bool {
+  claim result
+    == ((now.device, now.inode) == (was.device, was.inode)
+      and (now.size, now.modified, now.changed) == (was.size, was.modified, was.changed))
+
   now.is_same_file(was)
     and now.size == was.size
     and now.modified == was.modified

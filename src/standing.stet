@@ -8,6 +8,7 @@ import ./kernel
 import ./permissions
 import ./probe
 import ./source { Source }
+import ./zeros
 
 // How what DEST has under a name stands to the source's. With `holes`, nothing else is wrong.
 pub type Standing = new | changed | holes | current
@@ -25,6 +26,53 @@ pub data Pair {
   path: Str,
   original: Metadata,
   existing: Metadata,
+}
+
+// Whether the file at `path` below `top` has these contents, by its size, its reads and its maps.
+spec fn has_contents(top: io.Folder, path: Str, file: Metadata, contents: [u8]) -> Bool {
+  contents.size == file.size
+    and io.holds(top.name_of(path), contents)
+    and every kernel.map(folder, _, mapped, _, _) returned found {
+      if folder.name == top.name and mapped == path {
+        every at in 0..contents.size {
+          if zeros.is_nonzero(contents, at) { extents.is_covered(found.data, at) }
+        }
+      }
+    }
+}
+
+spec fn Pair.has_equal_contents(self) -> Bool {
+  every ours: List<u8> {
+    every theirs: List<u8> {
+      if has_contents(@from.folder, @path, @original, ours)
+          and has_contents(@to.folder, @path, @existing, theirs) {
+        every at in 0..ours.size { compare.agree_at(ours, theirs, at) }
+      }
+    }
+  }
+}
+
+// Whether the copy has been mapped, and has space for every byte.
+spec fn Pair.copy_is_solid(self) -> Bool {
+  any kernel.map(top, _, path, file, _) returned found {
+    top.name == @to.folder.name
+      and path == @path
+      and file == @existing
+      and every at in 0..file.size {
+        extents.is_covered(found.data, at) or extents.is_covered(found.preallocated, at)
+      }
+  }
+}
+
+spec fn Pair.meets(self, terms: Terms) -> Bool {
+  @existing.kind is :file
+    and @existing.size == @original.size
+    and (if terms.basis is :times {
+      @existing.modified == @original.modified
+    } else {
+      @has_equal_contents()
+    })
+    and (not terms.is_filled or @copy_is_solid())
 }
 
 // Preallocated space isn't a hole. But the room that a file occupies may lie past its end, so only
@@ -81,6 +129,22 @@ fn Pair.is_fault_of_copy(self, failure: io.Error) -> Bool {
 
 // Fails if the source is no longer as `original` has it.
 pub fn Pair.judge(self, terms: Terms) -> Standing {
+  // A copy is only called current if it is.
+  claim if succeeds and result is :current { @meets(terms) }
+
+  // An ordinary copy with the source's length and time is never copied again, nor read.
+  claim if terms.basis is :times { io.File.read_at never called }
+  claim if succeeds
+      and terms == Terms { basis: :times, is_filled: false }
+      and @existing.kind is :file
+      and (@existing.size, @existing.modified) == (@original.size, @original.modified)
+      and @existing.links == 1
+      and (@existing.device, @existing.inode) != (@original.device, @original.inode) {
+    result is :current
+  }
+
+  claim never uses files except [files.read, kernel.map, probe.try_details]
+
   file = @from.folder.open(@path)
   source.wait_until_changes_show(@original)
   found = @examine(file, terms) catch io.Error(failure) {
@@ -91,4 +155,23 @@ pub fn Pair.judge(self, terms: Terms) -> Standing {
 
   source.check_unchanged(file, @original)
   found
+}
+
+// Whether `judge` has found this copy current.
+pub spec fn was_current(
+  from: Source,
+  to: Destination,
+  path: Str,
+  original: Metadata,
+  existing: Metadata,
+  terms: Terms,
+) -> Bool {
+  any Pair.judge(pair, how) returned :current {
+    pair.from.folder.name == from.folder.name
+      and pair.to.folder.name == to.folder.name
+      and pair.path == path
+      and pair.original == original
+      and pair.existing == existing
+      and how == terms
+  }
 }

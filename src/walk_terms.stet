@@ -25,9 +25,23 @@ spec fn Step.describes(self, from: Source) -> Bool {
     }
 }
 
-spec fn Plan.describes(self, from: Source, first: Int) -> Bool {
+// Only a refresh passes anything over, and only a file that was found current as the user asked.
+spec fn Step.passes_rightly(self, from: Source, to: Destination, request: Request) -> Bool {
+  (@standing is not :current or request.refresh is not none)
+    and if @work is :current_file(terms) {
+      request.refresh == terms.basis
+        and @existing is some(existing)
+        and standing.was_current(from, to, @path, @original, existing, terms)
+    } else {
+      true
+    }
+}
+
+spec fn Plan.describes(self, from: Source, to: Destination, first: Int) -> Bool {
   every index, step in @steps {
-    if index >= first { step.describes(from) }
+    if index >= first {
+      step.describes(from) and step.passes_rightly(from, to, @request)
+    }
   }
 }
 
