@@ -18,6 +18,7 @@ fn agree_in_extent(first: io.File, second: io.File, extent: Extent) -> Bool {
 
   var ours = transfer.buffer_for(extent), theirs = transfer.buffer_for(extent), at = extent.start
   while at < extent.end {
+    // The files agree in all that has been read so far.
     invariant every a: List<u8> {
       every b: List<u8> {
         if io.holds(first.name, a) and io.holds(second.name, b) {
@@ -37,13 +38,6 @@ fn agree_in_extent(first: io.File, second: io.File, extent: Extent) -> Bool {
       }
     }
 
-    prove every b: List<u8> {
-      if io.holds(second.name, b) {
-        at + size <= b.size and every offset in at..at + size { b[offset] == theirs[offset - at] }
-      }
-    }
-
-    prove every offset in at..at + size { ours[offset - at] == theirs[offset - at] }
     at += size
   }
 

@@ -257,7 +257,6 @@ pub fn run(from: Source, to: Destination, plan: Plan) -> Outcome {
 
   var copier = Copier { from, to, may_replace: plan.request.may_replace }, folders = List<Step>()
   for index, step in plan.steps {
-    invariant identical(copier.from, from) and identical(copier.to, to)
     invariant if copier.outcome.failures.is_empty() {
       every earlier in plan.steps[..index] { is_done(earlier, from, to) }
     }
