@@ -2,7 +2,8 @@
 
 ## Open questions about the spec
 - **Is a source file that vanishes during planning "seen to change"?** Here it is, as is one that
-  another file replaces, since a running machine does both. The alternative is to stop the run.
+  another file replaces, since a running machine does both. So is a link, and any name that's gone
+  before it's looked at. The alternative is to stop the run.
 - **Does `--refresh` refuse a current file that `--replace` couldn't copy?** Here it does, as the
   refusals are to be the same: a source that can't be opened, or that's too long for `ulimit -f`,
   stops the run. The alternative is to pass over it.
@@ -47,7 +48,8 @@ Refreshing
 - A copy that can't be read when it has to be isn't current, and is replaced.
 - A current file gets the source's permissions, ACL, time and, where allowed, owner. If it has another
   name, it's never altered: it's only current if it has the source's already, or all that a new copy
-  would get.
+  would get, which is tried on an empty draft. One that has to be altered is made private first, so
+  a crash may leave it so until the next run.
 - Both sides of a current file are looked at again when its turn comes. If the source has changed
   since the plan, or the copy is no longer current, that file fails and its copy is left alone.
 - The estimate has nothing for what's current or for a folder that DEST has, but an ACL that differs.

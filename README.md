@@ -25,18 +25,52 @@ prints something like
     500.0 GiB   4.0 KiB  500.0 GiB  10.0 MiB          (total of 3 files)
 
 In `holecopy SOURCE DEST`, both are folders. DEST gets what's in SOURCE, and is made if it's missing.
-Stop a virtual machine before you copy its disk: a file that's seen to change isn't copied.
+Stop a virtual machine before you copy its disk: a file that's seen to change is named on standard
+error and isn't copied. Its earlier copy stays, and the rest go on. Only a `.holecopy` that changes
+during planning stops the run.
 
 | Option | |
 |-|-|
 | `-n`, `--dry-run` | Report the estimates, and copy nothing |
 | `--policy POLICY` | The policy where no `.holecopy` file gives one. It's `keep` by default |
 | `--replace` | Replace files that DEST already has. Use it to run again after an interruption |
+| `--refresh` | Do as `--replace` does, but pass over whatever is current. Give only one of the two |
+| `--by-content` | With `--refresh`, compare bytes in place of times |
+| `--brief` | With `--refresh`, list only what's copied, and why |
 | `-b`, `--bytes` | Give sizes exactly |
 
-It exits with 0 if all is well, 1 if something failed during the copy, 2 if it refused to start, and
-3 if there's no room. If the report can't be written it exits with 101, and a closed pipe stops it
-with 141.
+It exits with 0 if all is well, 1 if something failed during the copy or a file was busy (in a dry
+run too), 2 if it refused to start, and 3 if there's no room. If the report can't be written it exits
+with 101, and a closed pipe stops it with 141.
+
+## Refreshing a copy
+    holecopy --refresh --brief lab backup                    # every night
+    holecopy -n --refresh --by-content --brief lab backup    # check the backup, and change no file
+
+A link's copy is current if it's a link with the same target. A file's copy is current if it's a plain
+file with exactly the source's length and modification time, and has no holes if the file is marked
+on either side or its policy is `fill`. No data is read to decide that, so:
+- **A change that keeps both the length and the time goes unseen.**
+- A disk with coarser times than the source's gets its files copied again on every run.
+
+`--by-content` has neither fault. It compares bytes in place of times, and reads only the places where
+either side has data. A hole equals written zeros. A check with `-n` exits with 0 even if copies
+differ, so look for `0 to copy`.
+
+A current file gets the source's permissions, ACL, time and, where allowed, owner. If that would alter
+a file that has another name, such as last week's hard-linked backup, it's copied anew.
+
+The estimate counts only what will be written. The table lists the files to be copied, and its last
+row sums up those that are current. `--brief` replaces the table, and drops a forecast that's a plain
+"it fits":
+
+    changed base.img
+    holes live/db.img
+    new live/web.img
+    3 copied, 5 current
+
+The reason is `new` if DEST lacked the name, `holes` if holes alone kept the copy from being current,
+and otherwise `changed`. In a dry run, or if there's no room, the last line says `3 to copy`.
 
 ## Policies
 A file named `.holecopy` in a source folder may give one policy, which holds for that folder and
@@ -59,10 +93,11 @@ it's read.
 
 Nothing is left out
 - A plan with no problems has listed SOURCE and every folder below it. Each name there has a step,
-  made from the entry at that path, unless it's a pipe, a socket or a device. That it has only one
-  step is only tested.
+  made from the entry at that path, unless it's a pipe, a socket or a device, or is listed as busy.
+  That it has only one step, and which files are busy, are only tested.
 - Apart from a dry run and `--help`, exit code 0 means that there was such a plan for the two folders
-  that you named, and that every step was carried out.
+  that you named, that no file was busy, and that every step was carried out: its file or link was
+  copied, or found current.
 
 Bytes
 - A copy is given the source's length. Under any policy, every nonzero byte that's on the kernel's
@@ -70,24 +105,37 @@ Bytes
 - Each file is copied from its own path in SOURCE into a new draft. That draft gets the file's name
   only after it has been written and then synced, and the source has been found unchanged.
 
+Refreshing
+- Only `--refresh` passes anything over. A link is passed over only if DEST's has the same target, and
+  a file only if its copy is a plain file of the same length, with the same time or, under
+  `--by-content`, the same bytes. When its turn comes, the source has to be unchanged, and the copy
+  unchanged or found current again.
+- A marked file is only called current if its copy's map shows no hole.
+- A step that's current makes no new copy, and passing a file over writes none of its data and
+  changes nothing in a file that has several links.
+- Judging by times reads no data, and a copy with one name and the source's length and time is never
+  judged out of date, unless it's marked or filled. That other copies are found current when they
+  are, and that a current file gets the source's permissions and time, are only tested.
+
 Marks
 - A file that has a line `allocated NAME` in its folder's `.holecopy`, in SOURCE or in DEST, is
-  planned as `fill`, and a `fill` file is written from end to end. Which policy an unmarked file gets,
-  that a link doesn't replace a marked file, and that DEST's marks outlast a run, are only tested.
+  planned as `fill` unless it's busy, and a `fill` file that's copied is written from end to end.
+  Which policy an unmarked file gets, that a link doesn't replace a marked file, and that DEST's marks
+  outlast a run, are only tested.
 
 Room
 - The estimate has room for each file beside the one that it replaces, and beside what the earlier
   steps have left, less only what the files that they replaced occupied. If the destination can't keep
   holes, that's by full lengths, and otherwise by the destination's blocks that the contents touch.
-  Finding what DEST has already, the count of inodes, and the allowance for the file system's own
-  records, are only tested.
+  Finding what DEST has already, that what's current takes no room, the count of inodes, and the
+  allowance for the file system's own records, are only tested.
 - The copy starts if, and only if, it isn't a dry run, the plan has no problems, and the estimate is
   within the free bytes and inodes that the probe found for DEST. The probe is only tested.
 
 What's changed
-- A rename that can replace a file is only used with `--replace`, and for a name that the plan found
-  taken. No file but the draft is ever created, removed or renamed, and the only folder that's removed
-  is an empty one.
+- A rename that can replace a file is only used with `--replace` or `--refresh`, and for a name that
+  the plan found taken. No file but the draft is ever created, removed or renamed, and the only folder
+  that's removed is an empty one.
 - A file's draft is made for its owner alone, and only gets the source's permissions after its name.
 
 ## What's checked at run time
@@ -100,7 +148,10 @@ What's changed
 - The kernel's maps, the probe of the destination, that `dig` finds every long run, that holes are
   kept, the report and permissions.
 - That an ordinary tree gets a plan with no problems, and that its copy succeeds. Random real trees
-  are compared with a model, which also checks that the source is untouched.
+  are copied and refreshed, and compared with a model, which also checks that the source and a
+  hard-linked backup are untouched.
+- That `--by-content` reads only where there's data. What a user other than root may give a current
+  file is only simulated.
 - The allowance for the file system's records is a guess, tried on ext4 with scattered data,
   preallocated space, full folders and ACLs. Badly fragmented free space takes more, and so does
   scattered data on ext2 or ext3. The files that don't fit then fail, with exit code 1.
