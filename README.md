@@ -111,8 +111,8 @@ Refreshing
   `--by-content`, the same bytes. When its turn comes, the source has to be unchanged, and the copy
   unchanged or found current again.
 - A marked file is only called current if its copy's map shows no hole.
-- A step that's current makes no new copy, and passing a file over writes none of its data and
-  changes nothing in a file that has several links.
+- A step that's current makes no new copy, and passing a file over writes none of its data.
+  A copy is only given the source's permissions and time in place if it has a single link.
 - Judging by times reads no data, and a copy with one name and the source's length and time is never
   judged out of date, unless it's marked or filled. That other copies are found current when they
   are, and that a current file gets the source's permissions and time, are only tested.

@@ -58,6 +58,13 @@ pub fn try_length(to: Destination, path: Str, length: Offset) {
 // and the disk may not hold its permissions or its time. The sample stays empty, so it gives
 // nothing away.
 pub fn try_details(to: Destination, path: Str, file: io.File, original: Metadata) -> Details {
+  claim never uses files except [
+    files.read,
+    io.Folder.create_new,
+    io.Folder.remove,
+    permissions.pass_on,
+  ]
+
   to.drafting(path, () => {
     sample = to.new_draft()
     _ = permissions.pass_on(file, sample, original)
