@@ -1,12 +1,14 @@
 # Notes
 
 ## Open questions about the spec
-- **Is a source file that vanishes during planning "seen to change"?** Here it is, as is one that
-  another file replaces, since a running machine does both. So is a link, and any name that's gone
-  before it's looked at. The alternative is to stop the run.
-- **Does `--refresh` refuse a current file that `--replace` couldn't copy?** Here it does, as the
-  refusals are to be the same: a source that can't be opened, or that's too long for `ulimit -f`,
-  stops the run. The alternative is to pass over it.
+- **Should an excluded `.holecopy` still give its policy?** A pattern such as `.*` matches it, and
+  what's excluded isn't to be read. But rule 2 outranks that, so it's read for its marks alone. Its
+  `fill` or `dig` is ignored, and so is a misspelled line. The alternative is to obey all of it.
+- **Should a run be refused if it would drop DEST's mark on an excluded name?** Here it is, as for
+  any other name, since a later run without the pattern would break rule 2. The alternative is to
+  let the mark go.
+- **What if `.holecopy-draft` is excluded at SOURCE's top, and DEST has one too?** Here the run is
+  refused, since it needs that name and rule 11 keeps what's there. The alternative is to remove it.
 
 ## Rules that must always hold
 1. My copy has exactly the source's length and bytes, including a hole at the very end.
@@ -20,6 +22,8 @@
    exits with 0, every copy has exactly its source's length and bytes.
 8. A marked file whose copy has holes is never called current.
 9. A current file's data is never written again.
+10. A name is excluded only if a pattern matches it or a folder above it, below SOURCE.
+11. Whatever DEST has under an excluded name stays as it was.
 
 ## Other rules that a user would notice
 Marks
@@ -43,6 +47,8 @@ Refreshing
 - `--refresh` is `--replace`, but passes over what's current: a link with the same target, or a plain
   file with the same length and time (with `--by-content`, bytes) that has no holes if it's marked or
   filled. `--by-content` and `--brief` need it, and `--replace` can't go with it.
+- `--refresh` refuses what `--replace` would, even if it's current: a source that can't be opened, or
+  that's too long for `ulimit -f`, stops the run.
 - Preallocated space in a copy isn't a hole. Where the disk can't show it, as on tmpfs, it's taken for
   one, and a marked or filled file is copied again.
 - A copy that can't be read when it has to be isn't current, and is replaced.
@@ -58,6 +64,19 @@ Refreshing
 - A file that fails is in neither of `--brief`'s counts. One that has holes, and also another name
   under which it would be altered, is `changed`.
 
+Excluding
+- `--exclude PATTERN` is matched against each whole name below SOURCE. Only `*` is special, and case
+  matters. A pattern that's empty or has a `/` is refused.
+- What matches isn't looked at, whatever its kind, so it's never busy, skipped or in the way, and
+  takes no room. It's only counted, once, and a folder as one. A name that only DEST has isn't
+  excluded or counted.
+- The argument after `--exclude` is its pattern, even if it starts with a dash.
+- A mark may name anything that's excluded. One whose name SOURCE lacks still stops the run, even if
+  a pattern would match it.
+- An excluded `.holecopy` isn't copied. If it's a plain file, its `allocated` lines still count, and
+  so do those of DEST's beside it. So if either can't be read, the run is refused, unless all else in
+  that folder is excluded too. Nothing else in them matters, nor does a mark that names no file.
+
 Planning
 - Any problem that the plan finds stops the whole copy: an unreadable file, a name that's taken, a
   bad policy line, a mark that names no file, or a file that's too long for the destination or
@@ -65,6 +84,8 @@ Planning
 - A source file that's seen to change during planning is busy, and doesn't stop the copy unless it's
   a `.holecopy`. It's named on standard error, and left out of the estimate and the report. Its
   earlier copy stays, and an exit code of 0 becomes 1, in a dry run too.
+- A file or a link that vanishes or is replaced during planning is seen to change, and so is any name
+  that's gone before it's looked at.
 - A failure during the copy only loses that one file. The rest go on.
 - The destination is probed with a small temporary file, so even a dry run has to be able to write
   there. A missing DEST is made for that, and removed again if the copy doesn't start. Its parent has
@@ -79,7 +100,8 @@ Planning
 - A file may be up to 2 EiB long, which is the limit of the library's file calls.
 
 Policies
-- Only `.holecopy` files at or below SOURCE give policies. They're copied like any other file.
+- Only `.holecopy` files at or below SOURCE give policies. They're copied, or excluded, like any other
+  file.
 - A `.holecopy` in a folder of DEST that's copied into only gives marks. It stops the copy if it can't
   be read or understood, or if a link would replace a file that it marks. A mark there that names no
   file on either side is ignored, and goes when that `.holecopy` is replaced.
@@ -91,7 +113,7 @@ Policies
 
 The destination
 - A file is built as `.holecopy-draft` at the top of DEST, and the next run removes one that a crash
-  left. A source with that name at its top is refused.
+  left. A source with that name at its top is refused, unless it's excluded and DEST has none.
 - A second run into the same DEST is refused while the first is going.
 - SOURCE and DEST can't overlap, and a folder of DEST that's on another disk is refused.
 - `--replace` replaces files and links, and never a folder. What only DEST has is left alone, and
