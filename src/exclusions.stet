@@ -1,0 +1,14 @@
+// Decides which names the user has asked to leave out.
+import glob
+
+pub type Exclusions { wildcards: List<Text> = [] }
+
+// Only `*` is special in a pattern, so the other two characters that glob knows are escaped.
+pub fn Exclusions.new(patterns: [Text]) -> Exclusions {
+  Exclusions { wildcards: patterns.map(pattern => pattern.replace(`\`, `\\`).replace("?", `\?`)) }
+}
+
+// Whether some pattern matches the whole of `name`.
+pub fn Exclusions.has(self, name: Str) -> Bool {
+  @wildcards.any(wildcard => glob.matches_wildcard(wildcard, name))
+}
