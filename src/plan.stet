@@ -7,6 +7,7 @@ import tasks
 import unix { Metadata }
 import ./clashes
 import ./destination { Destination }
+import ./exclusions { Exclusions }
 import ./extents { Offset }
 import ./kernel
 import ./layout { Layout }
@@ -46,7 +47,12 @@ pub type Step {
 
 // What the user asked for. `policy` applies where no folder names one. With `refresh`, what's
 // current is passed over.
-pub data Request { policy: Policy = :keep, may_replace: Bool = false, refresh: Basis? = none }
+pub data Request {
+  policy: Policy = :keep,
+  may_replace: Bool = false,
+  refresh: Basis? = none,
+  exclusions: Exclusions = Exclusions([]),
+}
 
 pub data Plan {
   disk: Geometry,
@@ -54,6 +60,7 @@ pub data Plan {
   steps: List<Step> = [],     // A folder comes before what it holds.
   skipped: List<Text> = [],   // the paths of pipes, sockets and devices
   busy: List<Text> = [],      // the paths of files that changed while they were planned
+  excluded: Size = 0,         // how many names a pattern matched, outside the folders that one did
   problems: List<Text> = [],  // Any of these stops the copy from starting.
   growth: Growth = 0,         // the room for the destination's own folders: more names, or an ACL
 }
@@ -304,7 +311,7 @@ fn Planner.rules(
       or policy.has_marks_of(result.marked, @destination.folder, joined(folder, policy.file_name))
   }
 
-  own = @source.rules(folder, names, inherited)
+  own = @source.rules(folder, names, @plan.request.exclusions, inherited)
   theirs = @destination.marks(folder)
   @check_marks_last(folder, names, taken, theirs.difference(own.marked))
   FolderRules { policy: own.policy, marked: own.marked.union(theirs) }
@@ -473,6 +480,11 @@ fn Planner.add_contents(edit self, folder: Str, inherited: Policy) {
     }
 
     if tasks.is_canceled() { fail @source.folder.error(folder, :canceled) }
+
+    if @plan.request.exclusions.has(name) {
+      @plan.excluded += 1
+      continue
+    }
 
     steps_before = @plan.steps.size
     if problem.attempt(() => @add_entry(folder, name, rules, taken)) is some(message) {

@@ -298,3 +298,88 @@ test "a file that changes is busy, even if its copy looked current" {
   )
   expect plan.busy == ["a"] and plan.steps.is_empty()
 }
+
+fn planned_without(patterns: [Text], may_replace: Bool = false) -> Plan {
+  make(
+    source.open("s"),
+    destination.open("d", "/here/s"),
+    Geometry { block_size: 4, keeps_holes: true },
+    Request { may_replace, exclusions: Exclusions(patterns) },
+  )
+}
+
+fn Plan.paths(self) -> List<Text> { @steps.map(step => step.path) }
+
+test "a name is excluded at any depth and counts once, as does a folder with all that it holds" {
+  for path in ["a", "a.lck", "vm.lck/owner", "vm.lck/in.lck", "sub/b.lck", "sub/s"] {
+    Fs.files["s/{path}"] = [1]
+  }
+
+  plan = planned_without(["*.lck", "vm*", "sub*s", "d"])
+  expect plan.paths() == ["a", "sub", "sub/s"] and plan.excluded == 3
+  expect planned_without(["s"]).excluded == 1 and planned_without(["*"]).excluded == 4
+}
+
+type Nuisance = unreadable_file | unreadable_folder | bad_policy | too_long | link | pipe
+
+fn Nuisance.make_at(self, path: Path) {
+  match self {
+    :unreadable_file | :too_long => io.save(path, [1, 2])
+    :unreadable_folder | :bad_policy => io.make_folders(path)
+    :link => file_details.make_symlink("a", path)
+    :pipe => file_details.make_pipe(path, 0o600)
+  }
+
+  if self is :unreadable_file | :unreadable_folder { file_details.chmod(path, 0) }
+  if self is :bad_policy { io.save("{path}/.holecopy", "fil") }
+}
+
+test "what's excluded takes no room and is no problem, whatever either side has there" {
+  Kernel.max_length = 1
+  Fs.files["d/other"] = [1]
+  io.make_folders("s")
+  each(Nuisance.all).make_at("s/x")
+  if each(true, false) { each(Nuisance.all).make_at("d/x") }
+
+  plan = planned_without(["x"], may_replace: each(false, true))
+  expect plan.excluded == 1 and plan.need() == Need { bytes: 0, inodes: 0 }
+  expect plan.steps.is_empty() and plan.problems + plan.skipped + plan.busy == []
+}
+
+test "an excluded file that changes isn't busy" {
+  for name in ["a", "b"] { Fs.files["s/{name}"] = [1] }
+  (name, disturbance) = (each("a", "b"), each(Disturbance.all))
+  (plan, _) = tasks.all(
+    () => planned_without([name]),
+    () => {
+      _ = tasks.sleep(1s)
+      disturbance.apply("s/{name}")
+    },
+  )
+  expect plan.busy + plan.problems == [] and plan.steps.size == 1 and plan.excluded == 1
+}
+
+test "a mark may name anything that's excluded, but not a name that's missing" {
+  Fs.files["s/.holecopy"] = copy "allocated x".bytes
+  expect problem.attempt(() => { _ = planned_without(["x"]) })
+    == "s/.holecopy: x is marked, but isn't a file in this folder"
+
+  each(Nuisance.all).make_at("s/x")
+  expect planned_without(["x"]).paths() == [".holecopy"]
+}
+
+test "an excluded name doesn't lose the mark that the destination has for it" {
+  Fs.files["s/sub/.holecopy"] = copy "dig".bytes
+  for path in ["s/sub/db", "d/sub/db"] { Fs.files[path] = [0] }
+  io.save("d/sub/.holecopy", "allocated db")
+  expect planned_without(["db"], may_replace: true).problems
+    == ["d/sub/.holecopy: db would lose its mark. Mark it in the source too, or unmark it here"]
+}
+
+test "on a disk that ignores case, nothing lands on an excluded name" {
+  Fs.files["s/CACHE"] = [1]
+  Fs.files["d/cache"] = [2]
+  Fs.ignores_case = true
+  expect planned_without(["cache"], may_replace: true).problems
+    == ["d/CACHE: the destination has this name with another spelling, and can't hold both"]
+}

@@ -3,6 +3,7 @@ import file_details
 import io
 import tasks
 import unix { Metadata }
+import ./exclusions { Exclusions }
 import ./extents { Offset }
 import ./kernel
 import ./layout { Layout }
@@ -36,7 +37,13 @@ pub fn Source.names(self, folder: Str) -> List<Text> {
 }
 
 // Reads the policy file of a folder that holds `names`.
-pub fn Source.rules(self, folder: Str, names: [Text], inherited: Policy) -> FolderRules {
+pub fn Source.rules(
+  self,
+  folder: Str,
+  names: [Text],
+  excluded: Exclusions,
+  inherited: Policy,
+) -> FolderRules {
   claim if succeeds and names.has(policy.file_name) {
     policy.has_marks_of(result.marked, @folder, joined(folder, policy.file_name))
   }
@@ -49,6 +56,8 @@ pub fn Source.rules(self, folder: Str, names: [Text], inherited: Policy) -> Fold
   // After a typo or a rename, the file that was meant would quietly gain holes.
   listed = Set.of(names)
   for name in rules.marked {
+    if listed.has(name) and excluded.has(name) { continue }
+
     is_file = listed.has(name) and @folder.stat(path_below(folder, name))?.kind == :file
     if not is_file {
       fail problem.at(@folder, path, "{name} is marked, but isn't a file in this folder")
