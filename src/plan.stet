@@ -294,6 +294,16 @@ fn Planner.check_marks_last(
   )
 }
 
+// The marks on both sides of a folder whose policy file is excluded. They're only read if there's
+// something left for them to protect.
+fn Planner.marks_despite_exclusion(self, folder: Str, names: [Text]) -> Set<Text> {
+  if names.all(name => @plan.request.exclusions.has(name)) { return Set() }
+
+  path = path_below(folder, policy.file_name)
+  policy.load_marks_only(@source.folder, path)
+    .union(policy.load_marks_only(@destination.folder, path))
+}
+
 // A mark on either side counts.
 fn Planner.rules(
   self,
@@ -309,6 +319,10 @@ fn Planner.rules(
   claim if succeeds {
     @destination.lacks_policy_file(folder)
       or policy.has_marks_of(result.marked, @destination.folder, joined(folder, policy.file_name))
+  }
+
+  if names.has(policy.file_name) and @plan.request.exclusions.has(policy.file_name) {
+    return FolderRules { policy: inherited, marked: @marks_despite_exclusion(folder, names) }
   }
 
   own = @source.rules(folder, names, @plan.request.exclusions, inherited)

@@ -383,3 +383,31 @@ test "on a disk that ignores case, nothing lands on an excluded name" {
   expect planned_without(["cache"], may_replace: true).problems
     == ["d/CACHE: the destination has this name with another spelling, and can't hold both"]
 }
+
+test "an excluded policy file isn't copied, and gives only its marks, as does the destination's" {
+  for name in ["ours", "theirs", "other"] { Fs.files["s/sub/{name}"] = [0] }
+  io.make_folders("d/sub")
+  io.save("s/sub/.holecopy", "fill\nnonsense\n allocated ours \nallocated gone")
+  io.save("d/sub/.holecopy", "nonsense\nallocated theirs")
+
+  plan = planned_without([".*"], may_replace: each(false, true))
+  expect plan.problems.is_empty() and plan.excluded == 1
+  expect plan.paths() == ["sub", "sub/other", "sub/ours", "sub/theirs"]
+  expect plan.file("sub/ours").policy == :fill and plan.file("sub/theirs").policy == :fill
+  expect plan.file("sub/other").policy == :keep
+}
+
+test "an excluded policy file is only a problem if it may hide a mark on something that's copied" {
+  for path in ["s/sub/.holecopy", "s/sub/db", "d/sub/.holecopy"] { Fs.files[path] = [] }
+  (side, nuisance) = (each("s", "d"), each(Nuisance.all))
+  io.remove("./{side}/sub/.holecopy")
+  nuisance.make_at("./{side}/sub/.holecopy")
+
+  expect planned_without([".*", "db"]).problems.is_empty()
+  expect planned_without([".*"]).problems
+    == if nuisance is :unreadable_file {
+      ["{side}/sub/.holecopy: access is denied. It's excluded, but its marks have to be read"]
+    } else {
+      []
+    }
+}

@@ -1,8 +1,9 @@
 // Reads the file in which a folder says what's to be done with holes.
+import file_details
 import io
 import settings { SizeBase }
 import system
-import ./problem
+import ./problem { Problem }
 import ./zeros { RunLength }
 
 pub const file_name = ".holecopy"
@@ -76,6 +77,9 @@ spec fn text_marks(text: [u8], name: [u8]) -> Bool {
   any line in lines_of(text) { line_marks(line, name) }
 }
 
+// A name is the whole rest of its line, since it may have spaces or a # in it.
+fn marked_name(line: Str) -> Str? { line.trim().strip_prefix("allocated ")?.trim() }
+
 pub fn parse(text: Str, inherited: Policy) -> FolderRules {
   // Every mark is found, and no other name is marked.
   claim if succeeds {
@@ -92,9 +96,8 @@ pub fn parse(text: Str, inherited: Policy) -> FolderRules {
     line = whole_line.trim()
     if line.is_empty() or line.starts_with("#") { continue }
 
-    // A name is the whole rest of its line, since it may have spaces or a # in it.
-    if line.strip_prefix("allocated ") is some(name) {
-      _ = marked.add(name.trim())
+    if marked_name(whole_line) is some(name) {
+      _ = marked.add(name)
       continue
     }
 
@@ -128,4 +131,21 @@ pub fn load(top: io.Folder, path: Str, inherited: Policy) -> FolderRules {
   parse(text, inherited) catch bad {
     fail problem.at(top, path, "line {bad.number}: {bad.mistake.message}")
   }
+}
+
+// An excluded policy file gives nothing but its marks, since a marked file must never gain holes.
+// Anything but a plain file has none.
+pub fn load_marks_only(top: io.Folder, path: Str) -> Set<Text> {
+  if file_details.metadata_in(top, path)?.kind != :file { return Set() }
+
+  bytes = top.read(path, max_file_bytes) catch failure {
+    fail Problem { message: "{failure.unquoted()}. It's excluded, but its marks have to be read" }
+  }
+
+  var marked = Set<Text>()
+  for line in system.decode_file_name(bytes).lines() {
+    if marked_name(line) is some(name) { _ = marked.add(name) }
+  }
+
+  marked
 }
