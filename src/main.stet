@@ -7,6 +7,7 @@ import system { Disk }
 import unix { FileControl }
 import ./copier { Outcome }
 import ./destination { Destination }
+import ./exclusions { Exclusions }
 import ./kernel
 import ./permissions
 import ./plan { Plan }
@@ -21,20 +22,27 @@ import ./space { Free }
 data Options {
   source: cli.File,
   destination: cli.File,
-  policy: Policy = :keep,  // keep, dig, "dig SIZE" or fill, where no .holecopy file says
-  replace: Bool,           // replace files that DEST already has
-  refresh: Bool,           // the same, but pass over those that are current
-  by_content: Bool,        // with --refresh, compare bytes in place of times
-  brief: Bool,             // with --refresh, list only what's copied, and why
-  dry_run: Bool,           // say whether the copy would fit, and copy nothing
-  bytes: Bool,             // give sizes exactly, in bytes
+  policy: Policy = :keep,      // keep, dig, "dig SIZE" or fill, where no .holecopy file says
+  replace: Bool,               // replace files that DEST already has
+  refresh: Bool,               // the same, but pass over those that are current
+  by_content: Bool,            // with --refresh, compare bytes in place of times
+  brief: Bool,                 // with --refresh, list only what's copied, and why
+  exclude: List<cli.AnyText>,  // leave out each name that matches, where * is any run of characters
+  dry_run: Bool,               // say whether the copy would fit, and copy nothing
+  bytes: Bool,                 // give sizes exactly, in bytes
 }
   where not (replace and refresh), "--replace can't go with --refresh",
     refresh or not by_content, "--by-content needs --refresh",
-    refresh or not brief, "--brief needs --refresh"
+    refresh or not brief, "--brief needs --refresh",
+    exclude.all(pattern => exclusions.is_pattern(pattern.text())),
+    "a pattern for --exclude can't be empty or have a /"
 
 Options is cli.Cli {
-  source as "SOURCE", destination as "DEST", dry_run as "-n --dry-run", bytes as "-b --bytes"
+  source as "SOURCE",
+  destination as "DEST",
+  dry_run as "-n --dry-run",
+  bytes as "-b --bytes",
+  exclude as "--exclude PATTERN"
 }
 
 fn Options.request(self) -> plan.Request {
@@ -42,6 +50,7 @@ fn Options.request(self) -> plan.Request {
     policy: @policy,
     may_replace: @replace or @refresh,
     refresh: if not @refresh { none } else if @by_content { :contents } else { :times },
+    exclusions: Exclusions(@exclude.map(pattern => pattern.text())),
   }
 }
 
@@ -62,18 +71,19 @@ fn warn(message: Str) { Log.line("holecopy: {system.unquoted_line(message)}") }
 
 fn report_of_plan(planned: Plan, options: Options) -> Text {
   if options.brief {
-    return report.brief(planned.steps.filter_map(report.item_of), "to copy")
+    return report.brief(planned.steps.filter_map(report.item_of), "to copy", planned.excluded)
   }
 
   report.estimates(planned, options.units())
 }
 
-fn report_of_outcome(outcome: Outcome, options: Options) -> Text {
-  if options.brief { return report.brief(outcome.done, "copied") }
+fn report_of_outcome(outcome: Outcome, excluded: Size, options: Options) -> Text {
+  if options.brief { return report.brief(outcome.done, "copied", excluded) }
 
   report.results(
     outcome.copied,
     if options.refresh { outcome.current } else { none },
+    excluded,
     options.units(),
   )
 }
@@ -133,7 +143,7 @@ fn copy_if_it_fits(
   }
 
   outcome = copier.run(from, to, planned)
-  Console.print(report_of_outcome(outcome, options))
+  Console.print(report_of_outcome(outcome, planned.excluded, options))
   for path in outcome.inexact {
     warn("{to.folder.name_of(path)}: its permissions or time couldn't be kept")
   }

@@ -325,3 +325,45 @@ test "a brief report leaves out a file that fails or is busy" with scenarios {
     expect failed.exit_code == 1 and failed.stdout == "new c\n1 copied, 0 current\n"
   })
 }
+
+test "the table is followed by how many names were excluded, if any were" with scenarios {
+  options = each("", "-n", "--replace", "--refresh", "-n --refresh --by-content")
+  free_bytes = each(1_000_000, 4611)
+  with_tool(() => {
+    main_host().edit_disk(disk => disk.free_bytes = free_bytes)
+    plain = run_command("{options} s plain")
+    main_host().edit_disk(disk => disk.free_bytes = free_bytes)
+    expect run_command("{options} --exclude nothing s same") == plain
+
+    for path in ["s/x.lck/owner", "s/sub/.lck"] { write_file(path, "lock") }
+    main_host().edit_disk(disk => disk.free_bytes = free_bytes)
+    expect run_command("{options} --exclude *.lck --exclude x* s d")
+      == CommandResult { ..plain, stdout: "{plain.stdout}2 excluded\n" }
+  })
+}
+
+test "a brief report counts what's excluded, which is never busy" with scenarios {
+  with_tool(() => {
+    write_file("d/a", "old")
+    expect run_beside_machine("-n --refresh --brief --exclude a s d")
+      == printed("new sub/b\n1 to copy, 0 current, 1 excluded\n")
+    expect run_beside_machine("--refresh --brief --exclude a s d")
+      == printed("new sub/b\n1 copied, 0 current, 1 excluded\n")
+    expect read_file("d/a") == "old"
+  })
+}
+
+test "a pattern that's empty or has a slash is refused" with scenarios {
+  with_tool(() => {
+    refusal = run_command("--exclude a --exclude={each("", "/", "sub/b", "sub/")} s d")
+    expect refusal.exit_code == 2 and refusal.stderr.contains("--exclude")
+    expect refusal.stdout == "" and not has_folder("d")
+  })
+}
+
+test "a pattern may start with a dash" with scenarios {
+  with_tool(() => {
+    write_file("s/-old", "")
+    expect run_command("--exclude -o* s d").stdout.ends_with("(total of 2 files)\n1 excluded\n")
+  })
+}

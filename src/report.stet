@@ -77,8 +77,12 @@ fn sum_of(rows: [Row], label: fn(Str) -> Text) -> Row {
   }
 }
 
+fn excluded_after(separator: Str, excluded: Size) -> Text {
+  if excluded == 0 { "" } else { "{separator}{excluded} excluded" }
+}
+
 // `current` is none unless it's a refresh.
-fn table_of(rows: [Row], current: [Row]?, last_size: Str, units: Units) -> Text {
+fn table_of(rows: [Row], current: [Row]?, excluded: Size, last_size: Str, units: Units) -> Text {
   var totals: List<Row> = [sum_of(rows, files => "(total of {files})")]
   if current is some(passed) {
     totals.push(sum_of(passed, files => "({files} already current)"))
@@ -90,6 +94,7 @@ fn table_of(rows: [Row], current: [Row]?, last_size: Str, units: Units) -> Text 
   ]
   lines = headings + rows.map(row => row.cells(units)) + totals.map(row => row.cells(units))
   unicode.format_table(lines, [:right, :right, :right, :right]).trim_end()
+    + excluded_after("\n", excluded)
 }
 
 // The sizes that the copies would have.
@@ -108,12 +113,18 @@ pub fn estimates(plan: Plan, units: Units) -> Text {
     if step.work is :current_file(_) { current_row(step, try step.existing) } else { none }
   })
 
-  table_of(rows, if plan.request.refresh is none { none } else { current }, "ESTIMATE", units)
+  table_of(
+    rows,
+    if plan.request.refresh is none { none } else { current },
+    plan.excluded,
+    "ESTIMATE",
+    units,
+  )
 }
 
 // The sizes that the copies were found to have.
-pub fn results(rows: [Row], current: [Row]?, units: Units) -> Text {
-  table_of(rows, current, "OCCUPIED", units)
+pub fn results(rows: [Row], current: [Row]?, excluded: Size, units: Units) -> Text {
+  table_of(rows, current, excluded, "OCCUPIED", units)
 }
 
 // A file or a link, for the brief report.
@@ -124,9 +135,10 @@ pub fn item_of(step: Step) -> Item? {
 }
 
 // `copied` is the word for those that aren't current.
-pub fn brief(items: [Item], copied: Str) -> Text {
+pub fn brief(items: [Item], copied: Str, excluded: Size) -> Text {
   lines = items
     .filter(item => item.standing is not :current)
     .map(item => "{item.standing.name} {printf.replace_control_chars(item.path)}\n")
   "{lines.join("")}{lines.size} {copied}, {items.size - lines.size} current"
+    + excluded_after(", ", excluded)
 }

@@ -18,6 +18,7 @@ test "a total may be past 64 bits, and a name can't break the table" {
   lines = results(
     List.filled(8, Row { path: "a\nb", policy: "keep", original: huge, copied: huge }),
     none,
+    0,
     :rounded,
   ).lines()
   expect lines.size == 11
