@@ -59,7 +59,8 @@ fn make_if_missing(path: Path) -> Bool {
 }
 
 // Makes the folder if it's missing, and keeps other runs out until the result is dropped.
-pub fn open(path: Path, real_source: Str) -> Destination {
+// `is_draft_excluded` says that the source has the draft's name, and a pattern matches it.
+pub fn open(path: Path, real_source: Str, is_draft_excluded: Bool = false) -> Destination {
   if overlaps(path, real_source) {
     fail Problem {
       message: "the source and the destination can't be the same, or one inside the other",
@@ -70,6 +71,10 @@ pub fn open(path: Path, real_source: Str) -> Destination {
   folder = io.Folder.open_to_edit(path)
   lock = folder.lock(wait: 0s) catch io.Error { reason: :busy, .. } {
     fail problem.at(folder, "", "another run is using it")
+  }
+
+  if is_draft_excluded and folder.stat(draft_name) is not none {
+    fail problem.at(folder, draft_name, "it's excluded, but the run needs its name. Move it away")
   }
 
   var opened = Destination { folder, is_new, real_path: io.real_path(path), lock }

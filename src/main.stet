@@ -175,7 +175,7 @@ spec fn is_copied(source_path: Path, destination_path: Path) -> Bool {
     (any source.open(path) returned opened {
       identical(path, source_path) and identical(opened, from)
     })
-      and (any destination.open(path, _) returned opened {
+      and (any destination.open(path, _, _) returned opened {
         identical(path, destination_path) and identical(opened, to)
       })
       and planned.problems.is_empty()
@@ -198,9 +198,12 @@ fn run(source_path: Path, destination_path: Path, options: Options) -> Ending {
   }
 
   from = source.open(source_path)
-  to = destination.open(destination_path, from.real_path)
+  request = options.request()
+  is_draft_excluded = request.exclusions.has(destination.draft_name)
+    and from.folder.stat(destination.draft_name) is not none
+  to = destination.open(destination_path, from.real_path, is_draft_excluded)
   ending = ending_of(() => {
-    planned = plan.make(from, to, probe.geometry(to), options.request())
+    planned = plan.make(from, to, probe.geometry(to), request)
     copy_if_it_fits(from, to, planned, probe.free_room(destination_path), options)
   })
 

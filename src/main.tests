@@ -367,3 +367,20 @@ test "a pattern may start with a dash" with scenarios {
     expect run_command("--exclude -o* s d").stdout.ends_with("(total of 2 files)\n1 excluded\n")
   })
 }
+
+test "a draft that a crash left is removed, unless it's under an excluded name" with scenarios {
+  with_tool(() => {
+    write_file("d/.holecopy-draft", "half")
+    expect run_command("--refresh --exclude .* s d").exit_code == 0
+    expect read_file("d/.holecopy-draft") is none
+
+    write_file("s/.holecopy-draft", "ours")
+    expect run_command("--refresh --brief --exclude .* s d")
+      == printed("0 copied, 2 current, 1 excluded\n")
+
+    write_file("d/.holecopy-draft", "theirs")
+    expect run_command("--refresh --exclude .* s d")
+      == refused("d/.holecopy-draft: it's excluded, but the run needs its name. Move it away")
+    expect read_file("d/.holecopy-draft") == "theirs"
+  })
+}
