@@ -59,6 +59,21 @@ def expect_same_bytes(first, second):
                 assert os.pread(a.fileno(), size, at) == os.pread(b.fileno(), size, at), (second, at)
 
 
+def brief(*arguments, code=0):
+    """Refreshes, and checks that each file that's reported as copied has its source's bytes."""
+    report = run("--refresh", "--brief", *arguments, code=code).stdout
+    if "-n" not in arguments:
+        for line in report.splitlines()[:-1]:
+            path = line.split(" ", 1)[1]
+            expect_same_bytes(f"{arguments[-2]}/{path}", f"{arguments[-1]}/{path}")
+    return report
+
+
+def write_all(files):
+    for path, text in files.items():
+        write(path, text)
+
+
 def share(path, users):
     """Gives the file or folder an ACL that lets these users read it."""
     owner, user, group, mask, others = 1, 2, 4, 16, 32

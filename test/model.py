@@ -2,6 +2,7 @@
 """Copies random trees over random trees, and compares the outcome with what README.md promises."""
 import os
 import random
+import re
 import stat
 from common import *
 
@@ -223,6 +224,50 @@ def check_refresh(seed):
 
 def test_random_refreshes():
     assert set().union(*map(check_refresh, range(80))) == {"new", "changed", "holes", "current"}
+
+
+def is_excluded(path, patterns):
+    """The ticket's rule: a pattern matches the name, or a folder above it."""
+    expressions = [".*".join(map(re.escape, pattern.split("*"))) for pattern in patterns]
+    return any(re.fullmatch(expression, name) for expression in expressions for name in path.split("/"))
+
+
+def check_exclusion(seed):
+    """Returns whether the copy started."""
+    rng = random.Random(seed)
+    s, d = f"s{seed}", f"d{seed}"
+    make_tree(rng, s, 2)
+    make_tree(rng, d, 2)
+    patterns = rng.sample(["a", "A", "* *", "#*", "x", "y*", "?", "*l*", ".*", "*n*k", "s*"], rng.randrange(1, 4))
+    default = rng.choice(["keep", "dig 1", "fill"])
+    options = ["--replace", "--policy", default, *(f"--exclude={pattern}" for pattern in patterns)]
+    source, before = snapshot(s), snapshot(d)
+    kept = {path: entry for path, entry in source.items() if not is_excluded(path, patterns)}
+    excluded = [path for path in source.keys() - kept.keys() if os.path.dirname(path) in ["", *kept]]
+
+    if any(os.path.join(folder, ".holecopy") in kept for folder, _ in marks_at_risk(source, before)):
+        assert "would lose its mark" in run(*options, s, d, code=2).stderr, seed
+        assert snapshot(d) == before, seed
+        return False
+
+    done = run(*options, s, d)
+    after = snapshot(d)
+    assert snapshot(s) == source and after.keys() == kept.keys() | before.keys(), seed
+    assert all(after[path] == before[path] for path in before.keys() - kept.keys()), seed
+    assert all(after[path][0] == kept[path][0] for path in kept), seed
+
+    files = {path: contents for path, (contents, _) in kept.items() if type(contents) is bytes}
+    total = f"(total of {len(files)} file{'s' * (len(files) != 1)})\n"
+    assert done.stdout.endswith(total + f"{len(excluded)} excluded\n" * bool(excluded)) and done.stderr == "", seed
+    for path, contents in files.items():
+        # An excluded policy file gives its marks, and no policy.
+        policy = "fill" if path in marked_paths(source) else policy_of(path, kept, before, default)
+        assert data_blocks(f"{d}/{path}") == expected_blocks(f"{s}/{path}", contents, policy), (seed, path)
+    return True
+
+
+def test_random_exclusions():
+    assert 60 < sum(map(check_exclusion, range(120))) < 120
 
 
 run_tests(globals())

@@ -8,21 +8,6 @@ from common import *
 skip_unless_holes_work()
 
 
-def brief(*arguments, code=0):
-    """Refreshes, and checks that each file that's reported as copied has its source's bytes."""
-    report = run("--refresh", "--brief", *arguments, code=code).stdout
-    if "-n" not in arguments:
-        for line in report.splitlines()[:-1]:
-            path = line.split(" ", 1)[1]
-            expect_same_bytes(f"{arguments[-2]}/{path}", f"{arguments[-1]}/{path}")
-    return report
-
-
-def write_all(files):
-    for path, text in files.items():
-        write(path, text)
-
-
 def test_the_tickets_nightly_runs():
     write_all({"s/a.img": "alpha\n", "s/vm/b.img": "beta\n", "t/a.img": "ALPHA\n", "t/vm/b.img": "beta\n"})
     write_all({"u/a.img": "alpha, grown\n", "u/c.img": "gamma\n"})

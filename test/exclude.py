@@ -1,0 +1,58 @@
+#!/usr/bin/env -S python3 -B
+"""Leaves names out of real copies."""
+from common import *
+
+
+def excluding(*patterns):
+    return [word for pattern in patterns for word in ["--exclude", pattern]]
+
+
+def test_the_tickets_swap_files():
+    write_all({"s/top.vswp": "swap one\n", "s/vm/disk.img": "disk\n", "s/vm/disk.vswp": "swap two\n"})
+    write_all({"s/vm/disk.vswp.txt": "about swap\n", "s/vm/LOUD.VSWP": "loud\n"})
+    assert brief(*excluding("*.vswp"), "s", "d") == (
+        "new vm/LOUD.VSWP\nnew vm/disk.img\nnew vm/disk.vswp.txt\n3 copied, 0 current, 2 excluded\n"
+    )
+    assert brief(*excluding("s", "disk"), "s", "d") == "new top.vswp\nnew vm/disk.vswp\n2 copied, 3 current\n"
+    assert brief("-n", "--by-content", *excluding("vm"), "s", "d") == "0 to copy, 1 current, 1 excluded\n"
+
+
+def test_the_tickets_patterns():
+    write_all({"s/.lck": "lock\n", "s/a?.img": "odd\n", "s/a1.img": "one\n", "s/aba": "short\n"})
+    write_all({"s/abba": "four\n", "s/abbaba": "six\n", "s/vm.lck/owner": "me\n", "s/vm.lck/inner.lck": "lock\n"})
+    report = brief(*excluding("*.lck", "vm*", "a?.img", "ab*ba"), "s", "d")
+    assert report == "new a1.img\nnew aba\n2 copied, 0 current, 5 excluded\n"
+    assert sorted(os.listdir("d")) == ["a1.img", "aba"]
+
+
+def test_the_tickets_names_that_the_destination_has():
+    write_all({"s/a.img": "alpha\n", "s/cache": "a file here\n", "s/old.img": "newer and longer\n"})
+    write_all({"d/cache/kept.txt": "kept\n", "d/old.img": "older\n"})
+    write_all({"t/a.img": "alpha\n", "t/cache/kept.txt": "kept\n", "t/old.img": "older\n"})
+    before = snapshot("d")
+    assert brief(*excluding("cache", "old.img"), "s", "d") == "new a.img\n1 copied, 0 current, 2 excluded\n"
+    assert before.items() <= snapshot("d").items()
+    assert brief("-n", "--by-content", "t", "d") == "0 to copy, 3 current\n"
+
+
+def test_the_tickets_refusals():
+    write("s/vm/disk.vswp", "swap\n")
+    for pattern in ["vm/disk.vswp", ""]:
+        refusal = run(*excluding(pattern), "s", "d", code=2)
+        assert refusal.stdout == "" and "--exclude" in refusal.stderr and not os.path.exists("d")
+
+
+def test_a_name_need_not_be_utf8():
+    write_all({b"s/swap\xa9": "swap", "s/swapé": "kept"})
+    assert brief(*excluding(b"*\xa9"), "s", "d") == "new swapé\n1 copied, 0 current, 1 excluded\n"
+
+
+def test_an_excluded_copy_is_not_altered_through_another_name():
+    write_all({"s/disk": "bytes", "s/disk.old": "bytes", "d/disk": "bytes"})
+    os.link("d/disk", "d/disk.old")
+    os.chmod("d/disk", 0o604)
+    assert brief("--by-content", *excluding("*.old"), "s", "d") == "changed disk\n1 copied, 0 current, 1 excluded\n"
+    assert os.stat("d/disk.old").st_mode & 0o777 == 0o604
+
+
+run_tests(globals())
