@@ -250,6 +250,19 @@ pub fn run(from: Source, to: Destination, plan: Plan) -> Outcome {
     any step in plan.steps { step.path == path and step.standing is not :current }
   }
 
+  // Only what has a step is made or altered, so DEST keeps what it has under an excluded name.
+  claim before io.Folder.make_folders(_, path, _, _) {
+    any step in plan.steps { step.path == path }
+  }
+
+  claim before permissions.renew(_, _, path, _, _) {
+    any step in plan.steps { step.path == path }
+  }
+
+  claim before Copier.finish_folder(_, path, _) {
+    path == "" or any step in plan.steps { step.path == path }
+  }
+
   // If no failure is reported, every step has been carried out.
   claim if result.failures.is_empty() {
     every step in plan.steps { is_done(step, from, to) }

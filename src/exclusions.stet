@@ -13,5 +13,8 @@ pub fn Exclusions.new(patterns: [Text]) -> Exclusions {
 
 // Whether some pattern matches the whole of `name`.
 pub fn Exclusions.has(self, name: Str) -> Bool {
+  claim never panics
+  claim terminates
+
   @wildcards.any(wildcard => glob.matches_wildcard(wildcard, name))
 }

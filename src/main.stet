@@ -240,6 +240,13 @@ fn main() -> u8 {
     }
   }
 
+  // The patterns are those on the command line.
+  claim before plan.make(_, _, _, request) {
+    any cli.read<Options>(_, _, _, _, _) returned options {
+      request.exclusions == Exclusions(options.exclude.map(pattern => pattern.text()))
+    }
+  }
+
   // Only the draft is removed or renamed, or a DEST that's empty, and only a new file is written.
   claim before io.Folder.remove(_, path, _) { path == destination.draft_name }
   claim before io.Folder.rename(_, from, _, _, _) { from == destination.draft_name }

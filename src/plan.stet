@@ -313,11 +313,13 @@ fn Planner.rules(
   inherited: Policy,
 ) -> FolderRules {
   claim if succeeds and names.has(policy.file_name) {
-    policy.has_marks_of(result.marked, @source.folder, joined(folder, policy.file_name))
+    @plan.request.needs_no_marks(@source.folder, folder, names)
+      or policy.has_marks_of(result.marked, @source.folder, joined(folder, policy.file_name))
   }
 
   claim if succeeds {
     @destination.lacks_policy_file(folder)
+      or @plan.request.needs_no_marks(@destination.folder, folder, names)
       or policy.has_marks_of(result.marked, @destination.folder, joined(folder, policy.file_name))
   }
 
@@ -419,6 +421,12 @@ fn Planner.add_entry(edit self, folder: Str, name: Str, rules: FolderRules, take
   claim @extends(old self)
   claim @plan.skips_rightly(@source, old @plan.skipped.size)
   claim @plan.describes(@source, @destination, old @plan.steps.size)
+  claim @plan.has_only_wanted(old @plan.steps.size + 1)
+  claim if @plan.steps.size > old @plan.steps.size {
+    @plan.steps[old @plan.steps.size].path == joined(folder, name)
+  }
+
+  claim @plan.lists_only_steps(folder)
   claim if succeeds { @plan.covers(joined(folder, name)) }
   claim if succeeds and rules.marked.has(name) { @plan.fills(joined(folder, name)) }
   claim if succeeds and @plan.problems.is_empty() { @plan.covers_listings() }
@@ -461,6 +469,8 @@ fn Planner.add_contents(edit self, folder: Str, inherited: Policy) {
   claim @extends(old self)
   claim @plan.skips_rightly(@source, old @plan.skipped.size)
   claim @plan.describes(@source, @destination, old @plan.steps.size)
+  claim @plan.has_only_wanted(old @plan.steps.size)
+  claim @plan.lists_only_steps(folder)
   claim if succeeds and @plan.problems.is_empty() {
     @plan.has_walked(@source, @destination, folder)
   }
@@ -476,22 +486,21 @@ fn Planner.add_contents(edit self, folder: Str, inherited: Policy) {
   var gains_names = false
   for index, name in names {
     invariant if @plan.problems.is_empty() {
-      @plan.enters_folders(@source, @destination, old @plan.steps.size)
-    }
-
-    invariant if @plan.problems.is_empty() {
       every done in names[..index] {
-        @plan.covers(joined(folder, done))
-          and (not rules.marked.has(done) or @plan.fills(joined(folder, done)))
+        @plan.excludes(done)
+          or (@plan.covers(joined(folder, done))
+            and (not rules.marked.has(done) or @plan.fills(joined(folder, done))))
       }
     }
 
     invariant if @plan.problems.is_empty() {
       every Source.names(_, listed) returned found {
         (listed == folder and found == names)
-          or every other in found { @plan.covers(joined(listed, other)) }
+          or every other in found { @plan.excludes(other) or @plan.covers(joined(listed, other)) }
       }
     }
+
+    invariant @plan.lists_only_steps(folder)
 
     if tasks.is_canceled() { fail @source.folder.error(folder, :canceled) }
 
@@ -517,8 +526,11 @@ pub fn make(from: Source, to: Destination, disk: Geometry, request: Request) -> 
   claim if succeeds { result.disk == disk and result.request == request }
   claim if succeeds { result.describes(from, to, 0) }
 
-  // Unless there's a problem, the walk lists the top and each folder below it, leaves out no
-  // name, and fills in each file that has a line `allocated NAME` in SOURCE or in DEST.
+  // Nothing that's excluded has a step, and nor has anything in a folder that is.
+  claim if succeeds { result.has_only_wanted(0) and result.lists_only_steps("") }
+
+  // Unless there's a problem, the walk lists the top and each folder below it, leaves out no name
+  // that isn't excluded, and fills in each file that has a line `allocated NAME` in SOURCE or DEST.
   claim if succeeds and result.problems.is_empty() {
     result.has_walked(from, to, "")
       and result.enters_folders(from, to, 0)

@@ -133,9 +133,18 @@ pub fn load(top: io.Folder, path: Str, inherited: Policy) -> FolderRules {
   }
 }
 
+// Whether there was seen to be no plain file at `path` below `top`.
+pub spec fn is_not_plain(top: io.Folder, path: [u8]) -> Bool {
+  any file_details.metadata_in(folder, asked) returned found {
+    folder.name == top.name and asked == path and found?.kind != :file
+  }
+}
+
 // An excluded policy file gives nothing but its marks, since a marked file must never gain holes.
 // Anything but a plain file has none.
 pub fn load_marks_only(top: io.Folder, path: Str) -> Set<Text> {
+  claim if succeeds { is_not_plain(top, path) or has_marks_of(result, top, path) }
+
   if file_details.metadata_in(top, path)?.kind != :file { return Set() }
 
   bytes = top.read(path, max_file_bytes) catch failure {
@@ -143,7 +152,12 @@ pub fn load_marks_only(top: io.Folder, path: Str) -> Set<Text> {
   }
 
   var marked = Set<Text>()
-  for line in system.decode_file_name(bytes).lines() {
+  lines = system.decode_file_name(bytes).lines()
+  for index, line in lines {
+    invariant every name: Text {
+      marked.has(name) == any done in lines[..index] { line_marks(done, name) }
+    }
+
     if marked_name(line) is some(name) { _ = marked.add(name) }
   }
 

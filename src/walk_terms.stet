@@ -53,10 +53,35 @@ spec fn Plan.covers(self, path: [u8]) -> Bool {
   (any step in @steps { step.path == path }) or @leaves_out(path)
 }
 
-// Every name that has been listed in the source has a step, or is skipped or busy.
+spec fn Plan.excludes(self, name: Str) -> Bool { @request.exclusions.has(name) }
+
+// Every name that has been listed in the source has a step, or is skipped, busy or excluded.
 spec fn Plan.covers_listings(self) -> Bool {
   every Source.names(_, folder) returned names {
-    every name in names { @covers(joined(folder, name)) }
+    every name in names { @excludes(name) or @covers(joined(folder, name)) }
+  }
+}
+
+// Whether `path` is that of a name that has been listed in the source, and isn't excluded.
+spec fn is_wanted(request: Request, path: [u8]) -> Bool {
+  any Source.names(_, folder) returned names {
+    any name in names {
+      path == joined(folder, name) and not request.exclusions.has(name)
+    }
+  }
+}
+
+// No step is for an excluded name, from the one at `first` on.
+spec fn Plan.has_only_wanted(self, first: Int) -> Bool {
+  every index, step in @steps {
+    if index >= first { is_wanted(@request, step.path) }
+  }
+}
+
+// Apart from `top`, only a folder that has a step has been listed. So an excluded one hasn't.
+spec fn Plan.lists_only_steps(self, top: [u8]) -> Bool {
+  every Source.names(_, folder) returned _ {
+    folder == top or any step in @steps { step.path == folder }
   }
 }
 
@@ -80,14 +105,31 @@ spec fn Plan.fills(self, path: [u8]) -> Bool {
   (any step in @steps { step.path == path and not step.may_leave_holes() }) or @leaves_out(path)
 }
 
+spec fn Request.has_to_fill(self, policy_file: [u8], name: Str) -> Bool {
+  opaque
+  policy.file_marks(policy_file, name) and not @exclusions.has(name)
+}
+
 // Whether the folder's policy file below `top` has been read, and each name that it marks is filled
-// in.
+// in, unless it's excluded.
 spec fn Plan.obeys_marks(self, top: io.Folder, folder: [u8], names: [Text]) -> Bool {
   any io.Folder.read(read_in, path, _) returned bytes {
     read_in.name == top.name and path == joined(folder, policy.file_name) and every name in names {
-      if policy.file_marks(bytes, name) { @fills(joined(folder, name)) }
+      if @request.has_to_fill(bytes, name) { @fills(joined(folder, name)) }
     }
   }
+}
+
+spec fn Request.excludes_all(self, names: [Text]) -> Bool {
+  opaque
+  every name in names { @exclusions.has(name) }
+}
+
+// Whether the policy file is excluded, and either all else in the folder is too, or the one below
+// `top` isn't a plain file.
+spec fn Request.needs_no_marks(self, top: io.Folder, folder: [u8], names: [Text]) -> Bool {
+  @exclusions.has(policy.file_name)
+    and (@excludes_all(names) or policy.is_not_plain(top, joined(folder, policy.file_name)))
 }
 
 // Whether the folder has been listed, and its marks on both sides are obeyed.
@@ -95,8 +137,12 @@ spec fn Plan.has_walked(self, from: Source, to: Destination, folder: [u8]) -> Bo
   any Source.names(listed, path) returned names {
     listed.folder.name == from.folder.name
       and path == folder
-      and (not names.has(policy.file_name) or @obeys_marks(from.folder, folder, names))
-      and (to.lacks_policy_file(folder) or @obeys_marks(to.folder, folder, names))
+      and (not names.has(policy.file_name)
+        or @request.needs_no_marks(from.folder, folder, names)
+        or @obeys_marks(from.folder, folder, names))
+      and (to.lacks_policy_file(folder)
+        or @request.needs_no_marks(to.folder, folder, names)
+        or @obeys_marks(to.folder, folder, names))
   }
 }
 
@@ -112,7 +158,7 @@ spec fn Planner.extends(self, earlier: Planner) -> Bool {
   identical(@source, earlier.source)
     and identical(@destination, earlier.destination)
     and @plan.disk == earlier.plan.disk
-    and @plan.request == earlier.plan.request
+    and identical(@plan.request, earlier.plan.request)
     and earlier.plan.steps.is_prefix_of(@plan.steps)
     and earlier.plan.skipped.is_prefix_of(@plan.skipped)
     and earlier.plan.busy.is_prefix_of(@plan.busy)
