@@ -55,4 +55,13 @@ def test_an_excluded_copy_is_not_altered_through_another_name():
     assert os.stat("d/disk.old").st_mode & 0o777 == 0o604
 
 
+def test_a_huge_folder_that_is_nearly_all_excluded():
+    names = [f"disk-{number:06}.vswp" for number in range(60_000)]
+    write_all({"s/.holecopy": "".join(f"allocated {name}\n" for name in names), "s/web.img": "disk"})
+    for name in names:
+        open(f"s/{name}", "w").close()
+    assert brief(*excluding("*.vswp", ".*"), "s", "d") == "new web.img\n1 copied, 0 current, 60001 excluded\n"
+    assert brief(*excluding("*.vswp"), "s", "d") == "new .holecopy\n1 copied, 1 current, 60000 excluded\n"
+
+
 run_tests(globals())
