@@ -37,6 +37,7 @@ during planning stops the run.
 | `--refresh` | Do as `--replace` does, but pass over whatever is current. Give only one of the two |
 | `--by-content` | With `--refresh`, compare bytes in place of times |
 | `--brief` | With `--refresh`, list only what's copied, and why |
+| `--exclude PATTERN` | Leave out each name that matches. It may be given several times |
 | `-b`, `--bytes` | Give sizes exactly |
 
 It exits with 0 if all is well, 1 if something failed during the copy or a file was busy (in a dry
@@ -72,6 +73,26 @@ row sums up those that are current. `--brief` replaces the table, and drops a fo
 The reason is `new` if DEST lacked the name, `holes` if holes alone kept the copy from being current,
 and otherwise `changed`. In a dry run, or if there's no room, the last line says `3 to copy`.
 
+## Leaving names out
+    holecopy --refresh --brief --exclude '*.vswp' --exclude '*.lck' lab backup
+
+A pattern is matched against each whole name below SOURCE, at any depth. `*` matches any run of
+characters, even an empty one or one with a leading dot. Every other character matches only itself,
+and case matters. A pattern can't be empty or have a `/`. Quote it, so that the shell leaves it alone.
+
+What matches is excluded, and a folder with all that it holds. It isn't read or copied, takes no room
+in the estimate, and is never called busy. Whatever DEST has under that name stays as it was. The
+table is followed by a line such as `3 excluded`, in which a folder counts as one, and `--brief` ends
+as in `2 copied, 5 current, 3 excluded`.
+
+An excluded name can still stop a run in three cases:
+- An excluded `.holecopy`, which `.*` matches, isn't copied and **gives no policy**. But it's read for
+  its marks, as is DEST's beside it, so that a marked file never gains holes. The run is refused if
+  either can't be read, unless all else in that folder is excluded too.
+- A run that would drop DEST's mark on a name is refused, even if that name is excluded.
+- Every run needs the name `.holecopy-draft` at the top of DEST. If SOURCE's is excluded and DEST has
+  one too, the run is refused, and that one stays.
+
 ## Policies
 A file named `.holecopy` in a source folder may give one policy, which holds for that folder and
 those below it until one has its own. Lines that start with `#` are comments.
@@ -92,9 +113,10 @@ that listings and maps are right, that calls do what they say, and that a file d
 it's read.
 
 Nothing is left out
-- A plan with no problems has listed SOURCE and every folder below it. Each name there has a step,
-  made from the entry at that path, unless it's a pipe, a socket or a device, or is listed as busy.
-  That it has only one step, and which files are busy, are only tested.
+- A plan with no problems has listed SOURCE and every folder below it that isn't excluded. Each name
+  there has a step, made from the entry at that path, unless it's a pipe, a socket or a device, is
+  listed as busy, or matches a pattern that you gave. That it has only one step, which files are
+  busy, and which names a pattern matches, are only tested.
 - Apart from a dry run and `--help`, exit code 0 means that there was such a plan for the two folders
   that you named, that no file was busy, and that every step was carried out: its file or link was
   copied, or found current.
@@ -117,9 +139,16 @@ Refreshing
   judged out of date, unless it's marked or filled. That other copies are found current when they
   are, and that a current file gets the source's permissions and time, are only tested.
 
+Excluding
+- An excluded name has no step, and nor has anything in an excluded folder.
+- Apart from the draft and DEST itself, only a path that has a step is made or replaced in DEST, or
+  has its permissions and time renewed. That what's excluded isn't read, warned of or called busy, how
+  it's counted, and that DEST keeps a draft whose name is excluded, are only tested.
+
 Marks
 - A file that has a line `allocated NAME` in its folder's `.holecopy`, in SOURCE or in DEST, is
-  planned as `fill` unless it's busy, and a `fill` file that's copied is written from end to end.
+  planned as `fill` unless it's busy or excluded, and a `fill` file that's copied is written from end
+  to end. That holds even if a pattern matches the `.holecopy`, so long as that's a plain file.
   Which policy an unmarked file gets, that a link doesn't replace a marked file, and that DEST's marks
   outlast a run, are only tested.
 
@@ -150,6 +179,8 @@ What's changed
 - That an ordinary tree gets a plan with no problems, and that its copy succeeds. Random real trees
   are copied and refreshed, and compared with a model, which also checks that the source and a
   hard-linked backup are untouched.
+- Every pattern and name of up to four characters, out of five chosen ones, is compared with a plain
+  matcher. Random real trees are copied with random patterns, and compared with the model.
 - That `--by-content` reads only where there's data. What a user other than root may give a current
   file is only simulated.
 - The allowance for the file system's records is a guess, tried on ext4 with scattered data,
