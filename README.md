@@ -108,9 +108,15 @@ A mark in DEST's own `.holecopy` counts too, so a marked file there is never rep
 If SOURCE's `.holecopy` would replace that one and lacks the mark, the copy is refused.
 
 ## What's proved
+A run first makes a *plan*, with a *step* for each file, link and folder. A *problem* in the plan, such
+as an unreadable file, stops the run. A file's *map* is the kernel's account of where its data is. Each
+copy is built as the *draft*, `.holecopy-draft` at the top of DEST, and is then renamed.
+
 The proofs are about the calls that the program makes and the answers that it gets. They take on trust
 that listings and maps are right, that calls do what they say, and that a file doesn't change while
-it's read.
+it's read. "Unchanged" only means that a file has the same size, times and identity. A program that
+has the file mapped in memory can write to it and leave those alone, so its copy can be wrong with no
+warning.
 
 Nothing is left out
 - A plan with no problems has listed SOURCE and every folder below it that isn't excluded. Each name
@@ -133,11 +139,11 @@ Refreshing
   `--by-content`, the same bytes. When its turn comes, the source has to be unchanged, and the copy
   unchanged or found current again.
 - A marked file is only called current if its copy's map shows no hole.
-- A step that's current makes no new copy, and passing a file over writes none of its data.
-  A copy is only given the source's permissions and time in place if it has a single link.
-- Judging by times reads no data, and a copy with one name and the source's length and time is never
-  judged out of date, unless it's marked or filled. That other copies are found current when they
-  are, and that a current file gets the source's permissions and time, are only tested.
+- A file that's passed over gets no new copy, and none of its data is written. If its copy has another
+  name, by a hard link, its permissions and time aren't altered either.
+- Comparing by times reads no data.
+- That a refresh does pass over every copy that's current, and gives it the source's permissions and
+  time, is only tested. One that copied everything again would meet the proofs.
 
 Excluding
 - An excluded name has no step, and nor has anything in an excluded folder.
@@ -153,18 +159,20 @@ Marks
   outlast a run, are only tested.
 
 Room
-- The estimate has room for each file beside the one that it replaces, and beside what the earlier
-  steps have left, less only what the files that they replaced occupied. If the destination can't keep
-  holes, that's by full lengths, and otherwise by the destination's blocks that the contents touch.
-  Finding what DEST has already, that what's current takes no room, the count of inodes, and the
-  allowance for the file system's own records, are only tested.
+- The estimate covers the files' contents at every point in the copy, even while a new file and the
+  one that it replaces are both there. A replaced file is only counted as giving back what it occupied.
+- If the destination can't keep holes, each file counts at its full length. Otherwise it counts as the
+  destination's blocks that its contents touch.
+- That the estimate isn't too high is only tested, and so is that what's current takes no room. So are
+  finding what DEST has already, the count of inodes, and the allowance for the file system's records.
 - The copy starts if, and only if, it isn't a dry run, the plan has no problems, and the estimate is
   within the free bytes and inodes that the probe found for DEST. The probe is only tested.
 
 What's changed
 - A rename that can replace a file is only used with `--replace` or `--refresh`, and for a name that
-  the plan found taken. No file but the draft is ever created, removed or renamed, and the only folder
-  that's removed is an empty one.
+  the plan found taken. Apart from that, no file but the draft is ever created, removed or renamed, and
+  the only folder that's removed is an empty one. A file of yours under the draft's name is taken for
+  the draft, even in a dry run.
 - A file's draft is made for its owner alone, and only gets the source's permissions after its name.
 
 ## What's checked at run time
