@@ -1,6 +1,9 @@
 # Notes
 
 ## Open questions about the spec
+- **Should a link in SOURCE also protect a link in DEST that it passes through?** Here it doesn't,
+  since it "leads elsewhere", and no file's data is lost. But if `s/a` leads by way of the link `d/a`
+  to a file elsewhere, `d/a` becomes a link to itself. The alternative is to refuse that too.
 - **Should an excluded `.holecopy` still give its policy?** A pattern such as `.*` matches it, and
   what's excluded isn't to be read. But rule 2 outranks that, so it's read for its marks alone. Its
   `fill` or `dig` is ignored, and so is a misspelled line. The alternative is to obey all of it.
@@ -24,6 +27,7 @@
 9. A current file's data is never written again.
 10. A name is excluded only if a pattern matches it or a folder above it, below SOURCE.
 11. Whatever DEST has under an excluded name stays as it was.
+12. No run replaces a file that a link in SOURCE leads to, unless that link is excluded.
 
 ## Other rules that a user would notice
 Marks
@@ -122,7 +126,11 @@ The destination
   names in SOURCE clash there and DEST has neither, the second file fails, and two folders merge.
 
 What's copied
-- Symbolic links are copied as they are, with no owner or time, and never followed.
+- Symbolic links are copied as they are, with no owner or time.
+- Links are only followed for rule 12, at the end of planning, and if a file would be replaced. One
+  that leads to a folder protects nothing in it, and the draft is never protected. One that dangles,
+  loops or passes a folder that the user can't enter leads to no file. Any other failure to follow
+  one stops the copy.
 - Pipes, sockets and devices are skipped with a warning, which doesn't change the exit code.
 - Each name of a hard-linked file becomes a file of its own, and is counted and marked separately.
   If DEST has a link to it too, replacing that counts as a change, and the names after it fail.

@@ -29,6 +29,10 @@ Stop a virtual machine before you copy its disk: a file that's seen to change is
 error and isn't copied. Its earlier copy stays, and the rest go on. Only a `.holecopy` that changes
 during planning stops the run.
 
+Links are copied as links. If one in SOURCE leads, directly or through other links, to a file in DEST
+that the run would replace, the run is refused and names that link, since the file may be the only
+copy. A link that's excluded doesn't count, nor one that leads to another name of that file.
+
 | Option | |
 |-|-|
 | `-n`, `--dry-run` | Report the estimates, and copy nothing |
@@ -179,7 +183,8 @@ What's changed
 - The source's size, times and identity are compared before and after each file is read.
 - A marked or filled copy is mapped before it's kept, in case the disk made holes in it.
 - The runtime only lets the program read SOURCE and change DEST. src/kernel.c, which asks for the
-  maps, runs outside those limits and the proofs. It opens files only to read.
+  maps and follows SOURCE's links, runs outside those limits and the proofs. It opens files only to
+  read.
 
 ## What's only tested
 - The kernel's maps, the probe of the destination, that `dig` finds every long run, that holes are
@@ -189,6 +194,8 @@ What's changed
   hard-linked backup are untouched.
 - Every pattern and name of up to four characters, out of five chosen ones, is compared with a plain
   matcher. Random real trees are copied with random patterns, and compared with the model.
+- That no file is replaced if a link in SOURCE leads to it. Random real trees of links are compared
+  with the system's own lookup. Links are followed as the plan is finished, so a later one isn't seen.
 - That `--by-content` reads only where there's data. What a user other than root may give a current
   file is only simulated.
 - The allowance for the file system's records is a guess, tried on ext4 with scattered data,

@@ -151,7 +151,7 @@ pub fn Destination.drafting<T: Owned>(
 // Only this user can read it until it gets the source's permissions.
 pub fn Destination.new_draft(self) -> io.File { @folder.create_new(draft_name, none, mode: 0o600) }
 
-// The target is kept exactly, wherever it leads. This program never follows it.
+// The target is kept exactly, wherever it leads.
 pub fn Destination.new_draft_link(self, target: [u8]) {
   claim if succeeds {
     any FileControl.any_link_in(made, _, _) returned :done { made == target }

@@ -2,12 +2,14 @@
 import glue
 import sim
 import ./extents { Extent, Extents }
-import ./kernel { FileMap, Kernel, Target }
+import ./kernel { FileMap, Kernel, LinkEnd, Target }
 
 // A file that isn't in `data` has no holes.
 pub shared type FakeKernel {
   pub data: Map<Text, List<Extent>> = Map(),
-  pub failing: Text = "",  // the path of a file that can't be mapped
+  pub ends: Map<Text, LinkEnd> = Map(),  // Any other link leads to no file.
+  // a path that can't be mapped or followed
+  pub failing: Text = "",
   pub max_length: Int = extents.max_length,
 }
 
@@ -26,5 +28,12 @@ pub FakeKernel is Kernel {
     if sim.should_fail("allows_length") { fail glue.LibraryError { message: "Input/output error" } }
 
     target.length <= @max_length
+  }
+
+  fn follow(self, _top: [u8], path: [u8]) -> LinkEnd? fails glue.LibraryError {
+    link = path.utf8_lossy()
+    if link == @failing { fail glue.LibraryError { message: "Input/output error" } }
+
+    @ends.get(link)
   }
 }

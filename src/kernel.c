@@ -1,6 +1,7 @@
 // The C side of kernel.stet. It opens files only to read, and never reads their bytes.
 #include <errno.h>
 #include <fcntl.h>
+#include <limits.h>
 #include <linux/fiemap.h>
 #include <linux/fs.h>
 #include <string.h>
@@ -10,7 +11,7 @@
 #include <unistd.h>
 #include "stet.h"
 
-enum { extents_per_call = 256 };
+enum { extents_per_call = 256, max_links = 40 };  // Linux follows no more links than that.
 
 static char *c_string(Bytes bytes) {
   char *string = stet_allocate(bytes.size + 1);
@@ -24,17 +25,28 @@ static void close_keeping_errno(int file) {
   errno = saved;
 }
 
-// Goes down one name at a time, so that no link is followed and the path may have any length.
+// Opens `path` from `folder`, and closes the folder.
+static int move_to(int folder, const char *path, int flags) {
+  if (folder < 0) return -1;
+
+  int file = openat(folder, path, flags | O_CLOEXEC);
+  close_keeping_errno(folder);
+  return file;
+}
+
+// Opens the folder that holds `*path`, and leaves only the last name there. It goes down one name at
+// a time, so that no link is followed and the path may have any length.
+static int open_parent(Bytes top, char **path) {
+  int folder = open(c_string(top), O_PATH | O_DIRECTORY | O_CLOEXEC);
+  while (strchr(*path, '/')) folder = move_to(folder, strsep(path, "/"), O_PATH | O_DIRECTORY | O_NOFOLLOW);
+  return folder;
+}
+
 // O_NONBLOCK keeps a pipe that has taken the file's place from hanging the call.
 static int open_by_name(Target target) {
-  int file = open(c_string(target.top), O_RDONLY | O_DIRECTORY | O_CLOEXEC);
-  char *rest = c_string(target.path);
-  while (file >= 0 && rest) {
-    int folder = file;
-    file = openat(folder, strsep(&rest, "/"), O_RDONLY | O_NOFOLLOW | O_NONBLOCK | O_CLOEXEC);
-    close_keeping_errno(folder);
-  }
-  return file;
+  char *name = c_string(target.path);
+  int folder = open_parent(target.top, &name);
+  return move_to(folder, name, O_RDONLY | O_NOFOLLOW | O_NONBLOCK);
 }
 
 // Fails with ESTALE if another file has taken the target's place.
@@ -121,4 +133,47 @@ static StetOutcome kernel_allows_length(Target target, StetOutcome ok(bool resul
   bool is_allowed = lseek(file, target.length, SEEK_SET) >= 0;
   close_keeping_errno(file);
   return is_allowed || errno == EINVAL ? ok(is_allowed) : stet_fail("%s", strerror(errno));
+}
+
+static Inode inode_of(struct stat status) { return (Inode){.device = status.st_dev, .number = status.st_ino}; }
+
+// Follows links from `name` in `*folder`, which it moves along. The last name of each target is
+// looked up by hand, since it has to be told from the file's other names.
+static bool find_end(int *folder, char *name, LinkEndOrNone *end) {
+  for (int links = 0; links <= max_links; links++) {
+    struct stat status, parent;
+    if (*folder < 0 || fstatat(*folder, name, &status, AT_SYMLINK_NOFOLLOW) < 0) return false;
+    if (!S_ISLNK(status.st_mode)) {
+      if (fstat(*folder, &parent) < 0) return false;
+
+      end->is_some = S_ISREG(status.st_mode);
+      end->value = (LinkEnd){inode_of(status), inode_of(parent), stet_bytes(name, strlen(name))};
+      return true;
+    }
+
+    char *target = stet_allocate(PATH_MAX + 1);
+    if (readlinkat(*folder, name, target, PATH_MAX) < 0) return false;
+
+    char *slash = strrchr(target, '/');
+    name = slash ? slash + 1 : target;
+    if (slash) {
+      *slash = 0;
+      *folder = move_to(*folder, slash == target ? "/" : target, O_PATH | O_DIRECTORY);
+    }
+  }
+  errno = ELOOP;
+  return false;
+}
+
+static bool is_dead_end(int error) {
+  return error == ENOENT || error == ENOTDIR || error == ELOOP || error == ENAMETOOLONG || error == EACCES;
+}
+
+static StetOutcome kernel_follow(Bytes top, Bytes path, StetOutcome ok(LinkEndOrNone result)) {
+  char *name = c_string(path);
+  int folder = open_parent(top, &name);
+  LinkEndOrNone end = {0};
+  bool is_known = find_end(&folder, name, &end) || is_dead_end(errno);
+  if (folder >= 0) close_keeping_errno(folder);
+  return is_known ? ok(end) : stet_fail("%s", strerror(errno));
 }

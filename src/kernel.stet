@@ -1,5 +1,5 @@
-// Asks Linux where a file's data is, and how long a file may be. std has no calls for those, so
-// kernel.c answers the port.
+// Asks Linux where a file's data is, how long a file may be, and where a link leads, even outside
+// this program's limits. std has no calls for those, so kernel.c answers the port.
 import glue
 import io
 import system
@@ -16,9 +16,17 @@ pub data FileMap {
   knows_preallocated: Bool,    // false if the file system won't say
 }
 
+pub data Inode { device: Int, number: Int }
+
+pub fn inode_of(file: Metadata) -> Inode { Inode { device: file.device, number: file.inode } }
+
+// The plain file that a link leads to, and the name in `folder` by which it gets there.
+pub data LinkEnd { file: Inode, folder: Inode, name: List<u8> }
+
 pub port Kernel {
   map(target: Target) readonly -> FileMap fails glue.LibraryError
   allows_length(target: Target) readonly -> Bool fails glue.LibraryError
+  follow(top: [u8], path: [u8]) readonly -> LinkEnd? fails glue.LibraryError
 }
 
 fn target_of(real_top: Str, path: Str, file: Metadata, length: Offset) -> Target {
@@ -48,5 +56,13 @@ pub fn allows_length(
 ) -> Bool {
   Kernel.allows_length(target_of(real_top, path, file, length)) catch e {
     fail problem.at(top, "", "can't be probed: {e.message}")
+  }
+}
+
+// Follows the link at `path` below `top`, and any that it leads to. Returns none unless that brings
+// this user to a plain file.
+pub fn follow(top: io.Folder, real_top: Str, path: Str) -> LinkEnd? {
+  Kernel.follow(system.raw_name_bytes(real_top), system.raw_name_bytes(path)) catch e {
+    fail problem.at(top, path, "can't be followed: {e.message}")
   }
 }

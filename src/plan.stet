@@ -11,6 +11,7 @@ import ./exclusions { Exclusions }
 import ./extents { Offset }
 import ./kernel
 import ./layout { Layout }
+import ./links { Replaced }
 import ./permissions
 import ./policy { FolderRules, Policy }
 import ./probe
@@ -522,6 +523,20 @@ fn Planner.add_contents(edit self, folder: Str, inherited: Policy) {
   }
 }
 
+// The links that matter may come before or after the files, so this needs all the steps.
+fn Plan.link_problems(self, from: Source, to: Destination) -> List<Text> {
+  replaced = @steps.filter_map(step => {
+    file = try step.existing
+    if file.kind is not :file or step.standing is :current { return none }
+
+    Replaced { path: step.path, file }
+  })
+
+  // What's busy has no step, but may be a link too.
+  paths = @steps.filter(step => step.work is :link(_)).map(step => step.path) + @busy
+  links.problems(from, to, paths, replaced)
+}
+
 pub fn make(from: Source, to: Destination, disk: Geometry, request: Request) -> Plan {
   claim if succeeds { result.disk == disk and result.request == request }
   claim if succeeds { result.describes(from, to, 0) }
@@ -546,5 +561,6 @@ pub fn make(from: Source, to: Destination, disk: Geometry, request: Request) -> 
   }
 
   planner.add_contents("", request.policy)
+  planner.plan.problems += planner.plan.link_problems(from, to)
   take planner.plan
 }

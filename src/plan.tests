@@ -145,6 +145,41 @@ test "a link doesn't replace a marked file" {
     == ["d/sub/db: it's marked, so a link can't take its place"]
 }
 
+fn inode_at(path: Path) -> kernel.Inode {
+  kernel.inode_of(file_details.metadata(path, follow: false) else panic("it's missing"))
+}
+
+// Makes the link s/link, which leads to `name` in the folder d.
+fn link_to(name: Str) {
+  file_details.make_symlink("only the fake kernel follows this", "s/link")
+  Kernel.ends["link"] = kernel.LinkEnd {
+    file: inode_at("d/{name}"),
+    folder: inode_at("d"),
+    name: copy name.bytes,
+  }
+}
+
+const leads_to_db = "s/link: it leads to d/db, which this run would replace"
+
+test "a link protects its file under any spelling, but not the file's other names" {
+  for path in ["s/db", "d/db"] { Fs.files[path] = [1] }
+  file_details.make_hard_link("d/db", "d/last week")
+  Fs.ignores_case = true
+  name = each("db", "DB", "last week")
+  link_to(name)
+  expect planned(may_replace: true).problems == if name == "last week" { [] } else { [leads_to_db] }
+}
+
+test "a link that can't be followed is only a problem if a file would be replaced" {
+  Fs.files["s/db"] = [1]
+  file_details.make_symlink("elsewhere", "s/link")
+  Kernel.failing = "link"
+  expect planned(may_replace: true).problems.is_empty()
+
+  Fs.files["d/db"] = [2]
+  expect planned(may_replace: true).problems == ["s/link: can't be followed: Input/output error"]
+}
+
 test "a policy file in the destination that might hide a mark is a problem" {
   for folder in ["a", "b"] {
     Fs.files["s/{folder}/db"] = [0]
@@ -240,6 +275,21 @@ test "a policy file that changes is a problem" {
   plan = planned_during(() => disturbance.apply("s/sub/.holecopy"))
   expect plan.problems == ["s/sub/.holecopy: it has changed since it was read"]
   expect plan.busy.is_empty()
+}
+
+test "a link that's busy still protects its file" {
+  for path in ["s/db", "d/db"] { Fs.files[path] = [1] }
+  link_to("db")
+
+  // It's gone when its turn comes, and the fake kernel finds it again, as if it had been remade.
+  (plan, _) = tasks.all(
+    () => planned(may_replace: true),
+    () => {
+      _ = tasks.sleep(1s)
+      io.remove("s/link")
+    },
+  )
+  expect plan.busy == ["link"] and plan.problems == [leads_to_db]
 }
 
 fn planned_refresh() -> Plan {

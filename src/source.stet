@@ -26,6 +26,11 @@ pub fn path_below(folder: Str, name: Str) -> Text {
   if folder.is_empty() { name } else { "{folder}/{name}" }
 }
 
+// Returns the folder and the name.
+pub fn split_path(path: Str) -> (Str, Str) {
+  if path.cut_last('/') is (folder, some(name)) { (folder, name) } else { ("", path) }
+}
+
 pub fn Source.names(self, folder: Str) -> List<Text> {
   claim if succeeds {
     any io.Folder.list_names(top, path) returned names {

@@ -14,6 +14,27 @@ def test_a_link_does_not_destroy_the_only_copy():
         assert snapshot("d") == before
 
 
+def test_a_chain_is_followed_as_far_as_the_system_does():
+    write_all({"s/disk.img": "new", "d/disk.img": "precious"})
+    os.symlink("d/disk.img", "1")
+    for number in range(2, 40):
+        os.symlink(str(number - 1), str(number))
+    os.symlink("../39", "s/far")
+    assert open("s/far").read() == "precious"
+    assert run("--replace", "s", "d", code=2).stderr == (
+        "holecopy: s/far: it leads to d/disk.img, which this run would replace\n"
+    )
+
+
+def test_a_link_that_leads_to_no_file_is_copied():
+    write_all({"s/disk.img": "new", "d/disk.img": "old"})
+    targets = ["../d", "../d/", "../d/disk.img/", "../d/disk.img/../disk.img", "/", "/dev", "n" * 300]
+    for number, target in enumerate(targets):
+        os.symlink(target, f"s/{number}")
+    run("--replace", "s", "d")
+    assert [os.readlink(f"d/{number}") for number in range(len(targets))] == targets
+
+
 PATHS = ["a", "b", "c", "x/a", "x/b"]  # in SOURCE, in DEST, and in a third folder
 
 
