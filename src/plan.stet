@@ -398,6 +398,10 @@ fn Planner.step_for(
 ) -> Step {
   proved require original.kind is :file | :folder | :link
 
+  // A file is only mapped or read once every write that had begun is over.
+  claim before kernel.map(_, _, _, _, _) { (old @source).found_no_writer(path) }
+  claim before io.File.read_at(_, _, _) { (old @source).found_no_writer(path) }
+
   (found, work) = match original.kind {
     :folder => (@folder_standing(existing), Work.folder)
     :link => {

@@ -97,6 +97,13 @@ pub fn wait_until_changes_show(file: Metadata) {
   if 0s <= age < tick { _ = tasks.sleep(tick - age) }
 }
 
+// Whether the system was asked who's writing the file at `path`, and said nobody or couldn't tell.
+pub spec fn Source.found_no_writer(self, path: [u8]) -> Bool {
+  any io.Folder.is_open_for_writing(top, asked) returned answer {
+    top.name == @folder.name and asked == path and answer != true
+  }
+}
+
 // The time of the last change counts too, since a program can put the modification time back.
 pub fn is_unchanged(now: Metadata, was: Metadata) -> Bool {
   claim result

@@ -8,11 +8,12 @@ spec fn is_special(from: Source, path: [u8]) -> Bool {
   }
 }
 
-// Whether the step is for what was found at its own path in the source.
+// Whether the step is for what was found at its own path in the source, and not being written.
 spec fn Step.describes(self, from: Source) -> Bool {
   (any file_details.metadata_in(top, path) returned some(found) {
     top.name == from.folder.name and path == @path and found == @original
   })
+    and (@original.kind is not :file or from.found_no_writer(@path))
     and match @work {
       :folder => true
       :link(target) => any file_details.link_target_in(top, path) returned found {

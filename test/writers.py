@@ -1,11 +1,14 @@
 #!/usr/bin/env -S python3 -B
 """Copies files that other programs have open."""
 import ctypes
+import itertools
 import mmap
 import threading
 from common import *
 
 skip_unless_free(512 * MIB)
+
+READ_WRITE = mmap.PROT_READ | mmap.PROT_WRITE
 
 libc = ctypes.CDLL(None)
 libc.mmap.restype = ctypes.c_void_p
@@ -41,7 +44,7 @@ def test_a_direct_write_that_is_under_way_is_not_missed():
 
 def test_a_write_through_a_memory_map_is_not_missed():
     write("s/vm.img", "old")
-    page = map_page("s/vm.img", os.O_RDWR, mmap.PROT_READ | mmap.PROT_WRITE, mmap.MAP_SHARED)
+    page = map_page("s/vm.img", os.O_RDWR, READ_WRITE, mmap.MAP_SHARED)
     ctypes.memmove(page, b"one", 3)
     busy = run("--refresh", "--by-content", "s", "d", code=1)
     assert "s/vm.img: " in busy.stderr and os.listdir("d") == []
@@ -49,6 +52,64 @@ def test_a_write_through_a_memory_map_is_not_missed():
     ctypes.memmove(page, b"two", 3)  # This leaves the file's times alone.
     libc.munmap(page, 4 * KIB)
     assert brief("s", "d") == "new vm.img\n1 copied, 0 current\n"
+
+
+def opened(flags):
+    def hold(path):
+        file = os.open(path, flags)
+        return lambda: os.close(file)
+
+    return hold
+
+
+def mapped(*how):
+    def hold(path):
+        page = map_page(path, *how)
+        return lambda: libc.munmap(page, 4 * KIB)
+
+    return hold
+
+
+def by_another_name(path):
+    os.link(path, "other")
+    release = opened(os.O_WRONLY)("other")
+    os.remove("other")
+    return release
+
+
+WRITERS = [
+    opened(os.O_WRONLY),
+    opened(os.O_RDWR),
+    opened(os.O_WRONLY | os.O_APPEND),
+    mapped(os.O_RDWR, READ_WRITE, mmap.MAP_SHARED),
+    by_another_name,
+]
+READERS = [
+    opened(os.O_RDONLY),
+    mapped(os.O_RDONLY, mmap.PROT_READ, mmap.MAP_SHARED),
+    mapped(os.O_RDONLY, READ_WRITE, mmap.MAP_PRIVATE),
+]
+OPTIONS = ["--replace", "--replace --policy dig", "--refresh --policy fill", "--refresh", "--refresh --by-content"]
+
+
+def test_a_file_is_busy_just_if_it_has_a_writer():
+    cases = itertools.product(WRITERS + READERS, OPTIONS, [None, "new", "older"])
+    for number, (hold, options, earlier) in enumerate(cases):
+        s, d = f"{number}/s", f"{number}/d"
+        write_all({f"{s}/vm/disk": "new", f"{s}/z": "last"} | ({f"{d}/vm/disk": earlier} if earlier else {}))
+        for side in [s, d] if earlier else [s]:
+            os.utime(f"{side}/vm/disk", (0, 1000))
+        before, is_busy = snapshot(d), hold in WRITERS
+
+        release = hold(f"{s}/vm/disk")
+        for dry_run in [["-n"], []]:
+            done = run(*dry_run, *options.split(), s, d, code=1 if is_busy else 0)
+            assert [line.split(": ")[1] for line in done.stderr.splitlines()] == [f"{s}/vm/disk"] * is_busy, number
+        release()
+
+        after = snapshot(d)
+        assert after["z"][0] == b"last", number
+        assert after.get("vm/disk") == before.get("vm/disk") if is_busy else after["vm/disk"][0] == b"new", number
 
 
 run_tests(globals())
