@@ -4,6 +4,9 @@
 - **Should a link in SOURCE also protect a link in DEST that it passes through?** Here it doesn't,
   since it "leads elsewhere", and no file's data is lost. But if `s/a` leads by way of the link `d/a`
   to a file elsewhere, `d/a` becomes a link to itself. The alternative is to refuse that too.
+- **Is a lease of a few microseconds harm to a writer?** That's how Linux is asked who's writing. A
+  program that has the file open is never touched, but an open for writing with `O_NONBLOCK` in that
+  instant fails. The alternative is to search /proc, which is slow and hides other users' programs.
 - **Should an excluded `.holecopy` still give its policy?** A pattern such as `.*` matches it, and
   what's excluded isn't to be read. But rule 2 outranks that, so it's read for its marks alone. Its
   `fill` or `dig` is ignored, and so is a misspelled line. The alternative is to obey all of it.
@@ -28,6 +31,8 @@
 10. A name is excluded only if a pattern matches it or a folder above it, below SOURCE.
 11. Whatever DEST has under an excluded name stays as it was.
 12. No run replaces a file that a link in SOURCE leads to, unless that link is excluded.
+13. When a real run exits with 0, no write that began before it is missing from a file that it copied
+    or compared by content, within the limit under "Busy files" in README.md.
 
 ## Other rules that a user would notice
 Marks
@@ -85,9 +90,10 @@ Planning
 - Any problem that the plan finds stops the whole copy: an unreadable file, a name that's taken, a
   bad policy line, a mark that names no file, or a file that's too long for the destination or
   for `ulimit -f`.
-- A source file that's seen to change during planning is busy, and doesn't stop the copy unless it's
-  a `.holecopy`. It's named on standard error, and left out of the estimate and the report. Its
-  earlier copy stays, and an exit code of 0 becomes 1, in a dry run too.
+- A source file that's seen to change during planning, or is open or mapped for writing when the plan
+  looks at it, is busy, and doesn't stop the copy unless it's a `.holecopy`. It's named on standard
+  error, and left out of the estimate and the report. Its earlier copy stays, and an exit code of 0
+  becomes 1, in a dry run too.
 - A file or a link that vanishes or is replaced during planning is seen to change, and so is any name
   that's gone before it's looked at.
 - A failure during the copy only loses that one file. The rest go on.

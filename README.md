@@ -25,9 +25,6 @@ prints something like
     500.0 GiB   4.0 KiB  500.0 GiB  10.0 MiB          (total of 3 files)
 
 In `holecopy SOURCE DEST`, both are folders. DEST gets what's in SOURCE, and is made if it's missing.
-Stop a virtual machine before you copy its disk: a file that's seen to change is named on standard
-error and isn't copied. Its earlier copy stays, and the rest go on. Only a `.holecopy` that changes
-during planning stops the run.
 
 Links are copied as links. If one in SOURCE leads, directly or through other links, to a file in DEST
 that the run would replace, the run is refused and names that link, since the file may be the only
@@ -47,6 +44,22 @@ copy. A link that's excluded doesn't count, nor one that leads to another name o
 It exits with 0 if all is well, 1 if something failed during the copy or a file was busy (in a dry
 run too), 2 if it refused to start, and 3 if there's no room. If the report can't be written it exits
 with 101, and a closed pipe stops it with 141.
+
+## Busy files
+Stop a virtual machine before you copy its disk. A source file is *busy* if any program has it open
+or mapped for writing when the plan looks at it, even if its copy looks current, or if it's seen to
+change. Readers don't count. A busy file is named on standard error and isn't copied. Its earlier copy
+stays, and the rest go on. Only a `.holecopy` that's busy during planning stops the run.
+
+**Linux only tells who's writing a file if it's on a local disk, and it's yours or you're root.** For
+any other file, as on NFS, or if leases are turned off, only a change in its size or times is seen.
+The same goes for a writer that opens the file after the plan has looked at it. A direct write that's
+under way, or a write through a memory map, can then be missed with no warning, and only
+`--by-content` mends that copy.
+
+The question is asked by taking a lease and dropping it at once, which does nothing to a program that
+has the file open. An open for writing in those microseconds waits for them, or with `O_NONBLOCK` is
+told to try again.
 
 ## Refreshing a copy
     holecopy --refresh --brief lab backup                    # every night
@@ -118,9 +131,8 @@ copy is built as the *draft*, `.holecopy-draft` at the top of DEST, and is then 
 
 The proofs are about the calls that the program makes and the answers that it gets. They take on trust
 that listings and maps are right, that calls do what they say, and that a file doesn't change while
-it's read. "Unchanged" only means that a file has the same size, times and identity. A program that
-has the file mapped in memory can write to it and leave those alone, so its copy can be wrong with no
-warning.
+it's read. "Unchanged" only means that a file has the same size, times and identity. "Busy files"
+above says when a write can get past that.
 
 Nothing is left out
 - A plan with no problems has listed SOURCE and every folder below it that isn't excluded. Each name
@@ -136,6 +148,9 @@ Bytes
   map is written, and every write has the source's bytes from the same place.
 - Each file is copied from its own path in SOURCE into a new draft. That draft gets the file's name
   only after it has been written and then synced, and the source has been found unchanged.
+- A file only gets a step, to be copied or passed over, if the system was asked and didn't say that
+  it's open for writing. That's asked before the file is mapped, dug or compared. That the answer
+  covers direct writes and memory maps, and not readers, is only tested.
 
 Refreshing
 - Only `--refresh` passes anything over. A link is passed over only if DEST's has the same target, and

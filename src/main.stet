@@ -67,6 +67,8 @@ table Ending          | exit_code: u8 {
   no_room             | 3
 }
 
+const busy_reason = "it has changed while the copy was planned, or is open for writing"
+
 fn warn(message: Str) { Log.line("holecopy: {system.unquoted_line(message)}") }
 
 fn report_of_plan(planned: Plan, options: Options) -> Text {
@@ -119,7 +121,7 @@ fn copy_if_it_fits(
   }
 
   for path in planned.busy {
-    warn("{from.folder.name_of(path)}: it has changed while the copy was planned, so it's left out")
+    warn("{from.folder.name_of(path)}: {busy_reason}, so it's left out")
   }
 
   for problem in planned.problems { warn(problem) }

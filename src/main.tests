@@ -224,7 +224,7 @@ fn run_beside_machine(arguments: Str) -> CommandResult {
   ).0
 }
 
-const a_is_busy = "holecopy: s/a: it has changed while the copy was planned, so it's left out\n"
+const a_is_busy = "holecopy: s/a: it has changed while the copy was planned, or is open for writing, so it's left out\n"
 
 test "a busy file keeps its earlier copy, and the others are copied" with scenarios {
   with_tool(() => {

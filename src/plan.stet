@@ -60,7 +60,7 @@ pub data Plan {
   request: Request,
   steps: List<Step> = [],     // A folder comes before what it holds.
   skipped: List<Text> = [],   // the paths of pipes, sockets and devices
-  busy: List<Text> = [],      // the paths of files that changed while they were planned
+  busy: List<Text> = [],      // the paths of files that were changing, or open for writing
   excluded: Size = 0,         // how many names a pattern matched, outside the folders that one did
   problems: List<Text> = [],  // Any of these stops the copy from starting.
   growth: Growth = 0,         // the room for the destination's own folders: more names, or an ACL
@@ -244,7 +244,6 @@ fn Planner.file_work(self, path: Str, original: Metadata, file_policy: Policy) -
 
   length = Offset.of(original.size) else fail @source.folder.error(path, :too_large)
   file = @source.folder.open(path)
-  source.wait_until_changes_show(original)
   work = FileWork {
     policy: file_policy,
     layout: @lay_out(file, path, original, length, file_policy),
@@ -389,18 +388,21 @@ fn Planner.acl_size(self, path: Str, original: Metadata, found: Standing) -> Siz
   if had == acl { 0 } else { acl.size }
 }
 
+// Returns none for a file that some program has open for writing.
 fn Planner.step_for(
   edit self,
   path: Str,
   original: Metadata,
   existing: Metadata?,
   file_policy: Policy,
-) -> Step {
+) -> Step? {
   proved require original.kind is :file | :folder | :link
 
   // A file is only mapped or read once every write that had begun is over.
   claim before kernel.map(_, _, _, _, _) { (old @source).found_no_writer(path) }
   claim before io.File.read_at(_, _, _) { (old @source).found_no_writer(path) }
+
+  if original.kind is :file and @source.has_writer(path, original) { return none }
 
   (found, work) = match original.kind {
     :folder => (@folder_standing(existing), Work.folder)
@@ -459,12 +461,13 @@ fn Planner.add_entry(edit self, folder: Str, name: Str, rules: FolderRules, take
   }
 
   // A change can make any call fail, as when a file is cut short while it's being mapped.
-  step = @step_for(path, original, existing, rules.policy_for(name)) catch failure {
+  planned = @step_for(path, original, existing, rules.policy_for(name)) catch failure {
     if original.kind is :folder or not @source.has_changed(path, original) { fail failure }
 
-    return @add_busy(path, name)
+    none
   }
 
+  step = planned else return @add_busy(path, name)
   @plan.steps.push(step)
   if original.kind is :folder { @add_contents(path, rules.policy) }
 }

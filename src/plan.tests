@@ -349,6 +349,30 @@ test "a file that changes is busy, even if its copy looked current" {
   expect plan.busy == ["a"] and plan.steps.is_empty()
 }
 
+test "a file that's open for writing is busy, unless the system can't tell" {
+  for path in ["s/a", "d/a"] { Fs.files[path] = [1] }
+  _writer = io.open_to_write("s/a")
+  plan = planned_refresh()
+  expect plan.busy == ["a"] and plan.steps.is_empty() and plan.problems.is_empty()
+
+  FileInfo.has_writer_in.answer_next(:unknown)
+  expect planned_refresh().standings() == ["current a"]
+}
+
+// A write in the tick of the last change leaves the times alone.
+test "a writer is looked for after the wait for changes to show" {
+  Fs.files["s/a"] = [1]
+  (plan, _) = tasks.all(
+    () => planned(),
+    () => {
+      _ = tasks.sleep(1s)
+      _writer = io.open_to_write("s/a")
+      _ = tasks.sleep(10s)
+    },
+  )
+  expect plan.busy == ["a"]
+}
+
 fn planned_without(patterns: [Text], may_replace: Bool = false) -> Plan {
   make(
     source.open("s"),

@@ -104,6 +104,16 @@ pub spec fn Source.found_no_writer(self, path: [u8]) -> Bool {
   }
 }
 
+// A write that's under way, or that goes through a memory map, may never show in the file's times.
+// Returns false if the system can't tell.
+pub fn Source.has_writer(self, path: Str, file: Metadata) -> Bool {
+  claim if succeeds and not result { @found_no_writer(path) }
+
+  // The wait comes first, so that a write is either over by the answer, or moves the times.
+  wait_until_changes_show(file)
+  @folder.is_open_for_writing(path) == true
+}
+
 // The time of the last change counts too, since a program can put the modification time back.
 pub fn is_unchanged(now: Metadata, was: Metadata) -> Bool {
   claim result

@@ -53,7 +53,9 @@ def test_a_path_may_be_longer_than_the_kernel_takes():
 
     os.mkdir("s")
     bottom = descend("s", lambda folder: os.mkdir("n" * 200, dir_fd=folder))
-    os.pwrite(os.open("disk", os.O_WRONLY | os.O_CREAT, dir_fd=bottom), b"x", MIB)
+    disk = os.open("disk", os.O_WRONLY | os.O_CREAT, dir_fd=bottom)
+    os.pwrite(disk, b"x", MIB)
+    os.close(disk)
     run("s", "d")
     copy = os.open("disk", os.O_RDONLY, dir_fd=descend("d", lambda folder: None))
     assert os.pread(copy, 9, MIB - 1) == b"\0x"

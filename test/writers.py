@@ -4,6 +4,8 @@ import ctypes
 import itertools
 import mmap
 import threading
+import time
+from concurrent.futures import ThreadPoolExecutor
 from common import *
 
 skip_unless_free(512 * MIB)
@@ -110,6 +112,28 @@ def test_a_file_is_busy_just_if_it_has_a_writer():
         after = snapshot(d)
         assert after["z"][0] == b"last", number
         assert after.get("vm/disk") == before.get("vm/disk") if is_busy else after["vm/disk"][0] == b"new", number
+
+
+def test_a_writer_is_not_held_up_and_does_not_stop_the_run():
+    """It opens the file again and again, so some opens meet the run's question."""
+    write("s/disk", "bytes")
+    is_stopped, waits = threading.Event(), []
+
+    def machine():
+        while not is_stopped.is_set():
+            start = time.monotonic()
+            os.close(os.open("s/disk", os.O_WRONLY))
+            waits.append(time.monotonic() - start)
+
+    with ThreadPoolExecutor() as pool:
+        writer = pool.submit(machine)
+        try:
+            runs = [subprocess.run([os.environ["PROGRAM"], "--replace", "s", "d"], capture_output=True) for _ in range(100)]
+        finally:
+            is_stopped.set()
+        writer.result()
+    assert all((done.returncode, b"s/disk: " in done.stderr) in [(0, False), (1, True)] for done in runs)
+    assert max(waits) < 10  # A lease that's kept would hold it up for 45 s.
 
 
 run_tests(globals())
