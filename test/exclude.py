@@ -2,6 +2,8 @@
 """Leaves names out of real copies."""
 from common import *
 
+skip_unless_holes_work()
+
 
 def excluding(*patterns):
     return [word for pattern in patterns for word in ["--exclude", pattern]]
@@ -40,6 +42,27 @@ def test_the_tickets_refusals():
     for pattern in ["vm/disk.vswp", ""]:
         refusal = run(*excluding(pattern), "s", "d", code=2)
         assert refusal.stdout == "" and "--exclude" in refusal.stderr and not os.path.exists("d")
+
+
+def test_an_excluded_policy_file_is_obeyed():
+    for top, policy in [("s", "dig 4K\n"), ("m", "fill\n")]:
+        write_all({f"{top}/.holecopy": policy, f"{top}/z.img": "\0" * 8192 + "end\n"})
+    assert brief(*excluding(".*"), "s", "d") == "new z.img\n1 copied, 0 current, 1 excluded\n"
+    assert data_ranges("d/z.img") == [(8192, 8196)]
+    assert brief("--by-content", *excluding(".*"), "m", "d") == "holes z.img\n1 copied, 0 current, 1 excluded\n"
+    assert data_ranges("d/z.img") == [(0, 8196)] and os.listdir("d") == ["z.img"]
+
+
+def test_an_excluded_policy_file_is_refused_for_its_mistakes():
+    for line, word in [("alocated a.img\n", ".holecopy"), ("allocated a.img # main\n", "marked")]:
+        write_all({"s/.holecopy": line, "s/a.img": "alpha\n"})
+        refusal = run("--refresh", "--brief", *excluding(".*"), "s", "d", code=2)
+        assert refusal.stdout == "" and word in refusal.stderr
+
+    write("s/.policy", "fill\n")
+    os.remove("s/.holecopy")
+    os.symlink(".policy", "s/.holecopy")
+    assert "s/.holecopy: " in run(*excluding(".*"), "s", "d", code=2).stderr
 
 
 def test_a_name_need_not_be_utf8():
