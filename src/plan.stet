@@ -313,13 +313,11 @@ fn Planner.rules(
   inherited: Policy,
 ) -> FolderRules {
   claim if succeeds and names.has(policy.file_name) {
-    @plan.request.needs_no_marks(@source.folder, folder, names)
-      or policy.has_marks_of(result.marked, @source.folder, joined(folder, policy.file_name))
+    policy.has_marks_of(result.marked, @source.folder, joined(folder, policy.file_name))
   }
 
   claim if succeeds {
     @destination.lacks_policy_file(folder)
-      or @plan.request.needs_no_marks(@destination.folder, folder, names)
       or policy.has_marks_of(result.marked, @destination.folder, joined(folder, policy.file_name))
   }
 

@@ -231,9 +231,9 @@ test "the draft's name can't be copied to" {
 }
 
 // The plan waits for 2 s at the first file that has only just been made. `change` is called then.
-fn planned_during(change: fn() fails io.Error) -> Plan {
+fn planned_during(excluded: [Text] = [], change: fn() fails io.Error) -> Plan {
   tasks.all(
-    () => planned(),
+    () => planned_without(excluded),
     () => {
       _ = tasks.sleep(1s)
       change()
@@ -269,10 +269,10 @@ test "a file that's gone by its turn is busy" {
   expect plan.steps.map(step => step.path) == ["a"]
 }
 
-test "a policy file that changes is a problem" {
+test "a policy file that changes is a problem, even if it's excluded" {
   Fs.files["s/sub/.holecopy"] = copy "keep".bytes
   disturbance = each(Disturbance.all)
-  plan = planned_during(() => disturbance.apply("s/sub/.holecopy"))
+  plan = planned_during([each("nothing", ".*")], () => disturbance.apply("s/sub/.holecopy"))
   expect plan.problems == ["s/sub/.holecopy: it has changed since it was read"]
   expect plan.busy.is_empty()
 }
@@ -458,30 +458,72 @@ test "on a disk that ignores case, nothing lands on an excluded name" {
     == ["d/CACHE: the destination has this name with another spelling, and can't hold both"]
 }
 
-test "an excluded policy file isn't copied, and gives only its marks, as does the destination's" {
+test "an excluded policy file isn't copied, so the destination's keeps its marks" {
   for name in ["ours", "theirs", "other"] { Fs.files["s/sub/{name}"] = [0] }
   io.make_folders("d/sub")
-  io.save("s/sub/.holecopy", "fill\nnonsense\n allocated ours \nallocated gone")
-  io.save("d/sub/.holecopy", "nonsense\nallocated theirs")
+  io.save("s/sub/.holecopy", "dig 8\n allocated ours ")
+  io.save("d/sub/.holecopy", "keep\nallocated theirs")
 
   plan = planned_without([".*"], may_replace: each(false, true))
   expect plan.problems.is_empty() and plan.excluded == 1
   expect plan.paths() == ["sub", "sub/other", "sub/ours", "sub/theirs"]
   expect plan.file("sub/ours").policy == :fill and plan.file("sub/theirs").policy == :fill
-  expect plan.file("sub/other").policy == :keep
+  expect plan.file("sub/other").policy == :dig(8)
 }
 
-test "an excluded policy file is only a problem if it may hide a mark on something that's copied" {
-  for path in ["s/sub/.holecopy", "s/sub/db", "d/sub/.holecopy"] { Fs.files[path] = [] }
-  (side, nuisance) = (each("s", "d"), each(Nuisance.all))
-  io.remove("./{side}/sub/.holecopy")
-  nuisance.make_at("./{side}/sub/.holecopy")
+// All that a plan says, apart from the policy files' own steps.
+fn Plan.verdict(self) -> List<Text> {
+  if not @problems.is_empty() { return @problems }
 
-  expect planned_without([".*", "db"]).problems.is_empty()
-  expect planned_without([".*"]).problems
-    == if nuisance is :unreadable_file {
-      ["{side}/sub/.holecopy: access is denied. It's excluded, but its marks have to be read"]
-    } else {
-      []
-    }
+  @steps.filter_map(step => {
+    :file(work) = step.work else return none
+    if step.path.ends_with(policy.file_name) { none } else { "{work.policy} {step.path}" }
+  })
+}
+
+fn verdict_without(patterns: [Text]) -> List<Text> {
+  planned_without(patterns, may_replace: true).verdict()
+}
+
+table Line     | words: Str {
+  keeps        | "keep"
+  digs         | "dig 8"
+  fills        | "fill"
+  marks        | "allocated a"
+  misspelled   | "alocated a"
+  commented    | "allocated a # main"
+  names_a_path | "allocated ./a"
+}
+
+type Lines = List<Line> where it.size <= 2
+
+test "excluding the policy files changes no file's policy, and no problem" (
+  outer: Lines?,
+  inner: Lines?,
+) {
+  for path in ["a", "b", "in/a", "in/b"] { Fs.files["s/sub/{path}"] = [0] }
+  for (folder, given) in [("s/sub", outer), ("s/sub/in", inner)] {
+    lines = given else continue
+    Fs.files["{folder}/.holecopy"] = lines.map(line => line.words).join("\n").into_bytes()
+  }
+
+  expect verdict_without([each(".*", ".holecopy")]) == verdict_without([])
+}
+
+test "a policy file that's a problem on either side is the same problem if it's excluded" {
+  for path in ["s/sub/.holecopy", "s/sub/db", "d/sub/.holecopy"] { Fs.files[path] = [] }
+  (side, others) = (each("s", "d"), each("nothing", "db"))
+  io.remove("./{side}/sub/.holecopy")
+  each(Nuisance.all).make_at("./{side}/sub/.holecopy")
+
+  problems = planned_without([".*", others]).problems
+  expect problems.size == 1 and problems[0].starts_with("{side}/sub/.holecopy: ")
+  expect problems == verdict_without([others])
+}
+
+test "a policy file that may be half written is a problem, even if it's excluded" {
+  Fs.files["s/sub/.holecopy"] = []
+  _writer = io.open_to_write("s/sub/.holecopy")
+  expect verdict_without([each(".*", "nothing")])
+    == ["s/sub/.holecopy: a program has it open for writing"]
 }

@@ -121,29 +121,13 @@ spec fn Plan.obeys_marks(self, top: io.Folder, folder: [u8], names: [Text]) -> B
   }
 }
 
-spec fn Request.excludes_all(self, names: [Text]) -> Bool {
-  opaque
-  every name in names { @exclusions.has(name) }
-}
-
-// Whether the policy file is excluded, and either all else in the folder is too, or the one below
-// `top` isn't a plain file.
-spec fn Request.needs_no_marks(self, top: io.Folder, folder: [u8], names: [Text]) -> Bool {
-  @exclusions.has(policy.file_name)
-    and (@excludes_all(names) or policy.is_not_plain(top, joined(folder, policy.file_name)))
-}
-
 // Whether the folder has been listed, and its marks on both sides are obeyed.
 spec fn Plan.has_walked(self, from: Source, to: Destination, folder: [u8]) -> Bool {
   any Source.names(listed, path) returned names {
     listed.folder.name == from.folder.name
       and path == folder
-      and (not names.has(policy.file_name)
-        or @request.needs_no_marks(from.folder, folder, names)
-        or @obeys_marks(from.folder, folder, names))
-      and (to.lacks_policy_file(folder)
-        or @request.needs_no_marks(to.folder, folder, names)
-        or @obeys_marks(to.folder, folder, names))
+      and (not names.has(policy.file_name) or @obeys_marks(from.folder, folder, names))
+      and (to.lacks_policy_file(folder) or @obeys_marks(to.folder, folder, names))
   }
 }
 

@@ -260,8 +260,7 @@ def check_exclusion(seed):
     total = f"(total of {len(files)} file{'s' * (len(files) != 1)})\n"
     assert done.stdout.endswith(total + f"{len(excluded)} excluded\n" * bool(excluded)) and done.stderr == "", seed
     for path, contents in files.items():
-        # An excluded policy file gives its marks, and no policy.
-        policy = "fill" if path in marked_paths(source) else policy_of(path, kept, before, default)
+        policy = policy_of(path, source, before, default)
         assert data_blocks(f"{d}/{path}") == expected_blocks(f"{s}/{path}", contents, policy), (seed, path)
     return True
 
