@@ -7,14 +7,6 @@
 - **Is a lease of a few microseconds harm to a writer?** That's how Linux is asked who's writing. A
   program that has the file open is never touched, but an open for writing with `O_NONBLOCK` in that
   instant fails. The alternative is to search /proc, which is slow and hides other users' programs.
-- **Should an excluded `.holecopy` still give its policy?** A pattern such as `.*` matches it, and
-  what's excluded isn't to be read. But rule 2 outranks that, so it's read for its marks alone. Its
-  `fill` or `dig` is ignored, and so is a misspelled line. The alternative is to obey all of it.
-- **Should a run be refused if it would drop DEST's mark on an excluded name?** Here it is, as for
-  any other name, since a later run without the pattern would break rule 2. The alternative is to
-  let the mark go.
-- **What if `.holecopy-draft` is excluded at SOURCE's top, and DEST has one too?** Here the run is
-  refused, since it needs that name and rule 11 keeps what's there. The alternative is to remove it.
 
 ## Rules that must always hold
 1. My copy has exactly the source's length and bytes, including a hole at the very end.
@@ -33,6 +25,7 @@
 12. No run replaces a file that a link in SOURCE leads to, unless that link is excluded.
 13. When a real run exits with 0, no write that began before it is missing from a file that it copied
     or compared by content, within the limit under "Busy files" in README.md.
+14. Excluding a `.holecopy` never changes any other file's policy.
 
 ## Other rules that a user would notice
 Marks
@@ -41,7 +34,7 @@ Marks
 - Policies live in the source tree, in files named `.holecopy`, so a copy carries its marks with it.
 - A mark in DEST counts. A run is refused if SOURCE's `.holecopy` would replace DEST's and so unmark a
   name that either side has. To unmark a file, take the line out on both sides, even if it's gone
-  from SOURCE.
+  from SOURCE or excluded.
 - A "long" run of zeros is 64 KiB, unless the policy gives a length.
 
 Room
@@ -76,15 +69,15 @@ Refreshing
 Excluding
 - `--exclude PATTERN` is matched against each whole name below SOURCE. Only `*` is special, and case
   matters. A pattern that's empty or has a `/` is refused.
-- What matches isn't looked at, whatever its kind, so it's never busy, skipped or in the way, and
-  takes no room. It's only counted, once, and a folder as one. A name that only DEST has isn't
-  excluded or counted.
+- Apart from a `.holecopy`, what matches isn't looked at, whatever its kind, so it's never busy,
+  skipped or in the way, and takes no room. It's only counted, once, and a folder as one. A name that
+  only DEST has isn't excluded or counted.
 - The argument after `--exclude` is its pattern, even if it starts with a dash.
 - A mark may name anything that's excluded. One whose name SOURCE lacks still stops the run, even if
   a pattern would match it.
-- An excluded `.holecopy` isn't copied. If it's a plain file, its `allocated` lines still count, and
-  so do those of DEST's beside it. So if either can't be read, the run is refused, unless all else in
-  that folder is excluded too. Nothing else in them matters, nor does a mark that names no file.
+- An excluded `.holecopy` is counted and isn't copied, but is otherwise like any other, even if all
+  else in its folder is excluded. So it stops the run if it's open for writing, or changes as it's
+  read. DEST's beside it is read as usual and isn't replaced, so it may have marks that SOURCE's lacks.
 
 Planning
 - Any problem that the plan finds stops the whole copy: an unreadable file, a name that's taken, a

@@ -102,10 +102,12 @@ in the estimate, and is never called busy. Whatever DEST has under that name sta
 table is followed by a line such as `3 excluded`, in which a folder counts as one, and `--brief` ends
 as in `2 copied, 5 current, 3 excluded`.
 
+An excluded `.holecopy`, which `.*` matches, is counted and isn't copied, but it's still read and
+obeyed in full. DEST's own is read as usual, and keeps its marks. **A copy made without its
+`.holecopy` carries no policy or marks,** so they won't hold when you restore or copy from it.
+
 An excluded name can still stop a run in three cases:
-- An excluded `.holecopy`, which `.*` matches, isn't copied and **gives no policy**. But it's read for
-  its marks, as is DEST's beside it, so that a marked file never gains holes. The run is refused if
-  either can't be read, unless all else in that folder is excluded too.
+- An excluded `.holecopy` is refused for the same mistakes as any other.
 - A run that would drop DEST's mark on a name is refused, even if that name is excluded.
 - Every run needs the name `.holecopy-draft` at the top of DEST. If SOURCE's is excluded and DEST has
   one too, the run is refused, and that one stays.
@@ -173,9 +175,9 @@ Excluding
 Marks
 - A file that has a line `allocated NAME` in its folder's `.holecopy`, in SOURCE or in DEST, is
   planned as `fill` unless it's busy or excluded, and a `fill` file that's copied is written from end
-  to end. That holds even if a pattern matches the `.holecopy`, so long as that's a plain file.
-  Which policy an unmarked file gets, that a link doesn't replace a marked file, and that DEST's marks
-  outlast a run, are only tested.
+  to end. That holds even if a pattern matches the `.holecopy`. Which policy an unmarked file gets,
+  that excluding a `.holecopy` doesn't change that, that a link doesn't replace a marked file, and that
+  DEST's marks outlast a run, are only tested.
 
 Room
 - The estimate covers the files' contents at every point in the copy, even while a new file and the

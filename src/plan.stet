@@ -268,8 +268,8 @@ fn Planner.find_existing(self, path: Str, original: Metadata) -> Metadata? {
   existing
 }
 
-// The source's policy file will replace the destination's, and the next run would know nothing of a
-// mark that only the old one had.
+// Once the source's policy file has replaced the destination's, the next run would know nothing of
+// a mark that only the old one had.
 fn Planner.check_marks_last(
   self,
   folder: Str,
@@ -277,7 +277,7 @@ fn Planner.check_marks_last(
   taken: Set<Text>,
   dropped: Set<Text>,
 ) {
-  if not names.has(policy.file_name) { return }
+  if not names.has(policy.file_name) or @plan.request.exclusions.has(policy.file_name) { return }
 
   copied = Set.of(names)
   lost = dropped.keys().first_where(name => copied.has(name) or taken.has(name)) else return
@@ -294,17 +294,7 @@ fn Planner.check_marks_last(
   )
 }
 
-// The marks on both sides of a folder whose policy file is excluded. They're only read if there's
-// something left for them to protect.
-fn Planner.marks_despite_exclusion(self, folder: Str, names: [Text]) -> Set<Text> {
-  if names.all(name => @plan.request.exclusions.has(name)) { return Set() }
-
-  path = path_below(folder, policy.file_name)
-  policy.load_marks_only(@source.folder, path)
-    .union(policy.load_marks_only(@destination.folder, path))
-}
-
-// A mark on either side counts.
+// A mark on either side counts. The policy files are read even if their name is excluded.
 fn Planner.rules(
   self,
   folder: Str,
@@ -319,10 +309,6 @@ fn Planner.rules(
   claim if succeeds {
     @destination.lacks_policy_file(folder)
       or policy.has_marks_of(result.marked, @destination.folder, joined(folder, policy.file_name))
-  }
-
-  if names.has(policy.file_name) and @plan.request.exclusions.has(policy.file_name) {
-    return FolderRules { policy: inherited, marked: @marks_despite_exclusion(folder, names) }
   }
 
   own = @source.rules(folder, names, @plan.request.exclusions, inherited)

@@ -1,9 +1,8 @@
 // Reads the file in which a folder says what's to be done with holes.
-import file_details
 import io
 import settings { SizeBase }
 import system
-import ./problem { Problem }
+import ./problem
 import ./zeros { RunLength }
 
 pub const file_name = ".holecopy"
@@ -131,35 +130,4 @@ pub fn load(top: io.Folder, path: Str, inherited: Policy) -> FolderRules {
   parse(text, inherited) catch bad {
     fail problem.at(top, path, "line {bad.number}: {bad.mistake.message}")
   }
-}
-
-// Whether there was seen to be no plain file at `path` below `top`.
-pub spec fn is_not_plain(top: io.Folder, path: [u8]) -> Bool {
-  any file_details.metadata_in(folder, asked) returned found {
-    folder.name == top.name and asked == path and found?.kind != :file
-  }
-}
-
-// An excluded policy file gives nothing but its marks, since a marked file must never gain holes.
-// Anything but a plain file has none.
-pub fn load_marks_only(top: io.Folder, path: Str) -> Set<Text> {
-  claim if succeeds { is_not_plain(top, path) or has_marks_of(result, top, path) }
-
-  if file_details.metadata_in(top, path)?.kind != :file { return Set() }
-
-  bytes = top.read(path, max_file_bytes) catch failure {
-    fail Problem { message: "{failure.unquoted()}. It's excluded, but its marks have to be read" }
-  }
-
-  var marked = Set<Text>()
-  lines = system.decode_file_name(bytes).lines()
-  for index, line in lines {
-    invariant every name: Text {
-      marked.has(name) == any done in lines[..index] { line_marks(done, name) }
-    }
-
-    if marked_name(line) is some(name) { _ = marked.add(name) }
-  }
-
-  marked
 }

@@ -41,6 +41,21 @@ pub fn Source.names(self, folder: Str) -> List<Text> {
   @folder.list_names(folder)
 }
 
+// One that's half written could lack a mark, or give another policy.
+fn Source.load_policy(self, path: Str, inherited: Policy) -> FolderRules {
+  claim if succeeds { policy.has_marks_of(result.marked, @folder, path) }
+
+  file = file_details.metadata_in(@folder, path) else fail @folder.error(path, :changed)
+  if @has_writer(path, file) {
+    fail problem.at(@folder, path, "a program has it open for writing")
+  }
+
+  @check_not_changed(path, file)
+  rules = policy.load(@folder, path, inherited)
+  @check_not_changed(path, file)
+  rules
+}
+
 // Reads the policy file of a folder that holds `names`.
 pub fn Source.rules(
   self,
@@ -56,7 +71,7 @@ pub fn Source.rules(
   if not names.has(policy.file_name) { return FolderRules { policy: inherited } }
 
   path = path_below(folder, policy.file_name)
-  rules = policy.load(@folder, path, inherited)
+  rules = @load_policy(path, inherited)
 
   // After a typo or a rename, the file that was meant would quietly gain holes.
   listed = Set.of(names)
@@ -130,6 +145,10 @@ pub fn is_unchanged(now: Metadata, was: Metadata) -> Bool {
 pub fn Source.has_changed(self, path: Str, was: Metadata) -> Bool {
   now = file_details.metadata_in(@folder, path) else return true
   not is_unchanged(now, was)
+}
+
+fn Source.check_not_changed(self, path: Str, was: Metadata) {
+  if @has_changed(path, was) { fail @folder.error(path, :changed) }
 }
 
 pub fn check_unchanged(file: io.File, was: Metadata) {
