@@ -65,6 +65,19 @@ def test_an_excluded_policy_file_is_refused_for_its_mistakes():
     assert "s/.holecopy: " in run(*excluding(".*"), "s", "d", code=2).stderr
 
 
+def test_a_backup_that_lacks_a_marked_swap_file_is_restored():
+    write_all({"s/vm/.holecopy": "allocated vm.vswp\n", "s/vm/disk.img": "disk\n", "s/vm/vm.vswp": "swap\n"})
+    copies = "new vm/.holecopy\nnew vm/disk.img\n2 copied, 0 current"
+    assert brief(*excluding("*.vswp"), "s", "d") == f"{copies}, 1 excluded\n"
+    assert brief(*excluding("*.vswp"), "d", "r") == f"{copies}\n"
+    refusal = run("--refresh", "--brief", *excluding("*.lck"), "d", "q", code=2)
+    assert refusal.stdout == "" and "vm.vswp" in refusal.stderr
+    assert brief("--by-content", *excluding(".*", "*.vswp"), "d", "r") == "0 copied, 1 current, 1 excluded\n"
+
+    os.remove("s/vm/vm.vswp")
+    assert brief(*excluding("*.vswp"), "s", "d") == "0 copied, 2 current\n"
+
+
 def test_a_name_need_not_be_utf8():
     write_all({b"s/swap\xa9": "swap", "s/swapé": "kept"})
     assert brief(*excluding(b"*\xa9"), "s", "d") == "new swapé\n1 copied, 0 current, 1 excluded\n"
