@@ -433,13 +433,22 @@ test "an excluded file that changes isn't busy" {
   expect plan.busy + plan.problems == [] and plan.steps.size == 1 and plan.excluded == 1
 }
 
-test "a mark may name anything that's excluded, but not a name that's missing" {
+test "a mark may name anything that a pattern matches, even if it's missing" {
   Fs.files["s/.holecopy"] = copy "allocated x".bytes
-  expect problem.attempt(() => { _ = planned_without(["x"]) })
+  expect problem.attempt(() => { _ = planned_without(["y*"]) })
     == "s/.holecopy: x is marked, but isn't a file in this folder"
 
-  each(Nuisance.all).make_at("s/x")
-  expect planned_without(["x"]).paths() == [".holecopy"]
+  is_there = each(false, true)
+  if is_there { each(Nuisance.all).make_at("s/x") }
+  plan = planned_without([each("x", "x*")])
+  expect plan.paths() == [".holecopy"] and plan.excluded == if is_there { 1 } else { 0 }
+}
+
+test "no pattern excuses a mark that could never be a name" {
+  name = each("./a", "sub/a", ".", "..")
+  Fs.files["s/.holecopy"] = copy "allocated {name}".bytes
+  expect problem.attempt(() => { _ = planned_without(["*"]) })
+    == "s/.holecopy: {name} is marked, but isn't a file in this folder"
 }
 
 test "an excluded name doesn't lose the mark that the destination has for it" {

@@ -262,6 +262,15 @@ def check_exclusion(seed):
     for path, contents in files.items():
         policy = policy_of(path, source, before, default)
         assert data_blocks(f"{d}/{path}") == expected_blocks(f"{s}/{path}", contents, policy), (seed, path)
+
+    # The same options restore the backup.
+    run(*options, d, f"r{seed}")
+    contents_of = lambda tree: {path: entry[0] for path, entry in tree.items() if not is_excluded(path, patterns)}
+    assert {path: entry[0] for path, entry in snapshot(f"r{seed}").items()} == contents_of(after), seed
+
+    # They still work once what they leave out is gone, and it's no longer counted.
+    subprocess.run(["rm", "-rf", *(f"{s}/{path}" for path in excluded)], check=True)
+    assert run(*options, s, d).stdout.endswith(total), seed
     return True
 
 
