@@ -73,8 +73,8 @@ Excluding
   skipped or in the way, and takes no room. It's only counted, once, and a folder as one. A name that
   only DEST has isn't excluded or counted.
 - The argument after `--exclude` is its pattern, even if it starts with a dash.
-- A mark may name anything that's excluded. One whose name SOURCE lacks still stops the run, even if
-  a pattern would match it.
+- SOURCE's mark may name anything that a pattern matches, even if it's missing. One that could never
+  be a name, such as `./a` or `..`, still stops the run.
 - An excluded `.holecopy` is counted and isn't copied, but is otherwise like any other, even if all
   else in its folder is excluded. So it stops the run if it's open for writing, or changes as it's
   read. DEST's beside it is read as usual and isn't replaced, so it may have marks that SOURCE's lacks.

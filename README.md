@@ -102,6 +102,9 @@ in the estimate, and is never called busy. Whatever DEST has under that name sta
 table is followed by a line such as `3 excluded`, in which a folder counts as one, and `--brief` ends
 as in `2 copied, 5 current, 3 excluded`.
 
+SOURCE may mark a name that a pattern matches even if it lacks that name, which then isn't counted. So
+to restore a backup that left out a marked file, give the same pattern.
+
 An excluded `.holecopy`, which `.*` matches, is counted and isn't copied, but it's still read and
 obeyed in full. DEST's own is read as usual, and keeps its marks. **A copy made without its
 `.holecopy` carries no policy or marks,** so they won't hold when you restore or copy from it.
@@ -210,7 +213,7 @@ What's changed
   are copied and refreshed, and compared with a model, which also checks that the source and a
   hard-linked backup are untouched.
 - Every pattern and name of up to four characters, out of five chosen ones, is compared with a plain
-  matcher. Random real trees are copied with random patterns, and compared with the model.
+  matcher. Random real trees are copied and restored with random patterns, and compared with the model.
 - That no file is replaced if a link in SOURCE leads to it. Random real trees of links are compared
   with the system's own lookup. Links are followed as the plan is finished, so a later one isn't seen.
 - That `--by-content` reads only where there's data. What a user other than root may give a current

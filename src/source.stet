@@ -31,6 +31,9 @@ pub fn split_path(path: Str) -> (Str, Str) {
   if path.cut_last('/') is (folder, some(name)) { (folder, name) } else { ("", path) }
 }
 
+// Whether a folder could list it, as it couldn't ./a or `..`.
+fn is_name(text: Str) -> Bool { not text.has('/') and text != "." and text != ".." }
+
 pub fn Source.names(self, folder: Str) -> List<Text> {
   claim if succeeds {
     any io.Folder.list_names(top, path) returned names {
@@ -73,10 +76,11 @@ pub fn Source.rules(
   path = path_below(folder, policy.file_name)
   rules = @load_policy(path, inherited)
 
-  // After a typo or a rename, the file that was meant would quietly gain holes.
+  // After a typo or a rename, the file that was meant would quietly gain holes. But an excluded
+  // name may be missing, as it is from a backup.
   listed = Set.of(names)
   for name in rules.marked {
-    if listed.has(name) and excluded.has(name) { continue }
+    if is_name(name) and excluded.has(name) { continue }
 
     is_file = listed.has(name) and @folder.stat(path_below(folder, name))?.kind == :file
     if not is_file {
