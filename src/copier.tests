@@ -250,3 +250,20 @@ test "through crashes and disk faults, a refresh by content only succeeds with t
     expect io.read("d/b") == [1, 0] and metadata("d/a").mode == 0o640
   }
 }
+
+// Another user makes a private folder at `path` below d, with a file that s has too.
+fn intrude(path: Str) {
+  top = io.Folder.open_to_edit("d")
+  top.make_folders(path, mode: 0o700)
+  top.save("{path}/a", "secret", mode: 0o600)
+  for each in [path, "{path}/a"] { file_details.set_metadata(top, each, user: 1002) }
+}
+
+test "a folder that someone makes after the plan isn't given away" {
+  for path in ["s/vm/disk", "s/z"] { Fs.files[path] = [1] }
+  file_details.set_metadata(io.Folder.open_to_edit("s"), "vm", mode: 0o755, user: 1001)
+  outcome = copy_tree(() => intrude("vm"))
+  expect metadata("d/vm") is Metadata { mode: 0o700, user: 1002, .. }
+  expect io.list_names("d/vm") == ["a"] and io.read("d/z") == [1]
+  expect outcome.failures == ["d/vm: someone else has made it since the plan, so it's left alone"]
+}
