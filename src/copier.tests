@@ -267,3 +267,42 @@ test "a folder that someone makes after the plan isn't given away" {
   expect io.list_names("d/vm") == ["a"] and io.read("d/z") == [1]
   expect outcome.failures == ["d/vm: someone else has made it since the plan, so it's left alone"]
 }
+
+// What could show that a run had touched the folder, or anything in it.
+fn state_of(path: Str) -> List<(Text, Int, Int, Int, system.FileTime)> {
+  top = io.Folder.open_to_read("d")
+  paths = [copy path] + top.subfolder(path).walk("", _ => true).map(entry => "{path}/{entry.name}")
+  paths.map(each => {
+    found = file_details.metadata_in(top, each) else panic("it's missing")
+    (each, found.inode, found.user, found.mode, found.changed)
+  })
+}
+
+test "whatever the plan found there, someone else's folder is left alone and the rest go on" {
+  files = ["a", "vm/a", "vm/in/a", "vm/in/deep/a", "vm/z", "vm2/a", "z"]
+  for path in files { Fs.files["s/{path}"] = [1] }
+  file_details.make_symlink("a", "s/vm/in/link")
+  request = each(plan.Request {}, plan.Request { may_replace: true }, refresh, by_content)
+  (taken, earlier) = (each("vm", "vm/in", "vm/in/deep", "vm/z"), each("none", "folders", "copy"))
+  if earlier == "folders" { io.make_folders("d/vm/in/deep") }
+  if earlier == "copy" and request.may_replace {
+    _ = copy_tree(() => {})
+  }
+
+  if taken.contains("/") { io.make_folders("d/vm") }
+  if taken == "vm/in/deep" { io.make_folders("d/vm/in") }
+
+  var before = List<(Text, Int, Int, Int, system.FileTime)>()
+  outcome = copy_tree(request, () => {
+    io.Folder.open_to_edit("d").remove_tree(taken)
+    intrude(taken)
+    before = state_of(taken)
+    _ = tasks.sleep(1s)
+  })
+
+  expect state_of(taken) == before
+  expect outcome.failures.size == 1 and outcome.failures[0].starts_with("d/{taken}: ")
+  for path in files {
+    if not "{path}/".starts_with("{taken}/") { expect Fs.files.get("d/{path}") == [1] }
+  }
+}

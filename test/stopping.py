@@ -2,6 +2,7 @@
 """Disturbs the program while it's in the middle of a file."""
 import os
 import signal
+import shutil
 import subprocess
 import time
 from common import *
@@ -12,18 +13,25 @@ LENGTH = GIB
 skip_unless_free(2 * LENGTH)
 
 
-def start_and_pause():
-    """Returns the process, stopped partway through s/b."""
+def draft_size():
+    try:
+        return occupied(DRAFT)
+    except FileNotFoundError:
+        return 0
+
+
+def start_and_pause(*options, big="b"):
+    """Returns the process, stopped partway through the big file."""
     write("s/a", "first")
-    make("s/b", LENGTH)
+    make(f"s/{big}", LENGTH)
     write("s/c", "last")
     process = subprocess.Popen(
-        [os.environ["PROGRAM"], "--policy", "fill", "s", "d"],
+        [os.environ["PROGRAM"], *options, "--policy", "fill", "s", "d"],
         stdout=subprocess.DEVNULL,
         stderr=subprocess.PIPE,
         text=True,
     )
-    while not (os.path.exists("d/a") and os.path.exists(DRAFT) and occupied(DRAFT) > 0):
+    while not (os.path.exists("d/a") and draft_size() > MIB):
         assert process.poll() is None, process.stderr.read()
         time.sleep(0.001)
     process.send_signal(signal.SIGSTOP)
@@ -59,6 +67,43 @@ def test_a_file_that_is_written_meanwhile_is_not_kept():
     assert "s/b: it has changed" in process.stderr.read()
     assert process.wait() == 1
     assert sorted(os.listdir("d")) == ["a", "c"]
+
+
+def check_folders_made_meanwhile(options):
+    """The run has filled those that start with a, is in b, and has yet to reach those with z. Each
+    of its own is moved away, or removed so that its inode's number may be used again."""
+    taken = [f"{turn}-{had}-{fate}" for turn in "az" for had in ["new", "had"] for fate in ["moved", "removed"]] + ["b"]
+    for folder in taken + ["zz"]:
+        write_all({f"s/{folder}/a": "bytes", f"s/{folder}/in/a": "bytes"})
+        if "had" in folder:
+            os.makedirs(f"d/{folder}/in")
+    process = start_and_pause(*options, big="b/b")
+    try:
+        for folder in taken:
+            if "removed" in folder:
+                shutil.rmtree(f"d/{folder}", ignore_errors=True)
+            elif os.path.exists(f"d/{folder}"):
+                os.rename(f"d/{folder}", folder)
+            os.mkdir(f"d/{folder}", 0o700)
+            write(f"d/{folder}/a", "secret")
+            if os.path.exists(f"{folder}/in"):
+                os.rename(f"{folder}/in", f"d/{folder}/in")  # It's theirs now, though the run knows it.
+        theirs = lambda: [(snapshot(f"d/{folder}"), os.stat(f"d/{folder}").st_ctime_ns) for folder in taken]
+        before = theirs()
+    finally:
+        process.send_signal(signal.SIGCONT)
+    named = [line.split(": ")[1] for line in process.stderr.read().splitlines()]
+    assert process.wait() == 1 and sorted(named) == sorted(f"d/{folder}" for folder in taken), named
+    assert theirs() == before
+    assert open("d/c").read() == "last" and open("d/zz/in/a").read() == "bytes"
+
+
+def test_folders_that_are_made_during_a_copy_are_left_alone():
+    check_folders_made_meanwhile([])
+
+
+def test_folders_that_are_made_during_a_refresh_are_left_alone():
+    check_folders_made_meanwhile(["--refresh"])
 
 
 run_tests(globals())
