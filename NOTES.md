@@ -26,6 +26,7 @@
 13. When a real run exits with 0, no write that began before it is missing from a file that it copied
     or compared by content, within the limit under "Busy files" in README.md.
 14. Excluding a `.holecopy` never changes any other file's policy.
+15. A folder that someone else makes in DEST after the plan is left alone, with all that it holds.
 
 ## Other rules that a user would notice
 Marks
@@ -121,6 +122,10 @@ The destination
 - SOURCE and DEST can't overlap, and a folder of DEST that's on another disk is refused.
 - `--replace` replaces files and links, and never a folder. What only DEST has is left alone, and
   so is a name that's taken after the plan is made.
+- A folder that someone else makes after the plan is only named, once, if SOURCE has that name. It
+  counts as theirs even if it takes the place of one that the plan found or that the run made. Folders
+  are told apart by inode number and time of birth. Where the disk has no such time, the owner stands
+  in for it, and where it counts no inodes, the number is left out.
 - On a disk that ignores case, a name that DEST has with another spelling stops the copy. If two
   names in SOURCE clash there and DEST has neither, the second file fails, and two folders merge.
 

@@ -30,6 +30,10 @@ Links are copied as links. If one in SOURCE leads, directly or through other lin
 that the run would replace, the run is refused and names that link, since the file may be the only
 copy. A link that's excluded doesn't count, nor one that leads to another name of that file.
 
+If someone else makes a folder in DEST after the plan, under a name that SOURCE has, it's left alone
+whatever the options, and nothing is copied into it. It's named on standard error, the rest go on,
+and the exit code is 1.
+
 | Option | |
 |-|-|
 | `-n`, `--dry-run` | Report the estimates, and copy nothing |
@@ -201,6 +205,9 @@ What's changed
 
 ## What's checked at run time
 - The source's size, times and identity are compared before and after each file is read.
+- Just before a name in DEST is made, replaced or renewed, each folder above it is checked to be the
+  one that the plan found or the run made. So is a folder that's about to get its permissions. One
+  that's swapped in the instant after a check, or after the run has made it, isn't seen.
 - A marked or filled copy is mapped before it's kept, in case the disk made holes in it.
 - The runtime only lets the program read SOURCE and change DEST. src/kernel.c, which asks for the
   maps and follows SOURCE's links, runs outside those limits and the proofs. It opens files only to

@@ -4,6 +4,7 @@ import io
 import tasks
 import unix { Metadata }
 import ./destination { Destination, draft_name }
+import ./folders { Folders }
 import ./kernel
 import ./permissions
 import ./plan { FileWork, Plan, Step }
@@ -25,6 +26,7 @@ type Copier {
   from: read Source,
   to: read Destination,
   may_replace: Bool,
+  folders: Folders = Folders(),
   outcome: Outcome = Outcome {},
 }
 
@@ -39,6 +41,11 @@ spec fn Copier.found_unchanged(self, step: Step) -> Bool {
   any source.check_unchanged(file, was) returned _ {
     is_at(file, @from.folder, step.path) and was == step.original
   }
+}
+
+// Whether each folder above `path` was found to be the run's own.
+spec fn found_own_folders(path: Str) -> Bool {
+  any Folders.check_above(_, _, checked) returned _ { checked == path }
 }
 
 // A name that was free for the plan may have been taken since, even by an earlier step, if the disk
@@ -90,6 +97,11 @@ fn Copier.copy_file(self, step: Step, work: FileWork) -> Copied {
 
   claim if succeeds { @to.has_published(step.path) }
 
+  // A copy may take hours, so the folders that it goes into are checked after it.
+  claim before Destination.publish(_, _, _) {
+    after io.File.sync(_) returned _ { found_own_folders(step.path) }
+  }
+
   // Nobody else has any right to the copy until it's behind the folders that guard it.
   claim before io.Folder.create_new(_, _, modeled_on, mode, _) {
     modeled_on is none and mode == 0o600
@@ -113,6 +125,7 @@ fn Copier.copy_file(self, step: Step, work: FileWork) -> Copied {
     )
   }
 
+  @folders.check_above(@to, step.path)
   @to.publish(step.path, @replaces(step))
   has_permissions = permissions.pass_on(original, draft, step.original)
   draft.sync()
@@ -148,8 +161,10 @@ fn Copier.pass_over(self, step: Step, terms: Terms) -> Copied {
   existing = @to.metadata(step.path)
   pair = Pair { from: @from, to: @to, path: step.path, original: step.original, existing }
   is_as_planned = step.existing is some(was) and source.is_unchanged(existing, was)
-  if not is_as_planned and pair.judge(terms) is not :current {
-    fail @to.folder.error(step.path, :changed)
+  if not is_as_planned {
+    if pair.judge(terms) is not :current { fail @to.folder.error(step.path, :changed) }
+
+    @folders.check_above(@to, step.path)  // Comparing may have taken long.
   }
 
   has_permissions = pair.copy_has_another_name()
@@ -161,8 +176,8 @@ fn Copier.pass_over(self, step: Step, terms: Terms) -> Copied {
 // for a file.
 pub spec fn is_done(step: Step, from: Source, to: Destination) -> Bool {
   match step.work {
-    :folder => any io.Folder.make_folders(top, path, _, _) returned _ {
-      top.name == to.folder.name and path == step.path
+    :folder(_) => any Destination.make_folder(asked, path) returned _ {
+      identical(asked, to) and path == step.path
     }
     :link(target) if step.standing is :current => any Destination.has_link(
       asked, path, found,
@@ -184,9 +199,9 @@ pub spec fn is_done(step: Step, from: Source, to: Destination) -> Bool {
 fn Copier.run_step(edit self, step: Step) {
   claim if succeeds { is_done(step, @from, @to) }
 
+  @folders.check_above(@to, step.path)
   match step.work {
-    // It's private until it's finished.
-    :folder => @to.folder.make_folders(step.path, mode: 0o700, durable: false)
+    :folder(planned) => @folders.add(@to, step.path, planned)
     :link(target) if step.standing is :current => if not @to.has_link(step.path, target) {
       fail @to.folder.error(step.path, :changed)
     }
@@ -221,17 +236,17 @@ fn seal_folder(original: io.Folder, folder: io.Folder, takes_permissions: Bool) 
 }
 
 fn Copier.finish_folder(edit self, path: Str, takes_permissions: Bool) {
-  is_exact = {
-    if path.is_empty() {
+  failure = problem.attempt(() => {
+    is_exact = if path.is_empty() {
       seal_folder(@from.folder, @to.folder, takes_permissions)
     } else {
-      seal_folder(@from.folder.subfolder(path), @to.folder.subfolder(path), takes_permissions)
+      seal_folder(@from.folder.subfolder(path), @folders.open(@to, path), takes_permissions)
     }
-  } catch e {
-    return @outcome.failures.push(e.unquoted())
-  }
 
-  if not is_exact { @outcome.inexact.push(path) }
+    if not is_exact { @outcome.inexact.push(path) }
+  })
+
+  if failure is some(message) { @outcome.failures.push(message) }
 }
 
 // A step that fails doesn't stop the others.
@@ -251,7 +266,7 @@ pub fn run(from: Source, to: Destination, plan: Plan) -> Outcome {
   }
 
   // Only what has a step is made or altered, so DEST keeps what it has under an excluded name.
-  claim before io.Folder.make_folders(_, path, _, _) {
+  claim before Destination.make_folder(_, path) {
     any step in plan.steps { step.path == path }
   }
 
@@ -263,12 +278,17 @@ pub fn run(from: Source, to: Destination, plan: Plan) -> Outcome {
     path == "" or any step in plan.steps { step.path == path }
   }
 
+  // Nothing is made or renewed in a folder without a check that it isn't someone else's.
+  claim before Destination.make_folder(_, path) { found_own_folders(path) }
+  claim before Destination.publish(_, path, _) { found_own_folders(path) }
+  claim before permissions.renew(_, _, path, _, _) { found_own_folders(path) }
+
   // If no failure is reported, every step has been carried out.
   claim if result.failures.is_empty() {
     every step in plan.steps { is_done(step, from, to) }
   }
 
-  var copier = Copier { from, to, may_replace: plan.request.may_replace }, folders = List<Step>()
+  var copier = Copier { from, to, may_replace: plan.request.may_replace }, unfinished = List<Step>()
   for index, step in plan.steps {
     invariant if copier.outcome.failures.is_empty() {
       every earlier in plan.steps[..index] { is_done(earlier, from, to) }
@@ -284,18 +304,20 @@ pub fn run(from: Source, to: Destination, plan: Plan) -> Outcome {
     } else if report.item_of(step) is some(item) {
       copier.outcome.done.push(item)
     } else {
-      folders.push(step)
+      unfinished.push(step)
     }
   }
 
   // Folders are finished last, since adding a file to one changes its time.
   as_cleanup(() => {
-    for step in reverse folders {
+    for step in reverse unfinished {
       copier.finish_folder(step.path, step.existing is none or copier.may_replace)
     }
 
     copier.finish_folder("", to.is_new)
   })
 
+  // Each step in someone else's folder fails in the same words.
+  copier.outcome.failures = Set.of(copier.outcome.failures).keys()
   take copier.outcome
 }

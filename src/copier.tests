@@ -1,5 +1,6 @@
 import sim
 import system { FakeDisk }
+import unix
 import ./fakes { FakeKernel }
 import ./kernel { Kernel }
 import ./samples
@@ -40,6 +41,16 @@ test "on a disk that ignores case, one copy doesn't replace another" {
   outcome = copy_tree(plan.Request { may_replace: true }, () => { Fs.ignores_case = true })
   expect outcome.failures == [io.error("d/db", :exists).unquoted()]
   expect file_details.link_target("d/DB") == "first".bytes
+}
+
+test "on a disk that ignores case, two folders merge" {
+  for folder in ["VM", "vm"] {
+    io.make_folders("s/{folder}")
+    file_details.make_symlink("x", "s/{folder}/in {folder.bytes[0]}")
+  }
+
+  expect copy_tree(() => { Fs.ignores_case = true }).failures.is_empty()
+  expect io.list_names("d") == ["VM"] and io.list_names("d/VM").size == 2
 }
 
 test "a disk that fills up gets no half file, and the failure names the real one" {
@@ -305,4 +316,32 @@ test "whatever the plan found there, someone else's folder is left alone and the
   for path in files {
     if not "{path}/".starts_with("{taken}/") { expect Fs.files.get("d/{path}") == [1] }
   }
+}
+
+test "a folder that's been removed since the plan is made again" {
+  Fs.files["s/vm/a"] = [1]
+  io.make_folders("d/vm")
+  expect copy_tree(refresh, () => io.remove("d/vm")).failures.is_empty()
+  expect io.read("d/vm/a") == [1]
+}
+
+test "a folder's number may change on a disk that counts no inodes" {
+  Fs.files["s/vm/a"] = [1]
+  io.make_folders("d/vm")
+  files = each(0, 1000)
+  FileInfo.disk_space.answer_next(:ok(unix.DiskSpace {
+    total: 0,
+    free: 0,
+    available: 0,
+    files,
+    files_free: files,
+  }))
+
+  // The fake disk has no times of birth, so only its number tells this folder from the first.
+  outcome = copy_tree(() => {
+    io.rename("d/vm", "elsewhere")
+    io.make_folders("d/vm")
+  })
+
+  expect outcome.failures.is_empty() == (files == 0)
 }

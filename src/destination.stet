@@ -2,6 +2,7 @@
 // when it's whole.
 import file_details
 import io
+import system { Fs }
 import unix { FileControl, FileInfo, Metadata }
 import ./extents { Extents, Offset }
 import ./kernel
@@ -16,6 +17,7 @@ pub type Destination {
   pub readonly folder: io.Folder,
   pub readonly is_new: Bool,  // this run made the folder
   pub readonly real_path: Text,
+  pub readonly has_lasting_inodes: Bool,
   lock: io.Lock,
 }
 
@@ -58,6 +60,14 @@ fn make_if_missing(path: Path) -> Bool {
   is_new
 }
 
+// A disk that counts no inodes, such as exFAT, may make up their numbers, and change them in a run.
+fn counts_inodes(path: Path) -> Bool {
+  match FileInfo.disk_space(path) {
+    :ok(disk) => disk.files > 0
+    :failed(reason) => fail io.error(path, reason)
+  }
+}
+
 // Makes the folder if it's missing, and keeps other runs out until the result is dropped.
 // `is_draft_excluded` says that the source has the draft's name, and a pattern matches it.
 pub fn open(path: Path, real_source: Str, is_draft_excluded: Bool = false) -> Destination {
@@ -77,7 +87,14 @@ pub fn open(path: Path, real_source: Str, is_draft_excluded: Bool = false) -> De
     fail problem.at(folder, draft_name, "it's excluded, but the run needs its name. Move it away")
   }
 
-  var opened = Destination { folder, is_new, real_path: io.real_path(path), lock }
+  var opened = Destination {
+    folder,
+    is_new,
+    real_path: io.real_path(path),
+    has_lasting_inodes: counts_inodes(path),
+    lock,
+  }
+
   opened.remove_draft()
   opened
 }
@@ -85,6 +102,12 @@ pub fn open(path: Path, real_source: Str, is_draft_excluded: Bool = false) -> De
 // The names in a folder, as the disk spells them. There are none if the folder is missing.
 pub fn Destination.names(self, folder: Str) -> Set<Text> {
   if @folder.stat(folder) is none { Set() } else { Set.of(@folder.list_names(folder)) }
+}
+
+// Whether the name that's been found at `path` isn't listed so, as on a disk that ignores case.
+pub fn Destination.is_spelled_otherwise(self, path: Str) -> Bool {
+  (folder, name) = source.split_path(path)
+  not @names(folder).has(name)
 }
 
 pub fn Destination.metadata(self, path: Str) -> Metadata {
@@ -123,6 +146,20 @@ pub fn Destination.has_link(self, path: Str, target: [u8]) -> Bool {
 
   file_details.metadata_in(@folder, path)?.kind == :link
     and file_details.link_target_in(@folder, path) == target
+}
+
+// Returns false if the name is taken, which `make_folders` wouldn't tell. The folder is private
+// until it's finished.
+pub fn Destination.make_folder(self, path: Str) -> Bool {
+  claim never uses files except [files.read, Fs.mkdir]
+
+  @folder.with_parent(path, (parent, name) => {
+    match Fs.mkdir(parent.handle.entry(system.raw_name_bytes(name)), :mode(0o700)) {
+      :done => true
+      :failed(:exists) => false
+      :failed(reason) => fail reason
+    }
+  })
 }
 
 pub fn Destination.remove_draft(self) { @folder.remove(draft_name, durable: false) }

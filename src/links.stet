@@ -15,9 +15,8 @@ fn is_named(end: LinkEnd, to: Destination, path: Str) -> Bool {
   (folder, name) = source.split_path(path)
   if end.folder != kernel.inode_of(to.metadata(folder)) { return false }
 
-  // On a disk that ignores case, a link may spell the name in a way that the folder doesn't list.
   spelling = system.decode_file_name(end.name)
-  spelling == name or not to.names(folder).has(spelling)
+  spelling == name or to.is_spelled_otherwise(source.path_below(folder, spelling))
 }
 
 // Returns a message for each of the source's `links` that leads to one of these files, or that

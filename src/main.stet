@@ -263,7 +263,7 @@ fn main() -> u8 {
     io.remove_folder_if_empty,
     io.Folder.open_to_edit,
     io.Folder.lock,
-    io.Folder.make_folders,
+    Destination.make_folder,
     io.Folder.create_new,
     FileControl.any_link_in,
     io.Folder.remove,

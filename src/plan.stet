@@ -9,6 +9,7 @@ import ./clashes
 import ./destination { Destination }
 import ./exclusions { Exclusions }
 import ./extents { Offset }
+import ./folders { Identity }
 import ./kernel
 import ./layout { Layout }
 import ./links { Replaced }
@@ -21,7 +22,11 @@ import ./space { Change, Geometry, Growth, Need }
 import ./standing { Basis, Pair, Standing, Terms }
 import ./zeros
 
-pub type Work = folder | file(FileWork) | current_file(Terms) | link(target: List<u8>)
+pub type Work =
+  | folder(found: Identity?)  // the one that the destination has
+  | file(FileWork)
+  | current_file(Terms)
+  | link(target: List<u8>)
 
 pub type FileWork { pub readonly policy: Policy, pub readonly layout: Layout }
   // A file that's marked, or whose folder is filled in, is written from end to end.
@@ -38,7 +43,7 @@ pub type Step {
 }
   // A copy is of the same kind as its original, and a file has the same length.
   claim match @work {
-    :folder => @original.kind is :folder
+    :folder(_) => @original.kind is :folder
     :link(_) => @original.kind is :link
     :file(work) => @original.kind is :file and work.layout.length == @original.size
     :current_file(_) => @original.kind is :file
@@ -80,7 +85,7 @@ fn Step.bytes(self, disk: Geometry) -> Change {
 
   takes = match @work {
     :file(work) => space.file_bytes(work.layout, disk)
-    :folder | :link(_) if @standing is not :current => space.folder_or_link_bytes(disk)
+    :folder(_) | :link(_) if @standing is not :current => space.folder_or_link_bytes(disk)
     else => 0
   }
 
@@ -389,7 +394,10 @@ fn Planner.step_for(
   if original.kind is :file and @source.has_writer(path, original) { return none }
 
   (found, work) = match original.kind {
-    :folder => (@folder_standing(existing), Work.folder)
+    :folder => {
+      identity = if existing is none { none } else { folders.identity_at(@destination, path) }
+      (@folder_standing(existing), Work.folder(identity))
+    }
     :link => {
       target = file_details.link_target_in(@source.folder, path)
       (@link_standing(path, target, existing), Work.link(target))

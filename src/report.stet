@@ -131,7 +131,7 @@ pub fn results(rows: [Row], current: [Row]?, excluded: Size, units: Units) -> Te
 pub data Item { path: Text, standing: Standing }
 
 pub fn item_of(step: Step) -> Item? {
-  if step.work is :folder { none } else { Item { path: step.path, standing: step.standing } }
+  if step.work is :folder(_) { none } else { Item { path: step.path, standing: step.standing } }
 }
 
 // `copied` is the word for those that aren't current.

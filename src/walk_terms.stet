@@ -15,7 +15,7 @@ spec fn Step.describes(self, from: Source) -> Bool {
   })
     and (@original.kind is not :file or from.found_no_writer(@path))
     and match @work {
-      :folder => true
+      :folder(_) => true
       :link(target) => any file_details.link_target_in(top, path) returned found {
         top.name == from.folder.name and path == @path and found == target
       }
@@ -134,7 +134,7 @@ spec fn Plan.has_walked(self, from: Source, to: Destination, folder: [u8]) -> Bo
 // Every folder has been walked, from the step at `first` on.
 spec fn Plan.enters_folders(self, from: Source, to: Destination, first: Int) -> Bool {
   every index, step in @steps {
-    if index >= first and step.work is :folder { @has_walked(from, to, step.path) }
+    if index >= first and step.work is :folder(_) { @has_walked(from, to, step.path) }
   }
 }
 
