@@ -104,12 +104,6 @@ pub fn Destination.names(self, folder: Str) -> Set<Text> {
   if @folder.stat(folder) is none { Set() } else { Set.of(@folder.list_names(folder)) }
 }
 
-// Whether the name that's been found at `path` isn't listed so, as on a disk that ignores case.
-pub fn Destination.is_spelled_otherwise(self, path: Str) -> Bool {
-  (folder, name) = source.split_path(path)
-  not @names(folder).has(name)
-}
-
 pub fn Destination.metadata(self, path: Str) -> Metadata {
   file_details.metadata_in(@folder, path) else fail @folder.error(path, :missing)
 }

@@ -65,7 +65,8 @@ pub fn Folders.check_above(self, to: Destination, path: Str) {
 
 // On a disk that ignores case, an earlier step may have made the folder under another spelling.
 fn Folders.has_by_another_name(self, to: Destination, path: Str, found: Identity) -> Bool {
-  to.is_spelled_otherwise(path) and @known.any((_, known) => known == found)
+  (above, name) = source.split_path(path)
+  not to.names(above).has(name) and @known.any((_, known) => known == found)
 }
 
 // Makes the folder at `path`, unless it's there and is the one that the plan found.

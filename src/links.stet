@@ -10,13 +10,17 @@ import ./source { Source }
 // A file of the destination's that the run would replace.
 pub data Replaced { path: Text, file: Metadata }
 
+// The names in each folder of the destination that has had to be listed.
+type Listings = Map<Text, Set<Text>>
+
 // Given that it's the same file, whether it's the name at `path`, and not another of its names.
-fn is_named(end: LinkEnd, to: Destination, path: Str) -> Bool {
+fn is_named(end: LinkEnd, to: Destination, path: Str, edit listings: Listings) -> Bool {
   (folder, name) = source.split_path(path)
   if end.folder != kernel.inode_of(to.metadata(folder)) { return false }
 
+  // On a disk that ignores case, a link may spell the name in a way that the folder doesn't list.
   spelling = system.decode_file_name(end.name)
-  spelling == name or to.is_spelled_otherwise(source.path_below(folder, spelling))
+  spelling == name or not listings.get_or_insert_by(folder, () => to.names(folder)).has(spelling)
 }
 
 // Returns a message for each of the source's `links` that leads to one of these files, or that
@@ -25,10 +29,11 @@ pub fn problems(from: Source, to: Destination, links: [Text], replaced: [Replace
   if links.is_empty() or replaced.is_empty() { return [] }
 
   names_of = replaced.group_by(each => kernel.inode_of(each.file))
+  var listings: Listings = Map()
   links.filter_map(link => problem.attempt(() => {
     end = kernel.follow(from.folder, from.real_path, link) else return
     names = names_of.get(end.file) else return
-    lost = names.first_where(each => is_named(end, to, each.path)) else return
+    lost = names.first_where(each => is_named(end, to, each.path, edit listings)) else return
     fail problem.at(
       from.folder,
       link,

@@ -1,6 +1,7 @@
 """Helpers for the scripts that run the built program, $PROGRAM, in an empty folder."""
 import errno
 import os
+import resource
 import stat
 import struct
 import subprocess
@@ -13,6 +14,13 @@ def run(*arguments, code=0):
     done = subprocess.run([os.environ["PROGRAM"], *arguments], capture_output=True, text=True)
     assert done.returncode == code, (arguments, done.returncode, done.stdout, done.stderr)
     return done
+
+
+def seconds_to_plan(*arguments):
+    """The time that the program itself computes for, which other work on the machine hardly changes."""
+    before = resource.getrusage(resource.RUSAGE_CHILDREN).ru_utime
+    run("--dry-run", *arguments)
+    return resource.getrusage(resource.RUSAGE_CHILDREN).ru_utime - before
 
 
 def make(path, length, pieces=(), preallocated=()):

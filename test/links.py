@@ -35,6 +35,20 @@ def test_a_link_that_leads_to_no_file_is_copied():
     assert [os.readlink(f"d/{number}") for number in range(len(targets))] == targets
 
 
+def test_many_links_to_other_names_cost_little():
+    for side in "sd":
+        os.mkdir(side)
+    for number in range(10_000):
+        for side in "sd":
+            open(f"{side}/{number}.img", "w").close()
+        os.link(f"d/{number}.img", f"d/{number}.old")
+    without = seconds_to_plan("--replace", "s", "d")
+    for number in range(10_000):
+        os.symlink(f"../d/{number}.old", f"s/{number}.link")
+    with_links = seconds_to_plan("--replace", "s", "d")
+    assert with_links < 4 * without + 1, (with_links, without)
+
+
 PATHS = ["a", "b", "c", "x/a", "x/b"]  # in SOURCE, in DEST, and in a third folder
 
 

@@ -75,13 +75,6 @@ def test_a_limit_on_the_size_of_files_is_found_beforehand():
         resource.setrlimit(resource.RLIMIT_FSIZE, limits)
 
 
-def seconds_to_plan(*arguments):
-    """The time that the program itself computes for, which other work on the machine hardly changes."""
-    before = resource.getrusage(resource.RUSAGE_CHILDREN).ru_utime
-    run("--dry-run", *arguments)
-    return resource.getrusage(resource.RUSAGE_CHILDREN).ru_utime - before
-
-
 def test_marking_every_file_costs_little():
     names = [f"disk-{number:06}.img" for number in range(60_000)]
     os.mkdir("s")
