@@ -146,6 +146,9 @@ pub fn Destination.has_link(self, path: Str, target: [u8]) -> Bool {
 // until it's finished.
 pub fn Destination.make_folder(self, path: Str) -> Bool {
   claim never uses files except [files.read, Fs.mkdir]
+  claim before io.Folder.with_parent<Bool>(top, asked, _) {
+    top.name == @folder.name and asked == path
+  }
 
   @folder.with_parent(path, (parent, name) => {
     match Fs.mkdir(parent.handle.entry(system.raw_name_bytes(name)), :mode(0o700)) {
