@@ -117,7 +117,8 @@ Policies
 
 The destination
 - A file is built as `.holecopy-draft` at the top of DEST, and the next run removes one that a crash
-  left. A source with that name at its top is refused, unless it's excluded and DEST has none.
+  left. Anything under that name is taken for the draft, despite rules 12 and 15. A source with that
+  name at its top is refused, unless it's excluded and DEST has none.
 - A second run into the same DEST is refused while the first is going.
 - SOURCE and DEST can't overlap, and a folder of DEST that's on another disk is refused.
 - `--replace` replaces files and links, and never a folder. What only DEST has is left alone, and
@@ -132,9 +133,8 @@ The destination
 What's copied
 - Symbolic links are copied as they are, with no owner or time.
 - Links are only followed for rule 12, at the end of planning, and if a file would be replaced. One
-  that leads to a folder protects nothing in it, and the draft is never protected. One that dangles,
-  loops or passes a folder that the user can't enter leads to no file. Any other failure to follow
-  one stops the copy.
+  that leads to a folder protects nothing in it. One that dangles, loops or passes a folder that the
+  user can't enter leads to no file. Any other failure to follow one stops the copy.
 - Pipes, sockets and devices are skipped with a warning, which doesn't change the exit code.
 - Each name of a hard-linked file becomes a file of its own, and is counted and marked separately.
   If DEST has a link to it too, replacing that counts as a change, and the names after it fail.

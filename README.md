@@ -158,7 +158,7 @@ Bytes
 - Each file is copied from its own path in SOURCE into a new draft. That draft gets the file's name
   only after it has been written and then synced, and the source has been found unchanged.
 - A file only gets a step, to be copied or passed over, if the system was asked and didn't say that
-  it's open for writing. That's asked before the file is mapped, dug or compared. That the answer
+  it's open for writing. That's asked before the plan maps, digs or compares the file. That the answer
   covers direct writes and memory maps, and not readers, is only tested.
 
 Refreshing
@@ -176,8 +176,9 @@ Refreshing
 Excluding
 - An excluded name has no step, and nor has anything in an excluded folder.
 - Apart from the draft and DEST itself, only a path that has a step is made or replaced in DEST, or
-  has its permissions and time renewed. That what's excluded isn't read, warned of or called busy, how
-  it's counted, and that DEST keeps a draft whose name is excluded, are only tested.
+  has its permissions and time renewed. That what's excluded isn't read (unless it's a `.holecopy`),
+  warned of or called busy, how it's counted, and that DEST keeps a draft whose name is excluded, are
+  only tested.
 
 Marks
 - A file that has a line `allocated NAME` in its folder's `.holecopy`, in SOURCE or in DEST, is
@@ -223,6 +224,7 @@ What's changed
   matcher. Random real trees are copied and restored with random patterns, and compared with the model.
 - That no file is replaced if a link in SOURCE leads to it. Random real trees of links are compared
   with the system's own lookup. Links are followed as the plan is finished, so a later one isn't seen.
+- That a run tells its own folders from someone else's. Real ones are swapped in the middle of a run.
 - That `--by-content` reads only where there's data. What a user other than root may give a current
   file is only simulated.
 - The allowance for the file system's records is a guess, tried on ext4 with scattered data,
@@ -232,5 +234,5 @@ What's changed
   One that a snapshot, a clone or an open program holds doesn't, and the program can't see that.
 - Kills, power cuts, failing disks and two runs at once, mostly in simulation. That includes that the
   new names are on the disk by the time that the program exits with 0.
-- The real file systems tried are ext4 and tmpfs. A destination that has no holes, or that ignores
-  case, is only simulated.
+- The real file systems tried are ext4 and tmpfs. A destination that has no holes, counts no inodes
+  or ignores case is only simulated, and so is a source whose writers can't be seen.

@@ -7,5 +7,6 @@ limits src/main.stet
   only src/kernel may use src/kernel.Kernel
   only src/destination may use FileControl.any_link_in
 
-// The sandbox has no FIEMAP, which finds preallocated space, and takes no source in /dev/shm.
+// The sandbox has no FIEMAP, which finds preallocated space, takes no source in /dev/shm, and
+// couldn't follow a link that passes outside both folders.
 foreign src/kernel trusted
