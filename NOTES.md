@@ -1,13 +1,5 @@
 # Notes
 
-## Open questions about the spec
-- **Should a link in SOURCE also protect a link in DEST that it passes through?** Here it doesn't,
-  since it "leads elsewhere", and no file's data is lost. But if `s/a` leads by way of the link `d/a`
-  to a file elsewhere, `d/a` becomes a link to itself. The alternative is to refuse that too.
-- **Is a lease of a few microseconds harm to a writer?** That's how Linux is asked who's writing. A
-  program that has the file open is never touched, but an open for writing with `O_NONBLOCK` in that
-  instant fails. The alternative is to search /proc, which is slow and hides other users' programs.
-
 ## Rules that must always hold
 1. My copy has exactly the source's length and bytes, including a hole at the very end.
 2. A file that I marked as fully allocated never gains holes.
@@ -135,6 +127,7 @@ What's copied
 - Links are only followed for rule 12, at the end of planning, and if a file would be replaced. One
   that leads to a folder protects nothing in it. One that dangles, loops or passes a folder that the
   user can't enter leads to no file. Any other failure to follow one stops the copy.
+- A link in DEST that SOURCE's link only passes through may be replaced, and can then become a loop.
 - Pipes, sockets and devices are skipped with a warning, which doesn't change the exit code.
 - Each name of a hard-linked file becomes a file of its own, and is counted and marked separately.
   If DEST has a link to it too, replacing that counts as a change, and the names after it fail.
