@@ -110,6 +110,14 @@ def snapshot(top):
     return found
 
 
+def refusal(*arguments):
+    """Returns what a run that's refused says, and checks that it leaves DEST's files as they were."""
+    before = snapshot(arguments[-1])
+    done = run(*arguments, code=2)
+    assert done.stdout == "" and snapshot(arguments[-1]) == before, arguments
+    return done.stderr
+
+
 def skip_unless_holes_work():
     make("probe", MIB, [(64 * KIB, b"x")])
     works = data_ranges("probe") == [(64 * KIB, 68 * KIB)]

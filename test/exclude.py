@@ -40,8 +40,7 @@ def test_the_tickets_names_that_the_destination_has():
 def test_the_tickets_refusals():
     write("s/vm/disk.vswp", "swap\n")
     for pattern in ["vm/disk.vswp", ""]:
-        refusal = run(*excluding(pattern), "s", "d", code=2)
-        assert refusal.stdout == "" and "--exclude" in refusal.stderr and not os.path.exists("d")
+        assert "--exclude" in refusal(*excluding(pattern), "s", "d") and not os.path.exists("d")
 
 
 def test_an_excluded_policy_file_is_obeyed():
@@ -56,8 +55,7 @@ def test_an_excluded_policy_file_is_obeyed():
 def test_an_excluded_policy_file_is_refused_for_its_mistakes():
     for line, word in [("alocated a.img\n", ".holecopy"), ("allocated a.img # main\n", "marked")]:
         write_all({"s/.holecopy": line, "s/a.img": "alpha\n"})
-        refusal = run("--refresh", "--brief", *excluding(".*"), "s", "d", code=2)
-        assert refusal.stdout == "" and word in refusal.stderr
+        assert word in refusal("--refresh", "--brief", *excluding(".*"), "s", "d")
 
     write("s/.policy", "fill\n")
     os.remove("s/.holecopy")
@@ -70,8 +68,7 @@ def test_a_backup_that_lacks_a_marked_swap_file_is_restored():
     copies = "new vm/.holecopy\nnew vm/disk.img\n2 copied, 0 current"
     assert brief(*excluding("*.vswp"), "s", "d") == f"{copies}, 1 excluded\n"
     assert brief(*excluding("*.vswp"), "d", "r") == f"{copies}\n"
-    refusal = run("--refresh", "--brief", *excluding("*.lck"), "d", "q", code=2)
-    assert refusal.stdout == "" and "vm.vswp" in refusal.stderr
+    assert "vm.vswp" in refusal("--refresh", "--brief", *excluding("*.lck"), "d", "q")
     assert brief("--by-content", *excluding(".*", "*.vswp"), "d", "r") == "0 copied, 1 current, 1 excluded\n"
 
     os.remove("s/vm/vm.vswp")

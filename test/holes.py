@@ -206,6 +206,15 @@ def test_long_runs_of_zeros_become_holes():
         expect_same_bytes(f"s/{name}", f"d/{name}")
 
 
+def test_a_policy_holds_below_its_folder_until_one_has_its_own():
+    for top in ["s", "m"]:
+        write_all({f"{top}/{folder}/z.img": "\0" * 4096 + "end\n" for folder in ["a/b", "k"]})
+    write_all({"s/.holecopy": "# the lab\n\ndig 4K\n", "s/k/.holecopy": "keep\n"})
+    assert brief("s", "d") == "new .holecopy\nnew a/b/z.img\nnew k/.holecopy\nnew k/z.img\n4 copied, 0 current\n"
+    assert data_ranges("d/a/b/z.img") == [(4096, 4100)] and data_ranges("d/k/z.img") == [(0, 4100)]
+    assert brief("-n", "--by-content", "--policy", "fill", "m", "d") == "holes a/b/z.img\n1 to copy, 1 current\n"
+
+
 def test_random_files_keep_their_bytes_under_every_policy():
     rng = random.Random(1)
     for name in range(40):
@@ -240,8 +249,8 @@ def test_a_disk_image_under_the_name_of_a_policy_file_is_refused():
     for side in ["s", "d"]:
         write(f"{side}-case/s/disk", "bytes")
         make(f"{side}-case/{side}/.holecopy", TIB)
-        refusal = run(f"{side}-case/s", f"{side}-case/d", code=2).stderr
-        assert f"{side}/.holecopy: it's too large" in refusal
+        done = run(f"{side}-case/s", f"{side}-case/d", code=2)
+        assert f"{side}/.holecopy: it's too large" in done.stderr
 
 
 def test_a_copy_that_cannot_fit_is_refused():

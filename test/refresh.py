@@ -37,8 +37,7 @@ def test_the_tickets_refusals():
     write_all({"s/.holecopy": "dig\n", "s/db.img": "rows\n"})
     write_all({"d/.holecopy": "allocated db.img\n", "d/db.img": "rows\n"})
     for options, word in [(["--refresh", "--brief"], "mark"), ([], "--refresh")]:
-        refusal = run(*options, "--by-content", "s", "d", code=2)
-        assert refusal.stdout == "" and word in refusal.stderr
+        assert word in refusal(*options, "--by-content", "s", "d")
 
 
 def test_huge_disks_are_compared_by_their_data_alone():

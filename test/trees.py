@@ -43,6 +43,33 @@ def test_the_destination_may_be_the_working_folder():
     assert open("../disk").read() == "bytes"
 
 
+def test_a_folder_with_two_policies_is_refused():
+    write_all({"s/.holecopy": "keep\nfill\n", "s/a.img": "alpha\n"})
+    assert "only one policy" in refusal("s", "d")
+
+
+def test_a_name_that_is_taken_is_refused():
+    write_all({"s/a.img": "alpha\n", "s/b.img": "beta\n", "d/b.img": "older\n"})
+    assert "--replace" in refusal("s", "d")
+
+
+def test_a_file_that_has_become_a_folder_stops_a_refresh():
+    write_all({"s/a.img": "alpha\n", "s/vm/disk.img": "disk\n", "d/vm": "once a file\n"})
+    assert "d/vm: " in refusal("--refresh", "--brief", "s", "d")
+
+
+def test_a_draft_that_was_left_is_removed():
+    write_all({"s/a.img": "alpha\n", "d/.holecopy-draft": "half a co"})
+    assert brief("s", "d") == "new a.img\n1 copied, 0 current\n"
+    assert os.listdir("d") == ["a.img"]
+    assert brief("d", "r") == "new a.img\n1 copied, 0 current\n"
+
+
+def test_a_draft_under_an_excluded_name_stays_and_stops_the_run():
+    write_all({"s/a.img": "alpha\n", "s/.holecopy-draft": "ours\n", "d/.holecopy-draft": "theirs\n"})
+    assert "d/.holecopy-draft: " in refusal("--refresh", "--brief", "--exclude", ".*", "s", "d")
+
+
 def test_a_path_may_be_longer_than_the_kernel_takes():
     def descend(top, step):
         folder = os.open(top, os.O_RDONLY)
