@@ -176,22 +176,20 @@ fn Copier.pass_over(self, step: Step, terms: Terms) -> Copied {
 // for a file.
 pub spec fn is_done(step: Step, from: Source, to: Destination) -> Bool {
   match step.work {
-    :folder(_) => any Destination.make_folder(asked, path) returned _ {
+    :folder(_) | :current(:folder(_)) => any Destination.make_folder(asked, path) returned _ {
       identical(asked, to) and path == step.path
-    }
-    :link(target) if step.standing is :current => any Destination.has_link(
-      asked, path, found,
-    ) returned true {
-      identical(asked, to) and path == step.path and found == target
     }
     :link(target) => to.has_published(step.path)
       and any Destination.new_draft_link(_, made) returned _ { made == target }
-    :file(work) => to.has_published(step.path)
+    :file(work, _) => to.has_published(step.path)
       and any Copier.copy_file(copier, copied, how) returned _ {
         identical(copier.from, from) and identical(copier.to, to) and copied == step and how == work
       }
-    :current_file(terms) => any Copier.pass_over(copier, passed, how) returned _ {
+    :current(:file(terms)) => any Copier.pass_over(copier, passed, how) returned _ {
       identical(copier.from, from) and identical(copier.to, to) and passed == step and how == terms
+    }
+    :current(:link(target)) => any Destination.has_link(asked, path, found) returned true {
+      identical(asked, to) and path == step.path and found == target
     }
   }
 }
@@ -202,14 +200,11 @@ fn Copier.run_step(edit self, step: Step) {
   @folders.check_above(@to, step.path)
   match step.work {
     :folder(planned) => @folders.add(@to, step.path, planned)
-    :link(target) if step.standing is :current => if not @to.has_link(step.path, target) {
-      fail @to.folder.error(step.path, :changed)
-    }
     :link(target) => @to.drafting(step.path, () => {
       @to.new_draft_link(target)
       @to.publish(step.path, @replaces(step))
     })
-    :file(work) => {
+    :file(work, _) => {
       copied = @to.drafting(step.path, () => @copy_file(step, work))
       if not copied.has_permissions { @outcome.inexact.push(step.path) }
       @outcome.copied.push(Row {
@@ -219,10 +214,14 @@ fn Copier.run_step(edit self, step: Step) {
         copied: report.sizes_of(copied.metadata),
       })
     }
-    :current_file(terms) => {
+    :current(:folder(found)) => @folders.add(@to, step.path, found)
+    :current(:file(terms)) => {
       kept = @pass_over(step, terms)
       if not kept.has_permissions { @outcome.inexact.push(step.path) }
       @outcome.current.push(report.current_row(step, kept.metadata))
+    }
+    :current(:link(target)) => if not @to.has_link(step.path, target) {
+      fail @to.folder.error(step.path, :changed)
     }
   }
 }
@@ -262,7 +261,7 @@ pub fn run(from: Source, to: Destination, plan: Plan) -> Outcome {
 
   // What's current never gets a new copy.
   claim before Destination.publish(_, path, _) {
-    any step in plan.steps { step.path == path and step.standing is not :current }
+    any step in plan.steps { step.path == path and step.work is not :current(_) }
   }
 
   // Only what has a step is made or altered, so DEST keeps what it has under an excluded name.

@@ -24,9 +24,13 @@ import ./zeros
 
 pub type Work =
   | folder(found: Identity?)  // the one that the destination has
-  | file(FileWork)
-  | current_file(Terms)
+  // whether holes alone keep the earlier copy from being current
+  | file(FileWork, mends_holes: Bool)
   | link(target: List<u8>)
+  | current(Current)
+
+// What a refresh has found in the destination, and has to find again when the step's turn comes.
+pub type Current = folder(found: Identity) | file(Terms) | link(target: List<u8>)
 
 pub type FileWork { pub readonly policy: Policy, pub readonly layout: Layout }
   // A file that's marked, or whose folder is filled in, is written from end to end.
@@ -37,19 +41,24 @@ pub type Step {
   pub readonly path: Text,
   pub readonly original: Metadata,
   pub readonly existing: Metadata?,
-  pub readonly standing: Standing,
   pub readonly work: Work,
   acl_size: Size,  // of the ACL that has to be written
 }
   // A copy is of the same kind as its original, and a file has the same length.
   claim match @work {
-    :folder(_) => @original.kind is :folder
-    :link(_) => @original.kind is :link
-    :file(work) => @original.kind is :file and work.layout.length == @original.size
-    :current_file(_) => @original.kind is :file
+    :folder(_) | :current(:folder(_)) => @original.kind is :folder
+    :link(_) | :current(:link(_)) => @original.kind is :link
+    :file(work, _) => @original.kind is :file and work.layout.length == @original.size
+    :current(:file(_)) => @original.kind is :file
   }
-  // A file is either current or copied.
-  claim if @original.kind is :file { (@standing is :current) == (@work is :current_file(_)) }
+
+pub fn Step.standing(self) -> Standing {
+  match @work {
+    :current(_) => :current
+    :file(_, true) => :holes
+    else => if @existing is none { :new } else { :changed }
+  }
+}
 
 // What the user asked for. `policy` applies where no folder names one. With `refresh`, what's
 // current is passed over.
@@ -73,7 +82,7 @@ pub data Plan {
 
 // What the step frees. A file that has another name keeps its room.
 fn Step.released(self) -> Metadata? {
-  if @standing is :current { return none }
+  if @work is :current(_) { return none }
 
   old_entry = try @existing
   if old_entry.kind is not :folder and old_entry.links == 1 { old_entry } else { none }
@@ -84,9 +93,9 @@ fn Step.bytes(self, disk: Geometry) -> Change {
   claim result.frees == @given_back()
 
   takes = match @work {
-    :file(work) => space.file_bytes(work.layout, disk)
-    :folder(_) | :link(_) if @standing is not :current => space.folder_or_link_bytes(disk)
-    else => 0
+    :file(work, _) => space.file_bytes(work.layout, disk)
+    :folder(_) | :link(_) => space.folder_or_link_bytes(disk)
+    :current(_) => 0
   }
 
   Change {
@@ -97,18 +106,18 @@ fn Step.bytes(self, disk: Geometry) -> Change {
 
 fn Step.inodes(self) -> Change {
   Change {
-    takes: if @standing is :current { 0 } else { 1 },
+    takes: if @work is :current(_) { 0 } else { 1 },
     frees: if @released() is none { 0 } else { 1 },
   }
 }
 
 spec fn Step.length(self) -> Int {
-  if @work is :file(work) { work.layout.length } else { 0 }
+  if @work is :file(work, _) { work.layout.length } else { 0 }
 }
 
 // What the step's contents take at the least, without the file system's records.
 spec fn Step.least_taken(self, disk: Geometry) -> Int {
-  :file(work) = @work else return 0
+  :file(work, _) = @work else return 0
   if disk.keeps_holes {
     space.touched_bytes(work.layout.allocated, disk.block_size)
   } else {
@@ -118,7 +127,7 @@ spec fn Step.least_taken(self, disk: Geometry) -> Int {
 
 // Only a file or a link that loses its last name gives room back, and only what it occupied.
 spec fn Step.given_back(self) -> Int {
-  if @standing is not :current
+  if @work is not :current(_)
       and @existing is some(gone)
       and gone.kind is not :folder
       and gone.links == 1 {
@@ -330,17 +339,19 @@ fn Planner.add_busy(edit self, path: Str, name: Str) {
   @plan.busy.push(path)
 }
 
-fn Planner.folder_standing(self, existing: Metadata?) -> Standing {
-  if existing is none { return :new }
+fn Planner.plan_folder(self, path: Str, existing: Metadata?) -> Work {
+  if existing is none { return :folder(none) }
 
-  if @plan.request.refresh is none { :changed } else { :current }
+  found = folders.identity_at(@destination, path)
+  if @plan.request.refresh is none { :folder(found) } else { :current(:folder(found)) }
 }
 
-fn Planner.link_standing(self, path: Str, target: [u8], existing: Metadata?) -> Standing {
-  if existing is none { return :new }
-
-  is_current = @plan.request.refresh is not none and @destination.has_link(path, target)
-  if is_current { :current } else { :changed }
+fn Planner.plan_link(self, path: Str, existing: Metadata?) -> Work {
+  target = file_details.link_target_in(@source.folder, path)
+  is_current = existing is not none
+    and @plan.request.refresh is not none
+    and @destination.has_link(path, target)
+  if is_current { :current(:link(target)) } else { :link(target) }
 }
 
 fn Planner.plan_file(
@@ -349,24 +360,26 @@ fn Planner.plan_file(
   original: Metadata,
   existing: Metadata?,
   file_policy: Policy,
-) -> (Standing, Work) {
+) -> Work {
   length = Offset.of(original.size) else fail @source.folder.error(path, :too_large)
   @check_length(path, length)
 
-  var found: Standing = if existing is none { :new } else { :changed }
+  var mends_holes = false
   if existing is some(earlier) and @plan.request.refresh is some(basis) {
     terms = Terms { basis, is_filled: file_policy is :fill }
     found = Pair { from: @source, to: @destination, path, original, existing: earlier }.judge(terms)
-    if found is :current { return (found, :current_file(terms)) }
+    if found is :current { return :current(:file(terms)) }
+
+    mends_holes = found is :holes
   }
 
-  (found, :file(@file_work(path, original, file_policy)))
+  :file(@file_work(path, original, file_policy), mends_holes)
 }
 
 // An ACL takes no new room if it's there already. A copy that can't be opened may lack it.
-fn Planner.acl_size(self, path: Str, original: Metadata, found: Standing) -> Size {
+fn Planner.acl_size(self, path: Str, original: Metadata, work: Work) -> Size {
   acl = permissions.acl_at(@source.folder, path, original)
-  if acl.is_empty() or found is not :current { return acl.size }
+  if acl.is_empty() or work is not :current(_) { return acl.size }
 
   had = permissions.acl_at(
     @destination.folder, path, original,
@@ -393,26 +406,14 @@ fn Planner.step_for(
 
   if original.kind is :file and @source.has_writer(path, original) { return none }
 
-  (found, work) = match original.kind {
-    :folder => {
-      identity = if existing is none { none } else { folders.identity_at(@destination, path) }
-      (@folder_standing(existing), Work.folder(identity))
-    }
-    :link => {
-      target = file_details.link_target_in(@source.folder, path)
-      (@link_standing(path, target, existing), Work.link(target))
-    }
+  work = match original.kind {
+    :folder => @plan_folder(path, existing)
+    :link => @plan_link(path, existing)
     else => @plan_file(path, original, existing, file_policy)
   }
 
-  Step {
-    path,
-    original,
-    existing,
-    standing: found,
-    work,
-    acl_size: @acl_size(path, original, found),
-  }
+  acl_size = @acl_size(path, original, work)
+  Step { path, original, existing, work, acl_size }
 }
 
 // `taken` has the names in the destination's folder.
@@ -526,13 +527,13 @@ fn Planner.add_contents(edit self, folder: Str, inherited: Policy) {
 fn Plan.link_problems(self, from: Source, to: Destination) -> List<Text> {
   replaced = @steps.filter_map(step => {
     file = try step.existing
-    if file.kind is not :file or step.standing is :current { return none }
+    if file.kind is not :file or step.work is :current(_) { return none }
 
     Replaced { path: step.path, file }
   })
 
   // What's busy has no step, but may be a link too.
-  paths = @steps.filter(step => step.work is :link(_)).map(step => step.path) + @busy
+  paths = @steps.filter(step => step.original.kind is :link).map(step => step.path) + @busy
   links.problems(from, to, paths, replaced)
 }
 

@@ -18,7 +18,7 @@ fn planned(keeps_holes: Bool = true, may_replace: Bool = false) -> Plan {
 const growth = 4096 + 2 * 4
 
 fn Plan.file(self, path: Str) -> FileWork {
-  :file(work) = (@steps.first_where(step => step.path == path) else panic("no such step")).work
+  :file(work, _) = (@steps.first_where(step => step.path == path) else panic("no such step")).work
     else panic("not a file")
   work
 }
@@ -301,7 +301,7 @@ fn planned_refresh() -> Plan {
   )
 }
 
-fn Plan.standings(self) -> List<Text> { @steps.map(step => "{step.standing.name} {step.path}") }
+fn Plan.standings(self) -> List<Text> { @steps.map(step => "{step.standing().name} {step.path}") }
 
 test "what's current takes no room and frees none, and isn't mapped to be dug" {
   for path in ["s/sub/a", "d/sub/a", "s/z", "d/z"] { Fs.files[path] = List.filled(512, u8(1)) }
@@ -309,7 +309,7 @@ test "what's current takes no room and frees none, and isn't mapped to be dug" {
   file_details.make_symlink("z", "s/link")
   file_details.make_symlink("z", "d/link")
   plan = planned_refresh()
-  expect plan.steps.all(step => step.standing is :current) and plan.steps.size == 5
+  expect plan.steps.all(step => step.standing() is :current) and plan.steps.size == 5
   expect plan.need() == Need { bytes: 0, inodes: 0 } and plan.need_if_none_freed() == plan.need()
   expect Kernel.map never called
 
@@ -485,7 +485,7 @@ fn Plan.verdict(self) -> List<Text> {
   if not @problems.is_empty() { return @problems }
 
   @steps.filter_map(step => {
-    :file(work) = step.work else return none
+    :file(work, _) = step.work else return none
     if step.path.ends_with(policy.file_name) { none } else { "{work.policy} {step.path}" }
   })
 }

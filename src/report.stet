@@ -100,7 +100,7 @@ fn table_of(rows: [Row], current: [Row]?, excluded: Size, last_size: Str, units:
 // The sizes that the copies would have.
 pub fn estimates(plan: Plan, units: Units) -> Text {
   rows = plan.steps.filter_map(step => {
-    :file(work) = step.work else return none
+    :file(work, _) = step.work else return none
     copied = Sizes {
       apparent: work.layout.length,
       occupied: space.content_bytes(work.layout, plan.disk),
@@ -110,7 +110,7 @@ pub fn estimates(plan: Plan, units: Units) -> Text {
   })
 
   current = plan.steps.filter_map(step => {
-    if step.work is :current_file(_) { current_row(step, try step.existing) } else { none }
+    if step.work is :current(:file(_)) { current_row(step, try step.existing) } else { none }
   })
 
   table_of(
@@ -131,7 +131,11 @@ pub fn results(rows: [Row], current: [Row]?, excluded: Size, units: Units) -> Te
 pub data Item { path: Text, standing: Standing }
 
 pub fn item_of(step: Step) -> Item? {
-  if step.work is :folder(_) { none } else { Item { path: step.path, standing: step.standing } }
+  if step.original.kind is :folder {
+    none
+  } else {
+    Item { path: step.path, standing: step.standing() }
+  }
 }
 
 // `copied` is the word for those that aren't current.

@@ -15,21 +15,22 @@ spec fn Step.describes(self, from: Source) -> Bool {
   })
     and (@original.kind is not :file or from.found_no_writer(@path))
     and match @work {
-      :folder(_) => true
-      :link(target) => any file_details.link_target_in(top, path) returned found {
+      :folder(_) | :current(:folder(_) | :file(_)) => true
+      :link(target) | :current(:link(target)) => any file_details.link_target_in(
+        top, path,
+      ) returned found {
         top.name == from.folder.name and path == @path and found == target
       }
-      :file(work) => any Planner.file_work(_, path, original, _) returned found {
+      :file(work, _) => any Planner.file_work(_, path, original, _) returned found {
         path == @path and original == @original and found == work
       }
-      :current_file(_) => true
     }
 }
 
 // Only a refresh passes anything over, and only a file that was found current as the user asked.
 spec fn Step.passes_rightly(self, from: Source, to: Destination, request: Request) -> Bool {
-  (@standing is not :current or request.refresh is not none)
-    and if @work is :current_file(terms) {
+  (@work is not :current(_) or request.refresh is not none)
+    and if @work is :current(:file(terms)) {
       request.refresh == terms.basis
         and @existing is some(existing)
         and standing.was_current(from, to, @path, @original, existing, terms)
@@ -95,8 +96,8 @@ spec fn Plan.skips_rightly(self, from: Source, first: Int) -> Bool {
 
 spec fn Step.may_leave_holes(self) -> Bool {
   match @work {
-    :file(work) => work.policy is not :fill
-    :current_file(terms) => not terms.is_filled
+    :file(work, _) => work.policy is not :fill
+    :current(:file(terms)) => not terms.is_filled
     else => false
   }
 }
@@ -134,7 +135,7 @@ spec fn Plan.has_walked(self, from: Source, to: Destination, folder: [u8]) -> Bo
 // Every folder has been walked, from the step at `first` on.
 spec fn Plan.enters_folders(self, from: Source, to: Destination, first: Int) -> Bool {
   every index, step in @steps {
-    if index >= first and step.work is :folder(_) { @has_walked(from, to, step.path) }
+    if index >= first and step.original.kind is :folder { @has_walked(from, to, step.path) }
   }
 }
 
