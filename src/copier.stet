@@ -9,14 +9,12 @@ import ./kernel
 import ./permissions
 import ./plan { FileWork, Plan, Step }
 import ./problem
-import ./report { Item, Row }
+import ./report { Item }
 import ./source { Source }
 import ./standing { Pair, Terms }
 import ./transfer
 
 pub data Outcome {
-  copied: List<Row> = [],
-  current: List<Row> = [],
   done: List<Item> = [],     // the files and links that were copied or passed over
   inexact: List<Text> = [],  // the paths whose permissions or times couldn't be kept
   failures: List<Text> = [],
@@ -30,8 +28,8 @@ type Copier {
   outcome: Outcome = Outcome {},
 }
 
-// What's known of a file that has been copied, or found current.
-data Copied { metadata: Metadata, has_permissions: Bool }
+// The file that a step leaves in the destination, whether it's a new copy or a current one.
+data FinishedFile { metadata: Metadata, has_permissions: Bool }
 
 // Whether the file that's open is the one at `path` below `top`.
 spec fn is_at(file: io.File, top: io.Folder, path: Str) -> Bool { file.name == top.name_of(path) }
@@ -52,7 +50,7 @@ spec fn found_own_folders(path: Str) -> Bool {
 // ignores case.
 fn Copier.replaces(self, step: Step) -> Bool { @may_replace and step.existing is not none }
 
-fn Copier.copy_file(self, step: Step, work: FileWork) -> Copied {
+fn Copier.copy_file(self, step: Step, work: FileWork) -> FinishedFile {
   // The step's own source is copied by its layout into a new draft, and nothing else writes there.
   claim before transfer.copy_contents(from, to, layout) {
     is_at(from, @from.folder, step.path)
@@ -129,11 +127,11 @@ fn Copier.copy_file(self, step: Step, work: FileWork) -> Copied {
   @to.publish(step.path, @replaces(step))
   has_permissions = permissions.pass_on(original, draft, step.original)
   draft.sync()
-  Copied { metadata: file_details.metadata_of(draft), has_permissions }
+  FinishedFile { metadata: file_details.metadata_of(draft), has_permissions }
 }
 
 // Hours may have passed since the plan, so both sides are looked at again.
-fn Copier.pass_over(self, step: Step, terms: Terms) -> Copied {
+fn Copier.pass_over(self, step: Step, terms: Terms) -> FinishedFile {
   // The source is as the plan saw it. So is the copy, or else it's been found current again.
   claim if succeeds { @found_unchanged(step) }
   claim if succeeds {
@@ -169,7 +167,7 @@ fn Copier.pass_over(self, step: Step, terms: Terms) -> Copied {
 
   has_permissions = pair.copy_has_another_name()
     or permissions.renew(@from.folder, @to.folder, step.path, step.original, existing)
-  Copied { metadata: @to.metadata(step.path), has_permissions }
+  FinishedFile { metadata: @to.metadata(step.path), has_permissions }
 }
 
 // Whether the step has been carried out. The claims of copy_file and pass_over say what that means
@@ -194,34 +192,38 @@ pub spec fn is_done(step: Step, from: Source, to: Destination) -> Bool {
   }
 }
 
+fn Outcome.add_file(edit self, step: Step, file: FinishedFile) {
+  if not file.has_permissions { @inexact.push(step.path) }
+  @done.push(report.file_item(step, report.sizes_of(file.metadata)))
+}
+
 fn Copier.run_step(edit self, step: Step) {
   claim if succeeds { is_done(step, @from, @to) }
 
   @folders.check_above(@to, step.path)
   match step.work {
-    :folder(planned) => @folders.add(@to, step.path, planned)
-    :link(target) => @to.drafting(step.path, () => {
-      @to.new_draft_link(target)
-      @to.publish(step.path, @replaces(step))
-    })
+    :folder(found) => @folders.add(@to, step.path, found)
     :file(work, _) => {
-      copied = @to.drafting(step.path, () => @copy_file(step, work))
-      if not copied.has_permissions { @outcome.inexact.push(step.path) }
-      @outcome.copied.push(Row {
-        path: step.path,
-        policy: work.policy.word(),
-        original: report.sizes_of(step.original),
-        copied: report.sizes_of(copied.metadata),
+      file = @to.drafting(step.path, () => @copy_file(step, work))
+      @outcome.add_file(step, file)
+    }
+    :link(target) => {
+      @to.drafting(step.path, () => {
+        @to.new_draft_link(target)
+        @to.publish(step.path, @replaces(step))
       })
+
+      @outcome.done.push(report.link_item(step))
     }
     :current(:folder(found)) => @folders.add(@to, step.path, found)
     :current(:file(terms)) => {
-      kept = @pass_over(step, terms)
-      if not kept.has_permissions { @outcome.inexact.push(step.path) }
-      @outcome.current.push(report.current_row(step, kept.metadata))
+      file = @pass_over(step, terms)
+      @outcome.add_file(step, file)
     }
-    :current(:link(target)) => if not @to.has_link(step.path, target) {
-      fail @to.folder.error(step.path, :changed)
+    :current(:link(target)) => {
+      if not @to.has_link(step.path, target) { fail @to.folder.error(step.path, :changed) }
+
+      @outcome.done.push(report.link_item(step))
     }
   }
 }
@@ -300,9 +302,7 @@ pub fn run(from: Source, to: Destination, plan: Plan) -> Outcome {
 
     if problem.attempt(() => copier.run_step(step)) is some(message) {
       copier.outcome.failures.push(message)
-    } else if report.item_of(step) is some(item) {
-      copier.outcome.done.push(item)
-    } else {
+    } else if step.original.kind is :folder {
       unfinished.push(step)
     }
   }

@@ -5,6 +5,7 @@ import ./fakes { FakeKernel }
 import ./kernel { Kernel }
 import ./samples
 import ./space { Geometry }
+import ./standing { Standing }
 
 with Kernel = FakeKernel {}, Fs, Disk, FileInfo, FileControl = FakeDisk.new()
 
@@ -171,6 +172,8 @@ test "through crashes and disk faults, a sparse copy is missing or whole, and su
 
 const refresh = plan.Request { may_replace: true, refresh: :times }
 
+fn Outcome.standings(self) -> List<Standing> { @done.map(item => item.standing) }
+
 test "a current file gets the source's permissions and owner, and isn't written" {
   for path in ["s/a", "d/a"] { Fs.files[path] = [1] }
   file_details.set_metadata(io.Folder.open_to_edit("s"), "a", mode: 0o4440, user: 7, group: 8)
@@ -178,7 +181,7 @@ test "a current file gets the source's permissions and owner, and isn't written"
   inode = metadata("d/a").inode
   outcome = copy_tree(refresh, () => {})
   expect outcome.failures.is_empty() and outcome.inexact.is_empty()
-  expect outcome.copied.is_empty() and outcome.current.size == 1
+  expect outcome.standings() == [:current]
   expect metadata("d/a") is Metadata { mode: 0o440, user: 7, group: 8, .. }
   expect metadata("d/a").inode == inode and Disk.write_at never called
 }
@@ -190,7 +193,7 @@ test "a current file whose group can't be kept isn't left open to another group"
   Fs.user = 7
   outcome = copy_tree(refresh, () => {})
   expect outcome.failures.is_empty() and outcome.inexact.has("a")
-  expect outcome.current.size == 1 and metadata("d/a").mode == 0o600
+  expect outcome.standings() == [:current] and metadata("d/a").mode == 0o600
 }
 
 test "a file isn't passed over if either side has changed since the plan" {
@@ -198,7 +201,7 @@ test "a file isn't passed over if either side has changed since the plan" {
   side = each("s", "d")
   outcome = copy_tree(refresh, () => io.open_to_write("./{side}/a").write_at(0, [2]))
   expect outcome.failures == ["{side}/a: it has changed since it was read"]
-  expect outcome.current.is_empty() and metadata("s/a").modified != metadata("d/a").modified
+  expect outcome.done.is_empty() and metadata("s/a").modified != metadata("d/a").modified
 }
 
 test "nor is a link" {
@@ -224,7 +227,7 @@ test "a copy stays current when this run replaces its other name" {
   for path in ["s/b", "d/b"] { Fs.files[path] = [1] }
   file_details.make_hard_link("d/b", "d/a")
   outcome = copy_tree(refresh, () => {})
-  expect outcome.failures.is_empty() and outcome.current.size == 1
+  expect outcome.failures.is_empty() and outcome.standings() == [:changed, :current]
   expect io.read("d/a") == [2, 2] and io.read("d/b") == [1]
 }
 
@@ -234,7 +237,8 @@ test "a file that's current by its bytes gets the source's time" {
   for path in ["s/a", "d/a"] { Fs.files[path] = [1] }
   then = system.FileTime.from_seconds(1_000_000, 5)
   file_details.set_times("s/a", then, then)
-  expect copy_tree(by_content, () => {}).current.size == 1 and metadata("d/a").modified == then
+  expect copy_tree(by_content, () => {}).standings() == [:current]
+  expect metadata("d/a").modified == then
 }
 
 test "a copy that's written after it was compared isn't current, even with its time put back" {

@@ -5,7 +5,7 @@ import io
 import sockets { Signals }
 import system { Disk }
 import unix { FileControl }
-import ./copier { Outcome }
+import ./copier
 import ./destination { Destination }
 import ./exclusions { Exclusions }
 import ./kernel
@@ -14,7 +14,7 @@ import ./plan { Plan }
 import ./policy { Policy }
 import ./probe
 import ./problem { Problem }
-import ./report { Units }
+import ./report { Item, Stage, Units }
 import ./source { Source }
 import ./space { Free }
 
@@ -71,22 +71,13 @@ const busy_reason = "it has changed while the copy was planned, or is open for w
 
 fn warn(message: Str) { Log.line("holecopy: {system.unquoted_line(message)}") }
 
-fn report_of_plan(planned: Plan, options: Options) -> Text {
-  if options.brief {
-    return report.brief(planned.steps.filter_map(report.item_of), "to copy", planned.excluded)
-  }
-
-  report.estimates(planned, options.units())
-}
-
-fn report_of_outcome(outcome: Outcome, excluded: Size, options: Options) -> Text {
-  if options.brief { return report.brief(outcome.done, "copied", excluded) }
-
-  report.results(
-    outcome.copied,
-    if options.refresh { outcome.current } else { none },
-    excluded,
-    options.units(),
+fn print_report(items: [Item], stage: Stage, excluded: Size, options: Options) {
+  Console.print(
+    if options.brief {
+      report.brief(items, stage, excluded)
+    } else {
+      report.table_of(items, stage, options.refresh, excluded, options.units())
+    }
   )
 }
 
@@ -134,18 +125,18 @@ fn copy_if_it_fits(
   }
 
   if space.judge(need, free) is not :fits {
-    Console.print(report_of_plan(planned, options))
+    print_report(report.planned_items(planned), :planned, planned.excluded, options)
     warn("the copy won't fit, so nothing was copied")
     return :no_room
   }
 
   if options.dry_run {
-    Console.print(report_of_plan(planned, options))
+    print_report(report.planned_items(planned), :planned, planned.excluded, options)
     return if planned.busy.is_empty() { :would_fit } else { :would_be_incomplete }
   }
 
   outcome = copier.run(from, to, planned)
-  Console.print(report_of_outcome(outcome, planned.excluded, options))
+  print_report(outcome.done, :finished, planned.excluded, options)
   for path in outcome.inexact {
     warn("{to.folder.name_of(path)}: its permissions or time couldn't be kept")
   }

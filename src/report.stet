@@ -13,10 +13,32 @@ pub fn sizes_of(file: Metadata) -> Sizes {
   Sizes { apparent: file.size, occupied: source.occupied(file) }
 }
 
-pub data Row { path: Text, policy: Text, original: Sizes, copied: Sizes }
+// A file or a link that's copied or passed over. The table has no row for a link.
+pub data Item { path: Text, standing: Standing, row: Row? }
 
-pub fn current_row(step: Step, existing: Metadata) -> Row {
-  Row { path: step.path, policy: "", original: sizes_of(step.original), copied: sizes_of(existing) }
+pub data Row { policy: Text, original: Sizes, copied: Sizes }
+
+pub fn link_item(step: Step) -> Item {
+  Item { path: step.path, standing: step.standing(), row: none }
+}
+
+pub fn file_item(step: Step, copied: Sizes) -> Item {
+  policy = if step.work is :file(work, _) { work.policy.word() } else { "" }
+  row = Row { policy, original: sizes_of(step.original), copied }
+  Item { path: step.path, standing: step.standing(), row }
+}
+
+// What the plan would copy or pass over, with the sizes that the copies would have.
+pub fn planned_items(plan: Plan) -> List<Item> {
+  plan.steps.filter_map(step => match step.work {
+    :folder(_) | :current(:folder(_)) => none
+    :link(_) | :current(:link(_)) => link_item(step)
+    :file(work, _) => file_item(step, Sizes {
+      apparent: work.layout.length,
+      occupied: space.content_bytes(work.layout, plan.disk),
+    })
+    :current(:file(_)) => file_item(step, sizes_of(try step.existing))
+  })
 }
 
 pub type Units = exact | rounded
@@ -62,87 +84,68 @@ fn total(sizes: [Sizes]) -> Sizes {
   Sizes { apparent: sizes.sum(each => each.apparent), occupied: sizes.sum(each => each.occupied) }
 }
 
-fn Row.cells(self, units: Units) -> List<Text> {
+fn Row.cells(self, label: Str, units: Units) -> List<Text> {
   sizes = [@original.apparent, @original.occupied, @copied.apparent, @copied.occupied]
-  sizes.map(bytes => units.show(bytes)) + [@policy, printf.replace_control_chars(@path)]
+  sizes.map(bytes => units.show(bytes)) + [@policy, printf.replace_control_chars(label)]
 }
 
-// `label` words the number of files.
-fn sum_of(rows: [Row], label: fn(Str) -> Text) -> Row {
-  Row {
-    path: label(rows.size.with_noun("file", "files")),
+// The line that sums up these rows. `label` words the number of files.
+fn sum_cells(rows: [Row], units: Units, label: fn(Str) -> Text) -> List<Text> {
+  sum = Row {
     policy: "",
     original: total(rows.map(row => row.original)),
     copied: total(rows.map(row => row.copied)),
   }
+
+  sum.cells(label(rows.size.with_noun("file", "files")), units)
 }
 
 fn excluded_after(separator: Str, excluded: Size) -> Text {
   if excluded == 0 { "" } else { "{separator}{excluded} excluded" }
 }
 
-// `current` is none unless it's a refresh.
-fn table_of(rows: [Row], current: [Row]?, excluded: Size, last_size: Str, units: Units) -> Text {
-  var totals: List<Row> = [sum_of(rows, files => "(total of {files})")]
-  if current is some(passed) {
-    totals.push(sum_of(passed, files => "({files} already current)"))
+// Whether the items are those that a plan expects, or those that a copy has finished.
+pub table Stage | last_size: Str | copied: Str {
+  planned       | "ESTIMATE"     | "to copy"
+  finished      | "OCCUPIED"     | "copied"
+}
+
+pub fn table_of(
+  items: [Item],
+  stage: Stage,
+  is_refresh: Bool,
+  excluded: Size,
+  units: Units,
+) -> Text {
+  var lines: List<List<Text>> = [
+    ["SOURCE", "SOURCE", "COPY", "COPY"],
+    ["APPARENT", "OCCUPIED", "APPARENT", stage.last_size, "POLICY", "FILE"],
+  ]
+
+  var copied = List<Row>(), current = List<Row>()
+  for item in items {
+    row = item.row else continue
+    if item.standing is :current {
+      current.push(row)
+    } else {
+      copied.push(row)
+      lines.push(row.cells(item.path, units))
+    }
   }
 
-  headings: List<List<Text>> = [
-    ["SOURCE", "SOURCE", "COPY", "COPY"],
-    ["APPARENT", "OCCUPIED", "APPARENT", last_size, "POLICY", "FILE"],
-  ]
-  lines = headings + rows.map(row => row.cells(units)) + totals.map(row => row.cells(units))
+  lines.push(sum_cells(copied, units, files => "(total of {files})"))
+  if is_refresh {
+    lines.push(sum_cells(current, units, files => "({files} already current)"))
+  }
+
   unicode.format_table(lines, [:right, :right, :right, :right]).trim_end()
     + excluded_after("\n", excluded)
 }
 
-// The sizes that the copies would have.
-pub fn estimates(plan: Plan, units: Units) -> Text {
-  rows = plan.steps.filter_map(step => {
-    :file(work, _) = step.work else return none
-    copied = Sizes {
-      apparent: work.layout.length,
-      occupied: space.content_bytes(work.layout, plan.disk),
-    }
-
-    Row { path: step.path, policy: work.policy.word(), original: sizes_of(step.original), copied }
-  })
-
-  current = plan.steps.filter_map(step => {
-    if step.work is :current(:file(_)) { current_row(step, try step.existing) } else { none }
-  })
-
-  table_of(
-    rows,
-    if plan.request.refresh is none { none } else { current },
-    plan.excluded,
-    "ESTIMATE",
-    units,
-  )
-}
-
-// The sizes that the copies were found to have.
-pub fn results(rows: [Row], current: [Row]?, excluded: Size, units: Units) -> Text {
-  table_of(rows, current, excluded, "OCCUPIED", units)
-}
-
-// A file or a link, for the brief report.
-pub data Item { path: Text, standing: Standing }
-
-pub fn item_of(step: Step) -> Item? {
-  if step.original.kind is :folder {
-    none
-  } else {
-    Item { path: step.path, standing: step.standing() }
-  }
-}
-
-// `copied` is the word for those that aren't current.
-pub fn brief(items: [Item], copied: Str, excluded: Size) -> Text {
+pub fn brief(items: [Item], stage: Stage, excluded: Size) -> Text {
   lines = items
     .filter(item => item.standing is not :current)
     .map(item => "{item.standing.name} {printf.replace_control_chars(item.path)}\n")
-  "{lines.join("")}{lines.size} {copied}, {items.size - lines.size} current"
+  "{lines.join("")}{lines.size} {stage.copied}, {items.size - lines.size} current"
     + excluded_after(", ", excluded)
 }

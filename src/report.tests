@@ -15,12 +15,9 @@ test "the forecast says what's short" {
 
 test "a total may be past 64 bits, and a name can't break the table" {
   huge = Sizes { apparent: 1 << 61, occupied: 0 }
-  lines = results(
-    List.filled(8, Row { path: "a\nb", policy: "keep", original: huge, copied: huge }),
-    none,
-    0,
-    :rounded,
-  ).lines()
+  row = Row { policy: "keep", original: huge, copied: huge }
+  items = List.filled(8, Item { path: "a\nb", standing: :new, row })
+  lines = table_of(items, :finished, is_refresh: false, excluded: 0, units: :rounded).lines()
   expect lines.size == 11
   expect lines[10].words().first() == "18446744073709551616"
 }
