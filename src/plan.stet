@@ -5,7 +5,7 @@ import file_details
 import io
 import tasks
 import unix { Metadata }
-import ./clashes
+import ./clashes { Occupant }
 import ./destination { Destination }
 import ./exclusions { Exclusions }
 import ./extents { Offset }
@@ -268,14 +268,21 @@ fn Planner.file_work(self, path: Str, original: Metadata, file_policy: Policy) -
 }
 
 // Returns what the destination has at `path`, and fails if that's in the way.
-fn Planner.find_existing(self, path: Str, original: Metadata) -> Metadata? {
+fn Planner.find_existing(
+  self,
+  path: Str,
+  original: Metadata,
+  is_listed: Bool,
+  is_marked: Bool,
+) -> Metadata? {
   if path == destination.draft_name {
     fail problem.at(@source.folder, path, "this name is kept for unfinished copies")
   }
 
   existing = try file_details.metadata_in(@destination.folder, path)
   device = file_details.metadata_of(@destination.folder).device
-  if clashes.find(original, existing, device, @plan.request.may_replace) is some(clash) {
+  occupant = Occupant { entry: existing, has_same_spelling: is_listed, is_marked }
+  if clashes.find(original, occupant, device, @plan.request.may_replace) is some(clash) {
     fail problem.at(@destination.folder, path, clash.message)
   }
 
@@ -438,20 +445,7 @@ fn Planner.add_entry(edit self, folder: Str, name: Str, rules: FolderRules, take
   original = file_details.metadata_in(@source.folder, path) else return @add_busy(path, name)
   if original.kind is not :file | :folder | :link { return @plan.skipped.push(path) }
 
-  existing = @find_existing(path, original)
-
-  // A disk that ignores case would let two names share one file, or hide a file from its mark.
-  if existing is not none and not taken.has(name) {
-    fail problem.at(
-      @destination.folder,
-      path,
-      "the destination has this name with another spelling, and can't hold both",
-    )
-  }
-
-  if original.kind is :link and existing?.kind == :file and rules.marked.has(name) {
-    fail problem.at(@destination.folder, path, "it's marked, so a link can't take its place")
-  }
+  existing = @find_existing(path, original, taken.has(name), rules.marked.has(name))
 
   // A change can make any call fail, as when a file is cut short while it's being mapped.
   planned = @step_for(path, original, existing, rules.policy_for(name)) catch failure {
@@ -555,7 +549,10 @@ pub fn make(from: Source, to: Destination, disk: Geometry, request: Request) -> 
 
   var planner = Planner { source: from, destination: to, plan: Plan { disk, request } }
   top = file_details.metadata_of(from.folder)
-  _ = planner.find_existing("", top)
+  if clashes.find_at_top(top, file_details.metadata_of(to.folder)) is some(clash) {
+    fail problem.at(to.folder, "", clash.message)
+  }
+
   if to.is_new {
     planner.plan.growth += space.acl_bytes(permissions.acl_at(from.folder, "", top).size, disk)
   }

@@ -225,6 +225,16 @@ test "an old file's room is counted on, unless another name keeps it" {
   expect planned(may_replace: true).need() == Need { bytes: growth + 2048, inodes: 2 }
 }
 
+// The fake disk has no mounts, so the destination is opened as if for another source.
+test "a folder that's mounted as both the source and the destination is refused" {
+  Fs.files["d/a"] = [1]
+  to = destination.open("d", "/here/s")
+  disk = Geometry { block_size: 4, keeps_holes: true }
+  expect make(source.open("d"), to, disk, Request { may_replace: true }) fails problem.Problem {
+    message: "d: it's the source's own folder, by another name",
+  }
+}
+
 test "the draft's name can't be copied to" {
   Fs.files["s/.holecopy-draft"] = []
   expect planned().problems == ["s/.holecopy-draft: this name is kept for unfinished copies"]
