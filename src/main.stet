@@ -15,6 +15,7 @@ import ./policy { Policy }
 import ./probe
 import ./problem { Problem }
 import ./report { Item, Stage, Units }
+import ./room
 import ./source { Source }
 import ./space { Free }
 
@@ -97,13 +98,13 @@ fn copy_if_it_fits(
   claim before copier.run(_, _, started) {
     identical(started, planned)
       and planned.problems.is_empty()
-      and space.judge(planned.need(), free) is :fits
+      and space.judge(room.need(planned), free) is :fits
   }
 
   // A copy that has no problems and fits isn't refused.
   claim if not options.dry_run
       and planned.problems.is_empty()
-      and space.judge(planned.need(), free) is :fits {
+      and space.judge(room.need(planned), free) is :fits {
     copier.run called
   }
 
@@ -118,8 +119,8 @@ fn copy_if_it_fits(
   for problem in planned.problems { warn(problem) }
   if not planned.problems.is_empty() { return :refused }
 
-  need = planned.need()
-  most = planned.need_if_none_freed()
+  need = room.need(planned)
+  most = room.need_if_none_freed(planned)
   if not (options.brief and report.plainly_fits(need, most, free)) {
     Console.print("{report.forecast(planned.disk, need, most, free, options.units())}\n")
   }
@@ -186,7 +187,7 @@ fn run(source_path: Path, destination_path: Path, options: Options) -> Ending {
   claim before copier.run(_, to, planned) {
     (any probe.geometry(probed) returned disk { identical(probed, to) and planned.disk == disk })
       and any probe.free_room(path) returned free {
-        identical(path, destination_path) and space.judge(planned.need(), free) is :fits
+        identical(path, destination_path) and space.judge(room.need(planned), free) is :fits
       }
   }
 

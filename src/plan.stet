@@ -18,7 +18,7 @@ import ./policy { FolderRules, Policy }
 import ./probe
 import ./problem
 import ./source { Source, joined, path_below }
-import ./space { Change, Geometry, Growth, Need }
+import ./space { Geometry, Growth }
 import ./standing { Basis, Pair, Standing, Terms }
 import ./zeros
 
@@ -42,7 +42,7 @@ pub type Step {
   pub readonly original: Metadata,
   pub readonly existing: Metadata?,
   pub readonly work: Work,
-  acl_size: Size,  // of the ACL that has to be written
+  pub readonly acl_size: Size,  // of the ACL that has to be written
 }
   // A copy is of the same kind as its original, and a file has the same length.
   claim match @work {
@@ -78,111 +78,6 @@ pub data Plan {
   excluded: Size = 0,         // how many names a pattern matched, outside the folders that one did
   problems: List<Text> = [],  // Any of these stops the copy from starting.
   growth: Growth = 0,         // the room for the destination's own folders: more names, or an ACL
-}
-
-// What the step frees. A file that has another name keeps its room.
-fn Step.released(self) -> Metadata? {
-  if @work is :current(_) { return none }
-
-  old_entry = try @existing
-  if old_entry.kind is not :folder and old_entry.links == 1 { old_entry } else { none }
-}
-
-fn Step.bytes(self, disk: Geometry) -> Change {
-  claim result.takes >= @least_taken(disk)
-  claim result.frees == @given_back()
-
-  takes = match @work {
-    :file(work, _) => space.file_bytes(work.layout, disk)
-    :folder(_) | :link(_) => space.folder_or_link_bytes(disk)
-    :current(_) => 0
-  }
-
-  Change {
-    takes: takes + space.acl_bytes(@acl_size, disk),
-    frees: if @released() is some(old_entry) { source.occupied(old_entry) } else { 0 },
-  }
-}
-
-fn Step.inodes(self) -> Change {
-  Change {
-    takes: if @work is :current(_) { 0 } else { 1 },
-    frees: if @released() is none { 0 } else { 1 },
-  }
-}
-
-spec fn Step.length(self) -> Int {
-  if @work is :file(work, _) { work.layout.length } else { 0 }
-}
-
-// What the step's contents take at the least, without the file system's records.
-spec fn Step.least_taken(self, disk: Geometry) -> Int {
-  :file(work, _) = @work else return 0
-  if disk.keeps_holes {
-    space.touched_bytes(work.layout.allocated, disk.block_size)
-  } else {
-    work.layout.length
-  }
-}
-
-// Only a file or a link that loses its last name gives room back, and only what it occupied.
-spec fn Step.given_back(self) -> Int {
-  if @work is not :current(_)
-      and @existing is some(gone)
-      and gone.kind is not :folder
-      and gone.links == 1 {
-    gone.blocks * 512
-  } else {
-    0
-  }
-}
-
-// The changes in room add up to no less than what the steps' contents leave.
-proof fn changes_cover(steps: [Step], changes: [Change], disk: Geometry, count: Int) {
-  require 0 <= count <= steps.size and changes.size == steps.size
-  require every at, step in steps {
-    changes[at].takes >= step.least_taken(disk) and changes[at].frees == step.given_back()
-  }
-
-  claim every at in 0..=count {
-    changes[..at].sum(change => change.takes - change.frees)
-      >= steps[..at].sum(done => done.least_taken(disk) - done.given_back())
-  }
-
-  if count > 0 { changes_cover(steps, changes, disk, count - 1) }
-}
-
-pub fn Plan.need(self) -> Need {
-  // Whatever DEST has already, there's room for each file beside the one that it replaces, and
-  // beside all that the earlier steps have left. Without holes, that's by their full lengths.
-  claim every at, step in @steps {
-    result.bytes
-      >= step.least_taken(@disk)
-        + @steps[..at].sum(done => done.least_taken(@disk) - done.given_back())
-  }
-
-  // Without holes, a copy that replaces no file needs room for the full lengths of all its files.
-  claim if not @disk.keeps_holes and @steps.all(step => step.given_back() == 0) {
-    result.bytes >= @steps.sum(step => step.length())
-  }
-
-  changes = @steps.map(step => step.bytes(@disk))
-  proof changes_cover(@steps, changes, @disk, @steps.size)
-  Need {
-    bytes: @growth + space.peak(changes),
-    inodes: space.peak(@steps.map(step => step.inodes())),
-  }
-}
-
-// The same, if the files that are replaced keep their room. A snapshot, a clone or a program that
-// has one open does that, and the plan can't see it.
-pub fn Plan.need_if_none_freed(self) -> Need {
-  claim result.bytes >= @steps.sum(step => step.least_taken(@disk))
-
-  Need {
-    bytes: @growth + @steps.sum(step => step.bytes(@disk).takes),
-    inodes: @steps.sum(step => step.inodes().takes),
-  }
 }
 
 type Planner {

@@ -1,7 +1,9 @@
 import system { FakeDisk }
 import ./fakes { FakeKernel }
 import ./kernel { Kernel }
+import ./room
 import ./samples { extents_of }
+import ./space { Need }
 
 with Kernel = FakeKernel {}, Fs, Disk, FileInfo, FileControl = FakeDisk.new()
 
@@ -45,21 +47,21 @@ test "every file that can't be read or mapped is a problem" {
 test "a destination without holes needs room for every byte" {
   Fs.files["s/disk"] = List.filled(1000, u8(0))
   Kernel.data["disk"] = []
-  expect planned().need() == Need { bytes: 512, inodes: 1 }
-  expect planned(keeps_holes: false).need() == Need { bytes: 1512, inodes: 1 }
+  expect room.need(planned()) == Need { bytes: 512, inodes: 1 }
+  expect room.need(planned(keeps_holes: false)) == Need { bytes: 1512, inodes: 1 }
 }
 
 test "a destination without holes needs full lengths when it has some of the names too" {
   for path in ["s/sub/a", "s/sub/b"] { Fs.files[path] = List.filled(1000, u8(0)) }
   for path in ["sub/a", "sub/b"] { Kernel.data[path] = [] }
   io.make_folders("d/sub")
-  expect planned(keeps_holes: false).need().bytes == 516 + 2 * 1512
+  expect room.need(planned(keeps_holes: false)).bytes == 516 + 2 * 1512
 
   // The last step's old file is still there while its replacement is written.
   Fs.files["d/sub/b"] = List.filled(512, u8(1))
-  expect planned(keeps_holes: false, may_replace: true).need().bytes == growth + 516 + 2 * 1512
+  expect room.need(planned(keeps_holes: false, may_replace: true)).bytes == growth + 516 + 2 * 1512
   Fs.files["d/sub/a"] = List.filled(512, u8(1))
-  expect planned(keeps_holes: false, may_replace: true).need().bytes == 516 + 2 * 1512 - 512
+  expect room.need(planned(keeps_holes: false, may_replace: true)).bytes == 516 + 2 * 1512 - 512
 }
 
 test "a file that's too long for the destination is a problem" {
@@ -220,9 +222,9 @@ test "digging lowers the estimate, but not for a marked file or a disk without h
 
 test "an old file's room is counted on, unless another name keeps it" {
   for path in ["s/a", "s/b", "d/a"] { Fs.files[path] = List.filled(512, u8(1)) }
-  expect planned(may_replace: true).need() == Need { bytes: growth + 1536, inodes: 1 }
+  expect room.need(planned(may_replace: true)) == Need { bytes: growth + 1536, inodes: 1 }
   file_details.make_hard_link("d/a", "kept")
-  expect planned(may_replace: true).need() == Need { bytes: growth + 2048, inodes: 2 }
+  expect room.need(planned(may_replace: true)) == Need { bytes: growth + 2048, inodes: 2 }
 }
 
 // The fake disk has no mounts, so the destination is opened as if for another source.
@@ -269,7 +271,7 @@ test "a file that changes in any way is busy, and needs no room" {
   disturbance = each(Disturbance.all)
   plan = planned_during(() => disturbance.apply("s/a"))
   expect plan.busy == ["a"] and plan.problems.is_empty() and plan.steps.is_empty()
-  expect plan.need() == Need { bytes: 0, inodes: 0 }
+  expect room.need(plan) == Need { bytes: 0, inodes: 0 }
 }
 
 test "a file that's gone by its turn is busy" {
@@ -320,11 +322,12 @@ test "what's current takes no room and frees none, and isn't mapped to be dug" {
   file_details.make_symlink("z", "d/link")
   plan = planned_refresh()
   expect plan.steps.all(step => step.standing() is :current) and plan.steps.size == 5
-  expect plan.need() == Need { bytes: 0, inodes: 0 } and plan.need_if_none_freed() == plan.need()
+  expect room.need(plan) == Need { bytes: 0, inodes: 0 }
+    and room.need_if_none_freed(plan) == room.need(plan)
   expect Kernel.map never called
 
   Fs.files["d/z"] = [1]
-  expect planned_refresh().need() == Need { bytes: 1024, inodes: 1 }
+  expect room.need(planned_refresh()) == Need { bytes: 1024, inodes: 1 }
 }
 
 test "a link is only current if it's a link with the same target" {
@@ -426,7 +429,7 @@ test "what's excluded takes no room and is no problem, whatever either side has 
   if each(true, false) { each(Nuisance.all).make_at("d/x") }
 
   plan = planned_without(["x"], may_replace: each(false, true))
-  expect plan.excluded == 1 and plan.need() == Need { bytes: 0, inodes: 0 }
+  expect plan.excluded == 1 and room.need(plan) == Need { bytes: 0, inodes: 0 }
   expect plan.steps.is_empty() and plan.problems + plan.skipped + plan.busy == []
 }
 
