@@ -4,10 +4,11 @@ import io
 import tasks
 import unix { Metadata }
 import ./destination { Destination, draft_name }
+import ./file_work { FileWork }
 import ./folders { Folders }
 import ./kernel
 import ./permissions
-import ./plan { FileWork, Plan, Step }
+import ./plan { Plan, Step }
 import ./problem
 import ./report { Item }
 import ./source { Source }

@@ -9,9 +9,9 @@ import ./clashes { Occupant }
 import ./destination { Destination }
 import ./exclusions { Exclusions }
 import ./extents { Offset }
+import ./file_work { FileWork }
 import ./folders { Identity }
 import ./kernel
-import ./layout { Layout }
 import ./links { Replaced }
 import ./permissions
 import ./policy { FolderRules, Policy }
@@ -20,7 +20,6 @@ import ./problem
 import ./source { Source, joined, path_below }
 import ./space { Geometry, Growth }
 import ./standing { Basis, Pair, Standing, Terms }
-import ./zeros
 
 pub type Work =
   | folder(found: Identity?)  // the one that the destination has
@@ -31,10 +30,6 @@ pub type Work =
 
 // What a refresh has found in the destination, and has to find again when the step's turn comes.
 pub type Current = folder(found: Identity) | file(Terms) | link(target: List<u8>)
-
-pub type FileWork { pub readonly policy: Policy, pub readonly layout: Layout }
-  // A file that's marked, or whose folder is filled in, is written from end to end.
-  claim if @policy is :fill { @layout.is_full() }
 
 // `path` is the same below the source and below the destination, where `existing` has it now.
 pub type Step {
@@ -93,73 +88,6 @@ fn Planner.check_length(edit self, path: Str, length: Offset) {
 
   probe.try_length(@destination, path, length)
   @longest_tried = length
-}
-
-spec fn is_on_kernel_map(at: Int) -> Bool {
-  every kernel.map(_, _, _, _, _) returned found { extents.is_covered(found.data, at) }
-}
-
-fn Planner.lay_out(
-  self,
-  file: io.File,
-  path: Str,
-  original: Metadata,
-  length: Offset,
-  file_policy: Policy,
-) -> Layout {
-  claim if succeeds { result.length == length }
-  claim if succeeds and (file_policy is :fill or not @plan.disk.keeps_holes) { result.is_full() }
-
-  // Under any policy, every byte that isn't zero is copied, if the kernel's map shows it.
-  claim every contents: List<u8> {
-    if succeeds and io.holds(file.name, contents) {
-      every at in 0..length {
-        if zeros.is_nonzero(contents, at) and is_on_kernel_map(at) { result.data.has(at) }
-      }
-    }
-  }
-
-  if not @plan.disk.keeps_holes { return Layout.full(length) }
-
-  match file_policy {
-    :fill => Layout.full(length)
-    :keep => @source.map(path, original, length)
-    // A run that's shorter than a block could never become a hole.
-    :dig(min_run) =>
-      zeros.dig(file, @source.map(path, original, length), max(min_run, @plan.disk.block_size))
-  }
-}
-
-fn Planner.file_work(self, path: Str, original: Metadata, file_policy: Policy) -> FileWork {
-  claim if succeeds {
-    result.layout.length == original.size and result.policy == file_policy
-  }
-
-  // The layout is that of the source's file at `path`, and has all the nonzero bytes on its map.
-  claim before kernel.map(top, _, mapped, file, length) {
-    top.name == @source.folder.name
-      and mapped == path
-      and file == original
-      and length == original.size
-  }
-
-  claim every contents: List<u8> {
-    if succeeds and io.holds(@source.folder.name_of(path), contents) {
-      every at in 0..original.size {
-        if zeros.is_nonzero(contents, at) and is_on_kernel_map(at) { result.layout.data.has(at) }
-      }
-    }
-  }
-
-  length = Offset.of(original.size) else fail @source.folder.error(path, :too_large)
-  file = @source.folder.open(path)
-  work = FileWork {
-    policy: file_policy,
-    layout: @lay_out(file, path, original, length, file_policy),
-  }
-
-  source.check_unchanged(file, original)
-  work
 }
 
 // Returns what the destination has at `path`, and fails if that's in the way.
@@ -275,7 +203,7 @@ fn Planner.plan_file(
     mends_holes = found is :holes
   }
 
-  :file(@file_work(path, original, file_policy), mends_holes)
+  :file(file_work.decide(@source, path, original, file_policy, @plan.disk), mends_holes)
 }
 
 // An ACL takes no new room if it's there already. A copy that can't be opened may lack it.

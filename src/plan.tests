@@ -1,6 +1,7 @@
 import system { FakeDisk }
 import ./fakes { FakeKernel }
 import ./kernel { Kernel }
+import ./layout { Layout }
 import ./room
 import ./samples { extents_of }
 import ./space { Need }

@@ -21,7 +21,7 @@ spec fn Step.describes(self, from: Source) -> Bool {
       ) returned found {
         top.name == from.folder.name and path == @path and found == target
       }
-      :file(work, _) => any Planner.file_work(_, path, original, _) returned found {
+      :file(work, _) => any file_work.decide(_, path, original, _, _) returned found {
         path == @path and original == @original and found == work
       }
     }
