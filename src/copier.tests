@@ -3,6 +3,7 @@ import system { FakeDisk }
 import unix
 import ./fakes { FakeKernel }
 import ./kernel { Kernel }
+import ./planner
 import ./samples
 import ./space { Geometry }
 import ./standing { Standing }
@@ -13,7 +14,7 @@ with Kernel = FakeKernel {}, Fs, Disk, FileInfo, FileControl = FakeDisk.new()
 fn copy_tree<E>(request: plan.Request = plan.Request {}, meanwhile: fn() fails E) -> Outcome {
   from = source.open("s")
   to = destination.open("d", from.real_path)
-  planned = plan.make(from, to, Geometry { block_size: 4, keeps_holes: true }, request)
+  planned = planner.make(from, to, Geometry { block_size: 4, keeps_holes: true }, request)
   if not planned.problems.is_empty() { return Outcome { failures: planned.problems } }
 
   meanwhile()

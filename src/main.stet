@@ -11,6 +11,7 @@ import ./exclusions { Exclusions }
 import ./kernel
 import ./permissions
 import ./plan { Plan }
+import ./planner
 import ./policy { Policy }
 import ./probe
 import ./problem { Problem }
@@ -165,7 +166,7 @@ fn ending_of(work: fn() -> Ending fails io.Error | Problem) -> Ending {
 // Whether a plan with no problems and no busy files has been made for these two folders, and each
 // of its steps is done.
 spec fn is_copied(source_path: Path, destination_path: Path) -> Bool {
-  any plan.make(from, to, _, _) returned planned {
+  any planner.make(from, to, _, _) returned planned {
     (any source.open(path) returned opened {
       identical(path, source_path) and identical(opened, from)
     })
@@ -197,7 +198,7 @@ fn run(source_path: Path, destination_path: Path, options: Options) -> Ending {
     and from.folder.stat(destination.draft_name) is not none
   to = destination.open(destination_path, from.real_path, is_draft_excluded)
   ending = ending_of(() => {
-    planned = plan.make(from, to, probe.geometry(to), request)
+    planned = planner.make(from, to, probe.geometry(to), request)
     copy_if_it_fits(from, to, planned, probe.free_room(destination_path), options)
   })
 
@@ -227,7 +228,7 @@ fn main() -> u8 {
   }
 
   // Nothing is passed over without --refresh, and --by-content is never judged by times.
-  claim before plan.make(_, _, _, request) {
+  claim before planner.make(_, _, _, request) {
     any cli.read<Options>(_, _, _, _, _) returned options {
       (request.refresh is not none) == options.refresh
         and (request.refresh is some(:contents)) == options.by_content
@@ -235,7 +236,7 @@ fn main() -> u8 {
   }
 
   // The patterns are those on the command line.
-  claim before plan.make(_, _, _, request) {
+  claim before planner.make(_, _, _, request) {
     any cli.read<Options>(_, _, _, _, _) returned options {
       request.exclusions == Exclusions(options.exclude.map(pattern => pattern.text()))
     }

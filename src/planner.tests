@@ -1,5 +1,7 @@
 import system { FakeDisk }
+import ./exclusions { Exclusions }
 import ./fakes { FakeKernel }
+import ./file_work { FileWork }
 import ./kernel { Kernel }
 import ./layout { Layout }
 import ./room
