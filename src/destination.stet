@@ -6,9 +6,8 @@ import system { Fs }
 import unix { FileControl, FileInfo, Metadata }
 import ./extents { Extents, Offset }
 import ./kernel
-import ./policy
 import ./problem { Problem }
-import ./source { joined, path_below }
+import ./source
 
 // There's one draft at a time, so one name will do, and the next run knows what a crash left.
 pub const draft_name = ".holecopy-draft"
@@ -110,26 +109,6 @@ pub fn Destination.metadata(self, path: Str) -> Metadata {
 
 // The space that a folder's own list of names takes.
 pub fn Destination.occupied(self, folder: Str) -> i128 { source.occupied(@metadata(folder)) }
-
-pub spec fn Destination.lacks_policy_file(self, folder: [u8]) -> Bool {
-  any file_details.metadata_in(top, path) returned none {
-    top.name == @folder.name and path == joined(folder, policy.file_name)
-  }
-}
-
-// The names that a folder's own policy file marks as fully allocated. The rest of that file is
-// about copies from here, so it's ignored.
-pub fn Destination.marks(self, folder: Str) -> Set<Text> {
-  claim if succeeds {
-    @lacks_policy_file(folder)
-      or policy.has_marks_of(result, @folder, joined(folder, policy.file_name))
-  }
-
-  path = path_below(folder, policy.file_name)
-  if file_details.metadata_in(@folder, path) is none { return Set() }
-
-  policy.load(@folder, path, :keep).marked
-}
 
 pub fn Destination.has_link(self, path: Str, target: [u8]) -> Bool {
   claim if succeeds and result {

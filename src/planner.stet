@@ -12,6 +12,7 @@ import ./file_work
 import ./folders
 import ./kernel
 import ./links { Replaced }
+import ./marks { Listing }
 import ./permissions
 import ./plan { Plan, Request, Step, Work }
 import ./policy { FolderRules, Policy }
@@ -56,55 +57,6 @@ fn Planner.find_existing(
   }
 
   existing
-}
-
-// Once the source's policy file has replaced the destination's, the next run would know nothing of
-// a mark that only the old one had.
-fn Planner.check_marks_last(
-  self,
-  folder: Str,
-  names: [Text],
-  taken: Set<Text>,
-  dropped: Set<Text>,
-) {
-  if not names.has(policy.file_name) or @plan.request.exclusions.has(policy.file_name) { return }
-
-  copied = Set.of(names)
-  lost = dropped.keys().first_where(name => copied.has(name) or taken.has(name)) else return
-  advice = if copied.has(lost) {
-    "Mark it in the source too, or unmark it here"
-  } else {
-    "Unmark it here, or move it away"
-  }
-
-  fail problem.at(
-    @destination.folder,
-    path_below(folder, policy.file_name),
-    "{lost} would lose its mark. {advice}",
-  )
-}
-
-// A mark on either side counts. The policy files are read even if their name is excluded.
-fn Planner.rules(
-  self,
-  folder: Str,
-  names: [Text],
-  taken: Set<Text>,
-  inherited: Policy,
-) -> FolderRules {
-  claim if succeeds and names.has(policy.file_name) {
-    policy.has_marks_of(result.marked, @source.folder, joined(folder, policy.file_name))
-  }
-
-  claim if succeeds {
-    @destination.lacks_policy_file(folder)
-      or policy.has_marks_of(result.marked, @destination.folder, joined(folder, policy.file_name))
-  }
-
-  own = @source.rules(folder, names, @plan.request.exclusions, inherited)
-  theirs = @destination.marks(folder)
-  @check_marks_last(folder, names, taken, theirs.difference(own.marked))
-  FolderRules { policy: own.policy, marked: own.marked.union(theirs) }
 }
 
 // A busy file is left out. But what was planned by a policy file's rules can't be trusted if that
@@ -246,7 +198,8 @@ fn Planner.add_contents(edit self, folder: Str, inherited: Policy) {
 
   names = @source.names(folder)
   taken = @destination.names(folder)
-  rules = @rules(folder, names, taken, inherited)
+  listing = Listing { from: @source, to: @destination, folder, names, taken }
+  rules = listing.rules(@plan.request.exclusions, inherited)
   var gains_names = false
   for index, name in names {
     invariant if @plan.problems.is_empty() {

@@ -3,7 +3,6 @@ import file_details
 import io
 import tasks
 import unix { Metadata }
-import ./exclusions { Exclusions }
 import ./extents { Offset }
 import ./kernel
 import ./layout { Layout }
@@ -31,9 +30,6 @@ pub fn split_path(path: Str) -> (Str, Str) {
   if path.cut_last('/') is (folder, some(name)) { (folder, name) } else { ("", path) }
 }
 
-// Whether a folder could list it, as it couldn't ./a or `..`.
-fn is_name(text: Str) -> Bool { not text.has('/') and text != "." and text != ".." }
-
 pub fn Source.names(self, folder: Str) -> List<Text> {
   claim if succeeds {
     any io.Folder.list_names(top, path) returned names {
@@ -44,8 +40,8 @@ pub fn Source.names(self, folder: Str) -> List<Text> {
   @folder.list_names(folder)
 }
 
-// One that's half written could lack a mark, or give another policy.
-fn Source.load_policy(self, path: Str, inherited: Policy) -> FolderRules {
+// A policy file that's half written could lack a mark, or give another policy.
+pub fn Source.load_policy(self, path: Str, inherited: Policy) -> FolderRules {
   claim if succeeds { policy.has_marks_of(result.marked, @folder, path) }
 
   file = file_details.metadata_in(@folder, path) else fail @folder.error(path, :changed)
@@ -56,38 +52,6 @@ fn Source.load_policy(self, path: Str, inherited: Policy) -> FolderRules {
   @check_not_changed(path, file)
   rules = policy.load(@folder, path, inherited)
   @check_not_changed(path, file)
-  rules
-}
-
-// Reads the policy file of a folder that holds `names`.
-pub fn Source.rules(
-  self,
-  folder: Str,
-  names: [Text],
-  excluded: Exclusions,
-  inherited: Policy,
-) -> FolderRules {
-  claim if succeeds and names.has(policy.file_name) {
-    policy.has_marks_of(result.marked, @folder, joined(folder, policy.file_name))
-  }
-
-  if not names.has(policy.file_name) { return FolderRules { policy: inherited } }
-
-  path = path_below(folder, policy.file_name)
-  rules = @load_policy(path, inherited)
-
-  // After a typo or a rename, the file that was meant would quietly gain holes. But an excluded
-  // name may be missing, as it is from a backup.
-  listed = Set.of(names)
-  for name in rules.marked {
-    if is_name(name) and excluded.has(name) { continue }
-
-    is_file = listed.has(name) and @folder.stat(path_below(folder, name))?.kind == :file
-    if not is_file {
-      fail problem.at(@folder, path, "{name} is marked, but isn't a file in this folder")
-    }
-  }
-
   rules
 }
 

@@ -129,7 +129,7 @@ spec fn has_walked(plan: Plan, from: Source, to: Destination, folder: [u8]) -> B
     listed.folder.name == from.folder.name
       and path == folder
       and (not names.has(policy.file_name) or obeys_marks(plan, from.folder, folder, names))
-      and (to.lacks_policy_file(folder) or obeys_marks(plan, to.folder, folder, names))
+      and (marks.lacks_policy_file(to, folder) or obeys_marks(plan, to.folder, folder, names))
   }
 }
 
