@@ -13,7 +13,7 @@ with Kernel = FakeKernel {}, Fs, Disk, FileInfo, FileControl = FakeDisk.new()
 // Copies s to d, and calls `meanwhile` between the plan and the copy.
 fn copy_tree<E>(request: plan.Request = plan.Request {}, meanwhile: fn() fails E) -> Outcome {
   from = source.open("s")
-  to = destination.open("d", from.real_path)
+  to = destination.open("d", from)
   planned = planner.make(from, to, Geometry { block_size: 4, keeps_holes: true }, request)
   if not planned.problems.is_empty() { return Outcome { failures: planned.problems } }
 

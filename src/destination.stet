@@ -4,10 +4,11 @@ import file_details
 import io
 import system { Fs }
 import unix { FileControl, FileInfo, Metadata }
+import ./exclusions { Exclusions }
 import ./extents { Extents, Offset }
 import ./kernel
 import ./problem { Problem }
-import ./source
+import ./source { Source }
 
 // There's one draft at a time, so one name will do, and the next run knows what a crash left.
 pub const draft_name = ".holecopy-draft"
@@ -67,10 +68,19 @@ fn counts_inodes(path: Path) -> Bool {
   }
 }
 
+// Every run needs the draft's name, so two things are refused if the source has it too. It can't be
+// copied, which the planner asks here. And if it's excluded, what the destination has under it
+// can't be removed like a draft that a crash left, which `open` sees to.
+pub fn check_not_draft(from: Source, path: Str) {
+  if path == draft_name {
+    fail problem.at(from.folder, path, "this name is kept for unfinished copies")
+  }
+}
+
 // Makes the folder if it's missing, and keeps other runs out until the result is dropped.
-// `is_draft_excluded` says that the source has the draft's name, and a pattern matches it.
-pub fn open(path: Path, real_source: Str, is_draft_excluded: Bool = false) -> Destination {
-  if overlaps(path, real_source) {
+pub fn open(path: Path, from: Source, exclusions: Exclusions = Exclusions([])) -> Destination {
+  is_draft_excluded = exclusions.has(draft_name) and from.folder.stat(draft_name) is not none
+  if overlaps(path, from.real_path) {
     fail Problem {
       message: "the source and the destination can't be the same, or one inside the other",
     }

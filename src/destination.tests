@@ -1,4 +1,5 @@
 import system { FakeDisk }
+import ./fixtures { empty_source }
 
 with Fs, Disk, FileInfo, FileControl = FakeDisk.new()
 
@@ -12,26 +13,37 @@ test "the source can't be the destination, or inside it, or around it" {
   file_details.make_symlink("top/s", "link")
   expect open(
     each("top/s", "top/s/old", "top/s/new", "top", "link/new"),
-    "/here/top/s",
+    source.open("top/s"),
   ) fails Problem { .. }
   expect not io.exists("top/s/new")
 }
 
 test "one run at a time has the destination" {
-  first = open("d", "/here/s")
-  expect open("d", "/here/s") fails Problem { message: "d: another run is using it" }
+  first = open("d", empty_source("s"))
+  expect open("d", empty_source("s")) fails Problem { message: "d: another run is using it" }
   expect first.is_new
 }
 
 test "a draft that a crash left is removed" {
   Fs.files["d/.holecopy-draft"] = [1]
-  expect not open("d", "/here/s").is_new
+  expect not open("d", empty_source("s")).is_new
   expect Fs.files.is_empty()
+}
+
+test "the draft's name is only left alone if the source has it, and it's excluded" {
+  (is_in_source, pattern) = (each(false, true), each(".*", "other"))
+  from = empty_source("s")
+  if is_in_source { Fs.files["s/.holecopy-draft"] = [] }
+  Fs.files["d/.holecopy-draft"] = [1]
+
+  is_refused = problem.attempt(() => { _ = open("d", from, Exclusions([pattern])) }) is not none
+  expect is_refused == (is_in_source and pattern == ".*")
+  expect io.exists("d/.holecopy-draft") == is_refused
 }
 
 test "a draft doesn't take the place of a file, and is removed when it fails" {
   Fs.files["d/disk"] = [1]
-  to = open("d", "/here/s")
+  to = open("d", empty_source("s"))
   expect to.drafting("disk", () => {
     to.new_draft().add([2])
     to.publish("disk", may_replace: false)
@@ -41,8 +53,9 @@ test "a draft doesn't take the place of a file, and is removed when it fails" {
 }
 
 test "a folder that a killed run made is durable before it's used" {
+  from = empty_source("s")  // This syncs the folder above both, so it has to come first.
   file_details.make_folder("d", 0o700, durable: false)
-  _ = open("d", "/here/s")
+  _ = open("d", from)
   Disk.restart(each(0..9))
   expect io.exists("d")
 }

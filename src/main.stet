@@ -194,9 +194,7 @@ fn run(source_path: Path, destination_path: Path, options: Options) -> Ending {
 
   from = source.open(source_path)
   request = options.request()
-  is_draft_excluded = request.exclusions.has(destination.draft_name)
-    and from.folder.stat(destination.draft_name) is not none
-  to = destination.open(destination_path, from.real_path, is_draft_excluded)
+  to = destination.open(destination_path, from, request.exclusions)
   ending = ending_of(() => {
     planned = planner.make(from, to, probe.geometry(to), request)
     copy_if_it_fits(from, to, planned, probe.free_room(destination_path), options)

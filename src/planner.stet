@@ -45,10 +45,6 @@ fn Planner.find_existing(
   is_listed: Bool,
   is_marked: Bool,
 ) -> Metadata? {
-  if path == destination.draft_name {
-    fail problem.at(@source.folder, path, "this name is kept for unfinished copies")
-  }
-
   existing = try file_details.metadata_in(@destination.folder, path)
   device = file_details.metadata_of(@destination.folder).device
   occupant = Occupant { entry: existing, has_same_spelling: is_listed, is_marked }
@@ -166,6 +162,7 @@ fn Planner.add_entry(edit self, folder: Str, name: Str, rules: FolderRules, take
   original = file_details.metadata_in(@source.folder, path) else return @add_busy(path, name)
   if original.kind is not :file | :folder | :link { return @plan.skipped.push(path) }
 
+  destination.check_not_draft(@source, path)
   existing = @find_existing(path, original, taken.has(name), rules.marked.has(name))
 
   // A change can make any call fail, as when a file is cut short while it's being mapped.

@@ -1,6 +1,7 @@
 import system { FakeDisk }
 import ./exclusions { Exclusions }
 import ./fakes { FakeKernel }
+import ./fixtures { empty_source }
 import ./file_work { FileWork }
 import ./kernel { Kernel }
 import ./layout { Layout }
@@ -13,7 +14,7 @@ with Kernel = FakeKernel {}, Fs, Disk, FileInfo, FileControl = FakeDisk.new()
 fn planned(keeps_holes: Bool = true, may_replace: Bool = false) -> Plan {
   make(
     source.open("s"),
-    destination.open("d", "/here/s"),
+    destination.open("d", source.open("s")),
     Geometry { block_size: 4, keeps_holes },
     Request { may_replace },
   )
@@ -233,7 +234,7 @@ test "an old file's room is counted on, unless another name keeps it" {
 // The fake disk has no mounts, so the destination is opened as if for another source.
 test "a folder that's mounted as both the source and the destination is refused" {
   Fs.files["d/a"] = [1]
-  to = destination.open("d", "/here/s")
+  to = destination.open("d", empty_source("s"))
   disk = Geometry { block_size: 4, keeps_holes: true }
   expect make(source.open("d"), to, disk, Request { may_replace: true }) fails problem.Problem {
     message: "d: it's the source's own folder, by another name",
@@ -310,7 +311,7 @@ test "a link that's busy still protects its file" {
 fn planned_refresh() -> Plan {
   make(
     source.open("s"),
-    destination.open("d", "/here/s"),
+    destination.open("d", source.open("s")),
     Geometry { block_size: 4, keeps_holes: true },
     Request { may_replace: true, refresh: :times },
   )
@@ -392,7 +393,7 @@ test "a writer is looked for after the wait for changes to show" {
 fn planned_without(patterns: [Text], may_replace: Bool = false) -> Plan {
   make(
     source.open("s"),
-    destination.open("d", "/here/s"),
+    destination.open("d", source.open("s")),
     Geometry { block_size: 4, keeps_holes: true },
     Request { may_replace, exclusions: Exclusions(patterns) },
   )

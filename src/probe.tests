@@ -1,6 +1,7 @@
 import system { FakeDisk }
 import unix { DiskSpace, Metadata }
 import ./fakes { FakeKernel }
+import ./fixtures { empty_source }
 import ./kernel { Kernel }
 
 with Kernel = FakeKernel {}, Fs, Disk, FileInfo, FileControl = FakeDisk.new()
@@ -31,7 +32,7 @@ test "a disk that fills the sample in, or hides its size, doesn't" {
 }
 
 test "probing leaves nothing behind" {
-  to = destination.open("d", "/here/s")
+  to = destination.open("d", empty_source("s"))
   Kernel.max_length = 1 << 20
   expect geometry(to) == Geometry { block_size: 4096, keeps_holes: false }
   try_length(to, "disk", 1 << 20)

@@ -13,7 +13,7 @@ fn metadata(path: Path) -> Metadata {
 // Judges d/a as a copy of s/a.
 fn judged(basis: Basis = :times, is_filled: Bool = false) -> Standing {
   from = source.open("s")
-  to = destination.open("d", from.real_path)
+  to = destination.open("d", from)
   pair = Pair { from, to, path: "a", original: metadata("s/a"), existing: metadata("d/a") }
   pair.judge(Terms { basis, is_filled })
 }
