@@ -117,9 +117,6 @@ pub fn Destination.metadata(self, path: Str) -> Metadata {
   file_details.metadata_in(@folder, path) else fail @folder.error(path, :missing)
 }
 
-// The space that a folder's own list of names takes.
-pub fn Destination.occupied(self, folder: Str) -> i128 { source.occupied(@metadata(folder)) }
-
 pub fn Destination.has_link(self, path: Str, target: [u8]) -> Bool {
   claim if succeeds and result {
     any file_details.link_target_in(top, asked) returned found {

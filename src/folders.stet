@@ -4,8 +4,8 @@ import file_details
 import io
 import unix { FileInfo }
 import ./destination { Destination }
+import ./paths { split_path }
 import ./problem { Problem }
-import ./source
 
 // An inode's number is soon used again, so the time at which the folder was made counts too, or
 // failing that, its owner.
@@ -45,7 +45,7 @@ pub fn Folders.new() -> Folders { Folders {} }
 pub fn Folders.open(self, to: Destination, path: Str) -> io.Folder {
   claim never uses files except [files.read]
 
-  (above, name) = source.split_path(path)
+  (above, name) = split_path(path)
   folder = if above.is_empty() {
     to.folder.subfolder(name)
   } else {
@@ -59,13 +59,13 @@ pub fn Folders.open(self, to: Destination, path: Str) -> io.Folder {
 
 // Fails unless each folder above `path` is the run's.
 pub fn Folders.check_above(self, to: Destination, path: Str) {
-  (above, _) = source.split_path(path)
+  (above, _) = split_path(path)
   if not above.is_empty() { _ = @open(to, above) }
 }
 
 // On a disk that ignores case, an earlier step may have made the folder under another spelling.
 fn Folders.has_by_another_name(self, to: Destination, path: Str, found: Identity) -> Bool {
-  (above, name) = source.split_path(path)
+  (above, name) = split_path(path)
   not to.names(above).has(name) and @known.any((_, known) => known == found)
 }
 

@@ -4,6 +4,7 @@ import system
 import unix { Metadata }
 import ./destination { Destination }
 import ./kernel { Inode, LinkEnd }
+import ./paths { split_path }
 import ./problem
 import ./source { Source }
 
@@ -15,7 +16,7 @@ type Listings = Map<Text, Set<Text>>
 
 // Given that it's the same file, whether it's the name at `path`, and not another of its names.
 fn is_named(end: LinkEnd, to: Destination, path: Str, edit listings: Listings) -> Bool {
-  (folder, name) = source.split_path(path)
+  (folder, name) = split_path(path)
   if end.folder != kernel.inode_of(to.metadata(folder)) { return false }
 
   // On a disk that ignores case, a link may spell the name in a way that the folder doesn't list.

@@ -7,9 +7,10 @@
 import file_details
 import ./destination { Destination }
 import ./exclusions { Exclusions }
+import ./paths { joined, path_below }
 import ./policy { FolderRules, Policy }
 import ./problem
-import ./source { Source, joined, path_below }
+import ./source { Source }
 
 // A folder, with the `names` that the source has in it and those `taken` in the destination.
 pub data Listing {

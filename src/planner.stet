@@ -13,12 +13,13 @@ import ./folders
 import ./kernel
 import ./links { Replaced }
 import ./marks { Listing }
+import ./paths { joined, path_below }
 import ./permissions
 import ./plan { Plan, Request, Step, Work }
 import ./policy { FolderRules, Policy }
 import ./probe
 import ./problem
-import ./source { Source, joined, path_below }
+import ./source { Source }
 import ./space { Geometry }
 import ./standing { Pair, Terms }
 
@@ -233,7 +234,7 @@ fn Planner.add_contents(edit self, folder: Str, inherited: Policy) {
   }
 
   if gains_names and not taken.is_empty() {
-    @plan.growth += space.folder_growth(@destination.occupied(folder), @plan.disk)
+    @plan.growth += space.folder_growth(@destination.metadata(folder), @plan.disk)
   }
 }
 
@@ -247,8 +248,9 @@ fn link_problems(plan: Plan, from: Source, to: Destination) -> List<Text> {
   })
 
   // What's busy has no step, but may be a link too.
-  paths = plan.steps.filter(step => step.original.kind is :link).map(step => step.path) + plan.busy
-  links.problems(from, to, paths, replaced)
+  link_paths =
+    plan.steps.filter(step => step.original.kind is :link).map(step => step.path) + plan.busy
+  links.problems(from, to, link_paths, replaced)
 }
 
 pub fn make(from: Source, to: Destination, disk: Geometry, request: Request) -> Plan {

@@ -6,8 +6,7 @@ import ./destination { Destination }
 import ./extents { Offset }
 import ./kernel
 import ./permissions { Details }
-import ./source { occupied }
-import ./space { BlockSize, Free, Geometry }
+import ./space { BlockSize, Free, Geometry, occupied }
 
 const sample_blocks = 16
 

@@ -3,14 +3,13 @@ import printf
 import unicode
 import unix { Metadata }
 import ./plan { Plan, Step }
-import ./source
 import ./space { Free, Geometry, Need }
 import ./standing { Standing }
 
 pub data Sizes { apparent: i128, occupied: i128 }
 
 pub fn sizes_of(file: Metadata) -> Sizes {
-  Sizes { apparent: file.size, occupied: source.occupied(file) }
+  Sizes { apparent: file.size, occupied: space.occupied(file) }
 }
 
 // A file or a link that's copied or passed over. The table has no row for a link.

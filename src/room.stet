@@ -1,7 +1,6 @@
 // Adds up the room that a plan's steps need in the destination.
 import unix { Metadata }
 import ./plan { Plan, Step }
-import ./source
 import ./space { Change, Geometry, Need }
 
 // What the step frees. A file that has another name keeps its room.
@@ -24,7 +23,7 @@ fn bytes_of(step: Step, disk: Geometry) -> Change {
 
   Change {
     takes: takes + space.acl_bytes(step.acl_size, disk),
-    frees: if released(step) is some(old_entry) { source.occupied(old_entry) } else { 0 },
+    frees: if released(step) is some(old_entry) { space.occupied(old_entry) } else { 0 },
   }
 }
 

@@ -8,26 +8,12 @@ import ./kernel
 import ./layout { Layout }
 import ./policy { FolderRules, Policy }
 import ./problem
+import ./space
 
 pub type Source { pub readonly folder: io.Folder, pub readonly real_path: Text }
 
 pub fn open(path: Path) -> Source {
   Source { folder: io.Folder.open_to_read(path), real_path: io.real_path(path) }
-}
-
-pub spec fn joined(folder: [u8], name: [u8]) -> [u8] {
-  if folder.size == 0 { name } else { folder + ['/'] + name }
-}
-
-pub fn path_below(folder: Str, name: Str) -> Text {
-  claim result == joined(folder, name)
-
-  if folder.is_empty() { name } else { "{folder}/{name}" }
-}
-
-// Returns the folder and the name.
-pub fn split_path(path: Str) -> (Str, Str) {
-  if path.cut_last('/') is (folder, some(name)) { (folder, name) } else { ("", path) }
 }
 
 pub fn Source.names(self, folder: Str) -> List<Text> {
@@ -55,9 +41,6 @@ pub fn Source.load_policy(self, path: Str, inherited: Policy) -> FolderRules {
   rules
 }
 
-// The space that a file takes on its disk, in bytes.
-pub fn occupied(file: Metadata) -> i128 { i128(file.blocks) * 512 }
-
 // Finds the data and the holes of the file at `path`, without reading it.
 pub fn Source.map(self, path: Str, file: Metadata, length: Offset) -> Layout {
   claim if succeeds { result.length == length }
@@ -65,7 +48,7 @@ pub fn Source.map(self, path: Str, file: Metadata, length: Offset) -> Layout {
   found = kernel.map(@folder, @real_path, path, file, length)
 
   // Where preallocated space looks like a hole, a file that has space for every byte has no holes.
-  if not found.knows_preallocated and occupied(file) >= length {
+  if not found.knows_preallocated and space.occupied(file) >= length {
     return Layout.new(length, found.data, extents.Extents.whole(length).list)
   }
 

@@ -1,4 +1,5 @@
 // Estimates the room that a copy needs, and decides whether it fits.
+import unix { Metadata }
 import ./extents { Extent, Extents }
 import ./layout { Layout }
 
@@ -6,6 +7,9 @@ pub type BlockSize = Int where 1 <= it <= 0xffff_ffff  // Linux reports it in 32
 
 // How the destination stores files.
 pub data Geometry { block_size: BlockSize, keeps_holes: Bool }
+
+// The space that a file takes on its disk, in bytes.
+pub fn occupied(file: Metadata) -> i128 { i128(file.blocks) * 512 }
 
 // File systems don't say what their own records take, so these are generous guesses.
 const bytes_per_name = 512
@@ -107,7 +111,9 @@ pub type Growth = i128 where it >= 0
 
 // A folder that has names already may be full. Then one more name can split any of its blocks, or
 // make it start an index.
-pub fn folder_growth(occupied: i128, disk: Geometry) -> Growth { occupied + 2 * disk.block_size }
+pub fn folder_growth(folder: Metadata, disk: Geometry) -> Growth {
+  occupied(folder) + 2 * disk.block_size
+}
 
 // What a step takes while it's made, and what it frees afterward by replacing something.
 pub data Change { takes: i128, frees: i128 }

@@ -3,6 +3,7 @@ import system { FakeDisk, FileTime }
 import ./fakes { FakeKernel }
 import ./kernel { FileMap, Kernel }
 import ./samples { extents_of }
+import ./space
 
 with Kernel = FakeKernel {}, Fs, Disk, FileInfo, FileControl = FakeDisk.new()
 
@@ -83,7 +84,7 @@ test "preallocated space isn't a hole, and nor has an empty file any" {
 test "a copy that occupies its whole length may still have holes" {
   make_pair([1, 0, 0], [1, 0, 0])
   Kernel.map.answer_next(FileMap { ..map_of([(0, 1)]), knows_preallocated: false })
-  expect source.occupied(metadata("d/a")) >= 3 and judged(is_filled: true) == :holes
+  expect space.occupied(metadata("d/a")) >= 3 and judged(is_filled: true) == :holes
 }
 
 // The fake disk has no ACLs, so test/refresh.py tries those.
