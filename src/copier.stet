@@ -14,6 +14,7 @@ import ./report { Item }
 import ./source { Source }
 import ./standing { Pair, Terms }
 import ./transfer
+import ./versions
 
 pub data Outcome {
   done: List<Item> = [],     // the files and links that were copied or passed over
@@ -37,7 +38,7 @@ spec fn is_at(file: io.File, top: io.Folder, path: Str) -> Bool { file.name == t
 
 // Whether the step's source was found to be as the plan saw it.
 spec fn Copier.found_unchanged(self, step: Step) -> Bool {
-  any source.check_unchanged(file, was) returned _ {
+  any versions.check_unchanged(file, was) returned _ {
     is_at(file, @from.folder, step.path) and was == step.original
   }
 }
@@ -110,11 +111,11 @@ fn Copier.copy_file(self, step: Step, work: FileWork) -> FinishedFile {
 
   // The plan's layout only describes the file as it was then.
   original = @from.folder.open(step.path)
-  source.check_unchanged(original, step.original)
+  versions.check_unchanged(original, step.original)
 
   draft = @to.new_draft()
   transfer.copy_contents(original, draft, work.layout)
-  source.check_unchanged(original, step.original)
+  versions.check_unchanged(original, step.original)
   draft.sync()
   if work.policy is :fill and @to.has_holes(draft, work.layout.length) {
     fail problem.at(
@@ -139,7 +140,7 @@ fn Copier.pass_over(self, step: Step, terms: Terms) -> FinishedFile {
     any file_details.metadata_in(top, path) returned some(now) {
       top.name == @to.folder.name
         and path == step.path
-        and ((step.existing is some(was) and source.is_unchanged(now, was))
+        and ((step.existing is some(was) and versions.are_same(now, was))
           or standing.was_current(@from, @to, step.path, step.original, now, terms))
     }
   }
@@ -154,12 +155,12 @@ fn Copier.pass_over(self, step: Step, terms: Terms) -> FinishedFile {
       }
   }
 
-  source.check_unchanged(@from.folder.open(step.path), step.original)
+  versions.check_unchanged(@from.folder.open(step.path), step.original)
 
   // The copy also seems changed if it has gained or lost a name, as it may have in this run.
   existing = @to.metadata(step.path)
   pair = Pair { from: @from, to: @to, path: step.path, original: step.original, existing }
-  is_as_planned = step.existing is some(was) and source.is_unchanged(existing, was)
+  is_as_planned = step.existing is some(was) and versions.are_same(existing, was)
   if not is_as_planned {
     if pair.judge(terms) is not :current { fail @to.folder.error(step.path, :changed) }
 

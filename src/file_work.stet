@@ -7,6 +7,7 @@ import ./layout { Layout }
 import ./policy { Policy }
 import ./source { Source }
 import ./space { Geometry }
+import ./versions
 import ./zeros
 
 pub type FileWork { pub readonly policy: Policy, pub readonly layout: Layout }
@@ -81,6 +82,6 @@ pub fn decide(
     layout: lay_out(from, file, path, original, length, file_policy, disk),
   }
 
-  source.check_unchanged(file, original)
+  versions.check_unchanged(file, original)
   work
 }

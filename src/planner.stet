@@ -22,6 +22,7 @@ import ./problem
 import ./source { Source }
 import ./space { Geometry }
 import ./standing { Pair, Terms }
+import ./versions
 
 type Planner {
   source: read Source,
@@ -168,7 +169,9 @@ fn Planner.add_entry(edit self, folder: Str, name: Str, rules: FolderRules, take
 
   // A change can make any call fail, as when a file is cut short while it's being mapped.
   planned = @step_for(path, original, existing, rules.policy_for(name)) catch failure {
-    if original.kind is :folder or not @source.has_changed(path, original) { fail failure }
+    if original.kind is :folder or versions.is_still_at(@source.folder, path, original) {
+      fail failure
+    }
 
     none
   }

@@ -1,7 +1,6 @@
 // The tree that's being copied. It's only ever read.
 import file_details
 import io
-import tasks
 import unix { Metadata }
 import ./extents { Offset }
 import ./kernel
@@ -9,6 +8,7 @@ import ./layout { Layout }
 import ./policy { FolderRules, Policy }
 import ./problem
 import ./space
+import ./versions
 
 pub type Source { pub readonly folder: io.Folder, pub readonly real_path: Text }
 
@@ -35,9 +35,11 @@ pub fn Source.load_policy(self, path: Str, inherited: Policy) -> FolderRules {
     fail problem.at(@folder, path, "a program has it open for writing")
   }
 
-  @check_not_changed(path, file)
+  if not versions.is_still_at(@folder, path, file) { fail @folder.error(path, :changed) }
+
   rules = policy.load(@folder, path, inherited)
-  @check_not_changed(path, file)
+  if not versions.is_still_at(@folder, path, file) { fail @folder.error(path, :changed) }
+
   rules
 }
 
@@ -55,14 +57,6 @@ pub fn Source.map(self, path: Str, file: Metadata, length: Offset) -> Layout {
   Layout.new(length, found.data, found.preallocated)
 }
 
-// A write leaves a file's times alone if it comes in the same tick of the disk's clock as the one
-// before. So a file that has just changed is only looked at once that tick is over.
-pub fn wait_until_changes_show(file: Metadata) {
-  tick = if file.changed.subsecond_nanos == 0 { 2s } else { 20ms }
-  age = Clock.now() - file.changed.moment()
-  if 0s <= age < tick { _ = tasks.sleep(tick - age) }
-}
-
 // Whether the system was asked who's writing the file at `path`, and said nobody or couldn't tell.
 pub spec fn Source.found_no_writer(self, path: [u8]) -> Bool {
   any io.Folder.is_open_for_writing(top, asked) returned answer {
@@ -76,40 +70,6 @@ pub fn Source.has_writer(self, path: Str, file: Metadata) -> Bool {
   claim if succeeds and not result { @found_no_writer(path) }
 
   // The wait comes first, so that a write is either over by the answer, or moves the times.
-  wait_until_changes_show(file)
+  versions.wait_until_changes_show(file)
   @folder.is_open_for_writing(path) == true
-}
-
-// The time of the last change counts too, since a program can put the modification time back.
-pub fn is_unchanged(now: Metadata, was: Metadata) -> Bool {
-  claim result
-    == ((now.device, now.inode) == (was.device, was.inode)
-      and (now.size, now.modified, now.changed) == (was.size, was.modified, was.changed))
-
-  now.is_same_file(was)
-    and now.size == was.size
-    and now.modified == was.modified
-    and now.changed == was.changed
-}
-
-// Whether the entry at `path` has been changed, replaced or removed.
-pub fn Source.has_changed(self, path: Str, was: Metadata) -> Bool {
-  now = file_details.metadata_in(@folder, path) else return true
-  not is_unchanged(now, was)
-}
-
-fn Source.check_not_changed(self, path: Str, was: Metadata) {
-  if @has_changed(path, was) { fail @folder.error(path, :changed) }
-}
-
-pub fn check_unchanged(file: io.File, was: Metadata) {
-  claim if succeeds {
-    any file_details.metadata_of<io.File>(asked) returned now {
-      asked.name == file.name
-        and (now.device, now.inode) == (was.device, was.inode)
-        and (now.size, now.modified, now.changed) == (was.size, was.modified, was.changed)
-    }
-  }
-
-  if not is_unchanged(file_details.metadata_of(file), was) { fail file.error(:changed) }
 }

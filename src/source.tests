@@ -24,19 +24,3 @@ test "a file's size on disk only matters if the system can't show preallocated s
   expect mapped(3, false).allocated == extents_of([(0, 512)])
   expect mapped(4, true).allocated == extents_of([(0, 512)])
 }
-
-test "any sign of a change is noticed" {
-  Fs.files["disk"] = [1]
-  file = io.open("disk")
-  now = file_details.metadata_of(file)
-  check_unchanged(file, now)
-
-  earlier = system.FileTime.from_seconds(1)
-  was = each(
-    Metadata { ..now, size: 2 },
-    Metadata { ..now, inode: now.inode + 1 },
-    Metadata { ..now, modified: earlier },
-    Metadata { ..now, changed: earlier },
-  )
-  expect check_unchanged(file, was) fails io.Error { reason: :changed, .. }
-}

@@ -8,6 +8,7 @@ import ./kernel
 import ./permissions
 import ./probe
 import ./source { Source }
+import ./versions
 import ./zeros
 
 // How what DEST has under a name stands to the source's. With `holes`, nothing else is wrong.
@@ -86,11 +87,11 @@ fn Pair.copy_has_holes(self, length: Offset) -> Bool {
 // Where neither side has data, both read as zeros.
 fn Pair.has_same_bytes(self, file: io.File, length: Offset) -> Bool {
   earlier = @to.folder.open(@path)
-  source.wait_until_changes_show(@existing)
+  versions.wait_until_changes_show(@existing)
   ours = kernel.map(@from.folder, @from.real_path, @path, @original, length)
   theirs = kernel.map(@to.folder, @to.real_path, @path, @existing, length)
   is_same = compare.agree_in(file, earlier, Extents.of(ours.data + theirs.data))
-  source.check_unchanged(earlier, @existing)
+  versions.check_unchanged(earlier, @existing)
   is_same
 }
 
@@ -146,14 +147,14 @@ pub fn Pair.judge(self, terms: Terms) -> Standing {
   claim never uses files except [files.read, kernel.map, probe.try_details]
 
   file = @from.folder.open(@path)
-  source.wait_until_changes_show(@original)
+  versions.wait_until_changes_show(@original)
   found = @examine(file, terms) catch io.Error(failure) {
     if not @is_fault_of_copy(failure) { fail failure }
 
     :changed
   }
 
-  source.check_unchanged(file, @original)
+  versions.check_unchanged(file, @original)
   found
 }
 
