@@ -16,8 +16,8 @@ pub const draft_name = ".holecopy-draft"
 pub type Destination {
   pub readonly folder: io.Folder,
   pub readonly is_new: Bool,  // this run made the folder
-  pub readonly real_path: Text,
   pub readonly has_lasting_inodes: Bool,
+  real_path: Text,
   lock: io.Lock,
 }
 
@@ -108,6 +108,8 @@ pub fn open(path: Path, from: Source, exclusions: Exclusions = Exclusions([])) -
   opened
 }
 
+pub fn Destination.top(self) -> kernel.Top { kernel.Top { folder: @folder, real_path: @real_path } }
+
 // The names in a folder, as the disk spells them. There are none if the folder is missing.
 pub fn Destination.names(self, folder: Str) -> Set<Text> {
   if @folder.stat(folder) is none { Set() } else { Set.of(@folder.list_names(folder)) }
@@ -185,14 +187,14 @@ pub fn Destination.new_draft_link(self, target: [u8]) {
 // Some file systems make holes of the zeros that are written to them.
 pub fn Destination.has_holes(self, draft: io.File, length: Offset) -> Bool {
   claim if succeeds and not result {
-    any kernel.map(top, _, path, _, _) returned found {
-      top.name == @folder.name
+    any kernel.map(top, path, _, _) returned found {
+      top.folder.name == @folder.name
         and path == draft_name
         and every at in 0..length { extents.is_covered(found.data, at) }
     }
   }
 
-  found = kernel.map(@folder, @real_path, draft_name, file_details.metadata_of(draft), length)
+  found = kernel.map(@top(), draft_name, file_details.metadata_of(draft), length)
   Extents.of(found.data) != Extents.whole(length)
 }
 

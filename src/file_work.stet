@@ -15,7 +15,7 @@ pub type FileWork { pub readonly policy: Policy, pub readonly layout: Layout }
   claim if @policy is :fill { @layout.is_full() }
 
 spec fn is_on_kernel_map(at: Int) -> Bool {
-  every kernel.map(_, _, _, _, _) returned found { extents.is_covered(found.data, at) }
+  every kernel.map(_, _, _, _) returned found { extents.is_covered(found.data, at) }
 }
 
 fn lay_out(
@@ -63,8 +63,11 @@ pub fn decide(
   }
 
   // The layout is that of the source's file at `path`, and has all the nonzero bytes on its map.
-  claim before kernel.map(top, _, mapped, file, length) {
-    top.name == from.folder.name and mapped == path and file == original and length == original.size
+  claim before kernel.map(top, mapped, file, length) {
+    top.folder.name == from.folder.name
+      and mapped == path
+      and file == original
+      and length == original.size
   }
 
   claim every contents: List<u8> {

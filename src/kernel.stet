@@ -7,6 +7,9 @@ import unix { Metadata }
 import ./extents { Extent, Offset }
 import ./problem
 
+// The folder at the top of a tree. `real_path` has no links in it, and is how kernel.c finds it.
+pub data Top { folder: read io.Folder, real_path: Str }
+
 // Names a file below the folder `top`. Its device and inode show that it's still the same one.
 pub data Target { top: List<u8>, path: List<u8>, device: Int, inode: Int, length: Offset }
 
@@ -29,9 +32,9 @@ pub port Kernel {
   follow(top: [u8], path: [u8]) readonly -> LinkEnd? fails glue.LibraryError
 }
 
-fn target_of(real_top: Str, path: Str, file: Metadata, length: Offset) -> Target {
+fn target_of(top: Top, path: Str, file: Metadata, length: Offset) -> Target {
   Target {
-    top: system.raw_name_bytes(real_top),
+    top: system.raw_name_bytes(top.real_path),
     path: system.raw_name_bytes(path),
     device: file.device,
     inode: file.inode,
@@ -39,30 +42,24 @@ fn target_of(real_top: Str, path: Str, file: Metadata, length: Offset) -> Target
   }
 }
 
-// Maps the file at `path` below `top`, whose own path with no links in it is `real_top`.
-pub fn map(top: io.Folder, real_top: Str, path: Str, file: Metadata, length: Offset) -> FileMap {
-  Kernel.map(target_of(real_top, path, file, length)) catch e {
-    fail problem.at(top, path, "can't be mapped: {e.message}")
+// Maps the file at `path` below `top`.
+pub fn map(top: Top, path: Str, file: Metadata, length: Offset) -> FileMap {
+  Kernel.map(target_of(top, path, file, length)) catch e {
+    fail problem.at(top.folder, path, "can't be mapped: {e.message}")
   }
 }
 
 // Whether its file system and `ulimit -f` would let that file grow to `length`.
-pub fn allows_length(
-  top: io.Folder,
-  real_top: Str,
-  path: Str,
-  file: Metadata,
-  length: Offset,
-) -> Bool {
-  Kernel.allows_length(target_of(real_top, path, file, length)) catch e {
-    fail problem.at(top, "", "can't be probed: {e.message}")
+pub fn allows_length(top: Top, path: Str, file: Metadata, length: Offset) -> Bool {
+  Kernel.allows_length(target_of(top, path, file, length)) catch e {
+    fail problem.at(top.folder, "", "can't be probed: {e.message}")
   }
 }
 
 // Follows the link at `path` below `top`, and any that it leads to. Returns none unless that brings
 // this user to a plain file.
-pub fn follow(top: io.Folder, real_top: Str, path: Str) -> LinkEnd? {
-  Kernel.follow(system.raw_name_bytes(real_top), system.raw_name_bytes(path)) catch e {
-    fail problem.at(top, path, "can't be followed: {e.message}")
+pub fn follow(top: Top, path: Str) -> LinkEnd? {
+  Kernel.follow(system.raw_name_bytes(top.real_path), system.raw_name_bytes(path)) catch e {
+    fail problem.at(top.folder, path, "can't be followed: {e.message}")
   }
 }

@@ -32,7 +32,7 @@ pub fn problems(from: Source, to: Destination, links: [Text], replaced: [Replace
   names_of = replaced.group_by(each => kernel.inode_of(each.file))
   var listings: Listings = Map()
   links.filter_map(link => problem.attempt(() => {
-    end = kernel.follow(from.folder, from.real_path, link) else return
+    end = kernel.follow(from.top(), link) else return
     names = names_of.get(end.file) else return
     lost = names.first_where(each => is_named(end, to, each.path, edit listings)) else return
     fail problem.at(

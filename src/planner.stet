@@ -127,7 +127,7 @@ fn Planner.step_for(
   proved require original.kind is :file | :folder | :link
 
   // A file is only mapped or read once every write that had begun is over.
-  claim before kernel.map(_, _, _, _, _) { (old @source).found_no_writer(path) }
+  claim before kernel.map(_, _, _, _) { (old @source).found_no_writer(path) }
   claim before io.File.read_at(_, _, _) { (old @source).found_no_writer(path) }
 
   if original.kind is :file and @source.has_writer(path, original) { return none }

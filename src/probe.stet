@@ -47,7 +47,7 @@ pub fn geometry(to: Destination) -> Geometry { to.drafting("", () => measure(to.
 pub fn try_length(to: Destination, path: Str, length: Offset) {
   to.drafting(path, () => {
     sample = file_details.metadata_of(to.new_draft())
-    if not kernel.allows_length(to.folder, to.real_path, destination.draft_name, sample, length) {
+    if not kernel.allows_length(to.top(), destination.draft_name, sample, length) {
       fail to.folder.error(path, :too_large)
     }
   })

@@ -16,6 +16,8 @@ pub fn open(path: Path) -> Source {
   Source { folder: io.Folder.open_to_read(path), real_path: io.real_path(path) }
 }
 
+pub fn Source.top(self) -> kernel.Top { kernel.Top { folder: @folder, real_path: @real_path } }
+
 pub fn Source.names(self, folder: Str) -> List<Text> {
   claim if succeeds {
     any io.Folder.list_names(top, path) returned names {
@@ -47,7 +49,7 @@ pub fn Source.load_policy(self, path: Str, inherited: Policy) -> FolderRules {
 pub fn Source.map(self, path: Str, file: Metadata, length: Offset) -> Layout {
   claim if succeeds { result.length == length }
 
-  found = kernel.map(@folder, @real_path, path, file, length)
+  found = kernel.map(@top(), path, file, length)
 
   // Where preallocated space looks like a hole, a file that has space for every byte has no holes.
   if not found.knows_preallocated and space.occupied(file) >= length {

@@ -33,8 +33,8 @@ pub data Pair {
 spec fn has_contents(top: io.Folder, path: Str, file: Metadata, contents: [u8]) -> Bool {
   contents.size == file.size
     and io.holds(top.name_of(path), contents)
-    and every kernel.map(folder, _, mapped, _, _) returned found {
-      if folder.name == top.name and mapped == path {
+    and every kernel.map(asked, mapped, _, _) returned found {
+      if asked.folder.name == top.name and mapped == path {
         every at in 0..contents.size {
           if zeros.is_nonzero(contents, at) { extents.is_covered(found.data, at) }
         }
@@ -55,8 +55,8 @@ spec fn Pair.has_equal_contents(self) -> Bool {
 
 // Whether the copy has been mapped, and has space for every byte.
 spec fn Pair.copy_is_solid(self) -> Bool {
-  any kernel.map(top, _, path, file, _) returned found {
-    top.name == @to.folder.name
+  any kernel.map(top, path, file, _) returned found {
+    top.folder.name == @to.folder.name
       and path == @path
       and file == @existing
       and every at in 0..file.size {
@@ -80,7 +80,7 @@ spec fn Pair.meets(self, terms: Terms) -> Bool {
 // the map is believed.
 fn Pair.copy_has_holes(self, length: Offset) -> Bool {
   _ = @to.folder.open(@path)  // This says why it can't be read, which a failed map doesn't.
-  found = kernel.map(@to.folder, @to.real_path, @path, @existing, length)
+  found = kernel.map(@to.top(), @path, @existing, length)
   Extents.of(found.data + found.preallocated) != Extents.whole(length)
 }
 
@@ -88,8 +88,8 @@ fn Pair.copy_has_holes(self, length: Offset) -> Bool {
 fn Pair.has_same_bytes(self, file: io.File, length: Offset) -> Bool {
   earlier = @to.folder.open(@path)
   versions.wait_until_changes_show(@existing)
-  ours = kernel.map(@from.folder, @from.real_path, @path, @original, length)
-  theirs = kernel.map(@to.folder, @to.real_path, @path, @existing, length)
+  ours = kernel.map(@from.top(), @path, @original, length)
+  theirs = kernel.map(@to.top(), @path, @existing, length)
   is_same = compare.agree_in(file, earlier, Extents.of(ours.data + theirs.data))
   versions.check_unchanged(earlier, @existing)
   is_same
