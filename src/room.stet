@@ -75,6 +75,16 @@ proof fn changes_cover(steps: [Step], changes: [Change], disk: Geometry, count: 
   if count > 0 { changes_cover(steps, changes, disk, count - 1) }
 }
 
+// Without holes, and if nothing is given back, the full lengths are all in use during the last step.
+proof fn lengths_add_up(steps: [Step], disk: Geometry) {
+  spec last = steps.size - 1
+  claim if last >= 0 and not disk.keeps_holes and steps.all(step => given_back(step) == 0) {
+    steps.sum(step => length_of(step))
+      == least_taken(steps[last], disk)
+        + steps[..last].sum(done => least_taken(done, disk) - given_back(done))
+  }
+}
+
 pub fn need(plan: Plan) -> Need {
   // Whatever DEST has already, there's room for each file beside the one that it replaces, and
   // beside all that the earlier steps have left. Without holes, that's by their full lengths.
@@ -91,6 +101,8 @@ pub fn need(plan: Plan) -> Need {
 
   changes = plan.steps.map(step => bytes_of(step, plan.disk))
   proof changes_cover(plan.steps, changes, plan.disk, plan.steps.size)
+  // The prover can do without this, but only by a long search.
+  proof lengths_add_up(plan.steps, plan.disk)
   Need {
     bytes: plan.growth + space.peak(changes),
     inodes: space.peak(plan.steps.map(step => inodes_of(step))),
