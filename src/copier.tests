@@ -2,6 +2,7 @@ import sim
 import system { FakeDisk }
 import unix
 import ./fakes { FakeKernel }
+import ./fixtures { metadata, refreshing, replacing }
 import ./kernel { Kernel }
 import ./planner
 import ./samples
@@ -40,7 +41,7 @@ test "on a disk that ignores case, one copy doesn't replace another" {
   io.make_folders("s")
   file_details.make_symlink("first", "s/DB")
   file_details.make_symlink("second", "s/db")
-  outcome = copy_tree(plan.Request { may_replace: true }, () => { Fs.ignores_case = true })
+  outcome = copy_tree(replacing, () => { Fs.ignores_case = true })
   expect outcome.failures == [io.error("d/db", :exists).unquoted()]
   expect file_details.link_target("d/DB") == "first".bytes
 }
@@ -69,10 +70,6 @@ test "a marked file isn't kept if the disk makes holes in it" {
   expect copy_tree(() => {}).failures
     == ["d/disk: it has to be fully allocated, but the disk left holes in it"]
   expect io.list_names("d") == [".holecopy"]
-}
-
-fn metadata(path: Path) -> Metadata {
-  file_details.metadata(path, follow: false) else panic("it's missing")
 }
 
 test "files and folders keep their owners, permissions and times" {
@@ -171,8 +168,6 @@ test "through crashes and disk faults, a sparse copy is missing or whole, and su
   )
 }
 
-const refresh = plan.Request { may_replace: true, refresh: :times }
-
 fn Outcome.standings(self) -> List<Standing> { @done.map(item => item.standing) }
 
 test "a current file gets the source's permissions and owner, and isn't written" {
@@ -180,7 +175,7 @@ test "a current file gets the source's permissions and owner, and isn't written"
   file_details.set_metadata(io.Folder.open_to_edit("s"), "a", mode: 0o4440, user: 7, group: 8)
   file_details.chmod("d/a", each(0, 0o400, 0o4777))
   inode = metadata("d/a").inode
-  outcome = copy_tree(refresh, () => {})
+  outcome = copy_tree(refreshing, () => {})
   expect outcome.failures.is_empty() and outcome.inexact.is_empty()
   expect outcome.standings() == [:current]
   expect metadata("d/a") is Metadata { mode: 0o440, user: 7, group: 8, .. }
@@ -192,7 +187,7 @@ test "a current file whose group can't be kept isn't left open to another group"
   file_details.set_metadata(io.Folder.open_to_edit("s"), "a", mode: 0o640, user: 7, group: 8)
   file_details.chown("d/a", 7, 0)
   Fs.user = 7
-  outcome = copy_tree(refresh, () => {})
+  outcome = copy_tree(refreshing, () => {})
   expect outcome.failures.is_empty() and outcome.inexact.has("a")
   expect outcome.standings() == [:current] and metadata("d/a").mode == 0o600
 }
@@ -200,26 +195,27 @@ test "a current file whose group can't be kept isn't left open to another group"
 test "a file isn't passed over if either side has changed since the plan" {
   for path in ["s/a", "d/a"] { Fs.files[path] = [1] }
   side = each("s", "d")
-  outcome = copy_tree(refresh, () => io.open_to_write("./{side}/a").write_at(0, [2]))
+  outcome = copy_tree(refreshing, () => io.open_to_write("./{side}/a").write_at(0, [2]))
   expect outcome.failures == ["{side}/a: it has changed since it was read"]
   expect outcome.done.is_empty() and metadata("s/a").modified != metadata("d/a").modified
 }
 
-test "nor is a link" {
+test "a link is passed over only if its copy hasn't changed since the plan" {
   for side in ["s", "d"] {
     io.make_folders("./{side}")
     file_details.make_symlink("x", "./{side}/a")
   }
 
-  expect copy_tree(refresh, () => {}).failures.is_empty() and FileControl.any_link_in never called
-  expect copy_tree(refresh, () => io.remove("d/a")).failures
+  expect copy_tree(refreshing, () => {}).failures.is_empty()
+    and FileControl.any_link_in never called
+  expect copy_tree(refreshing, () => io.remove("d/a")).failures
     == ["d/a: it has changed since it was read"]
 }
 
 test "a copy that has got another name since the plan isn't altered" {
   for path in ["s/a", "d/a"] { Fs.files[path] = [1] }
   file_details.chmod("s/a", 0o600)
-  outcome = copy_tree(refresh, () => file_details.make_hard_link("d/a", "last week"))
+  outcome = copy_tree(refreshing, () => file_details.make_hard_link("d/a", "last week"))
   expect outcome.failures.size == 1 and metadata("last week").mode == 0o644
 }
 
@@ -227,7 +223,7 @@ test "a copy stays current when this run replaces its other name" {
   Fs.files["s/a"] = [2, 2]
   for path in ["s/b", "d/b"] { Fs.files[path] = [1] }
   file_details.make_hard_link("d/b", "d/a")
-  outcome = copy_tree(refresh, () => {})
+  outcome = copy_tree(refreshing, () => {})
   expect outcome.failures.is_empty() and outcome.standings() == [:changed, :current]
   expect io.read("d/a") == [2, 2] and io.read("d/b") == [1]
 }
@@ -298,7 +294,7 @@ test "whatever the plan found there, someone else's folder is left alone and the
   files = ["a", "vm/a", "vm/in/a", "vm/in/deep/a", "vm/z", "vm2/a", "z"]
   for path in files { Fs.files["s/{path}"] = [1] }
   file_details.make_symlink("a", "s/vm/in/link")
-  request = each(plan.Request {}, plan.Request { may_replace: true }, refresh, by_content)
+  request = each(plan.Request {}, replacing, refreshing, by_content)
   (taken, earlier) = (each("vm", "vm/in", "vm/in/deep", "vm/z"), each("none", "folders", "copy"))
   if earlier == "folders" { io.make_folders("d/vm/in/deep") }
   if earlier == "copy" and request.may_replace {
@@ -326,7 +322,7 @@ test "whatever the plan found there, someone else's folder is left alone and the
 test "a folder that's been removed since the plan is made again" {
   Fs.files["s/vm/a"] = [1]
   io.make_folders("d/vm")
-  expect copy_tree(refresh, () => io.remove("d/vm")).failures.is_empty()
+  expect copy_tree(refreshing, () => io.remove("d/vm")).failures.is_empty()
   expect io.read("d/vm/a") == [1]
 }
 

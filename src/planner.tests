@@ -1,7 +1,8 @@
 import system { FakeDisk }
-import ./exclusions { Exclusions }
 import ./fakes { FakeKernel }
-import ./fixtures { empty_source }
+import ./fixtures {
+  empty_source, excluding, metadata, planned, planned_during, refreshing, replacing,
+}
 import ./file_work { FileWork }
 import ./kernel { Kernel }
 import ./layout { Layout }
@@ -10,15 +11,6 @@ import ./samples { extents_of }
 import ./space { Need }
 
 with Kernel = FakeKernel {}, Fs, Disk, FileInfo, FileControl = FakeDisk.new()
-
-fn planned(keeps_holes: Bool = true, may_replace: Bool = false) -> Plan {
-  make(
-    source.open("s"),
-    destination.open("d", source.open("s")),
-    Geometry { block_size: 4, keeps_holes },
-    Request { may_replace },
-  )
-}
 
 // What one of the fake disk's folders may grow by, when it has a name and gets another.
 const growth = 4096 + 2 * 4
@@ -63,9 +55,9 @@ test "a destination without holes needs full lengths when it has some of the nam
 
   // The last step's old file is still there while its replacement is written.
   Fs.files["d/sub/b"] = List.filled(512, u8(1))
-  expect room.need(planned(keeps_holes: false, may_replace: true)).bytes == growth + 516 + 2 * 1512
+  expect room.need(planned(replacing, keeps_holes: false)).bytes == growth + 516 + 2 * 1512
   Fs.files["d/sub/a"] = List.filled(512, u8(1))
-  expect room.need(planned(keeps_holes: false, may_replace: true)).bytes == 516 + 2 * 1512 - 512
+  expect room.need(planned(replacing, keeps_holes: false)).bytes == 516 + 2 * 1512 - 512
 }
 
 test "a file that's too long for the destination is a problem" {
@@ -101,7 +93,7 @@ test "a mark in the destination counts, whatever the source's policy is" {
   Fs.files["d/in/db"] = [1]
   io.save("d/in/.holecopy", "fill\nallocated db\nallocated new\nallocated sub\nallocated gone")
 
-  plan = planned(may_replace: true)
+  plan = planned(replacing)
   expect plan.problems.is_empty()
   expect plan.file("in/db").policy == :fill and plan.file("in/new").policy == :fill
   expect plan.file("in/other").policy != :fill and plan.file("in/sub/db").policy != :fill
@@ -111,11 +103,11 @@ test "a policy file is only replaced if the names that are copied keep their mar
   for name in ["a", "b"] { Fs.files["s/sub/{name}"] = [0] }
   Fs.files["d/sub/.holecopy"] = copy "allocated a\nallocated b\nallocated gone".bytes
   io.save("s/sub/.holecopy", "allocated a")
-  expect planned(may_replace: true).problems
+  expect planned(replacing).problems
     == ["d/sub/.holecopy: b would lose its mark. Mark it in the source too, or unmark it here"]
 
   io.save("s/sub/.holecopy", "allocated b\nallocated a")
-  expect planned(may_replace: true).problems.is_empty()
+  expect planned(replacing).problems.is_empty()
 }
 
 test "on a disk that ignores case, a marked file isn't replaced under another spelling" {
@@ -123,7 +115,7 @@ test "on a disk that ignores case, a marked file isn't replaced under another sp
   Fs.files["s/db"] = [0]
   Fs.files["d/DB"] = [1]
   io.save("d/.holecopy", "allocated DB")
-  expect planned(may_replace: true).problems
+  expect planned(replacing).problems
     == ["d/db: the destination has this name with another spelling, and can't hold both"]
 }
 
@@ -134,7 +126,7 @@ test "whatever a disk takes for the same name, a step only lands on the name tha
   Fs.files["s/{ours}"] = [1]
   Fs.files["d/{theirs}"] = [2]
 
-  plan = planned(may_replace: true)
+  plan = planned(replacing)
   had = io.walk("d", _ => true).map(entry => entry.name)
   for step in plan.steps { expect (step.existing is not none) == had.has(step.path) }
   expect plan.problems.is_empty() == (ours == theirs or not Fs.ignores_case)
@@ -144,23 +136,18 @@ test "a link doesn't replace a marked file" {
   io.make_folders("s/sub")
   file_details.make_symlink("sparse", "s/sub/db")
   Fs.files["d/sub/db"] = [1]
-  expect planned(may_replace: true).problems.is_empty()
+  expect planned(replacing).problems.is_empty()
 
   io.save("d/sub/.holecopy", "allocated db")
-  expect planned(may_replace: true).problems
-    == ["d/sub/db: it's marked, so a link can't take its place"]
-}
-
-fn inode_at(path: Path) -> kernel.Inode {
-  kernel.inode_of(file_details.metadata(path, follow: false) else panic("it's missing"))
+  expect planned(replacing).problems == ["d/sub/db: it's marked, so a link can't take its place"]
 }
 
 // Makes the link s/link, which leads to `name` in the folder d.
 fn link_to(name: Str) {
   file_details.make_symlink("only the fake kernel follows this", "s/link")
   Kernel.ends["link"] = kernel.LinkEnd {
-    file: inode_at("d/{name}"),
-    folder: inode_at("d"),
+    file: kernel.inode_of(metadata("d/{name}")),
+    folder: kernel.inode_of(metadata("d")),
     name: copy name.bytes,
   }
 }
@@ -173,17 +160,17 @@ test "a link protects its file under any spelling, but not the file's other name
   Fs.ignores_case = true
   name = each("db", "DB", "last week")
   link_to(name)
-  expect planned(may_replace: true).problems == if name == "last week" { [] } else { [leads_to_db] }
+  expect planned(replacing).problems == if name == "last week" { [] } else { [leads_to_db] }
 }
 
 test "a link that can't be followed is only a problem if a file would be replaced" {
   Fs.files["s/db"] = [1]
   file_details.make_symlink("elsewhere", "s/link")
   Kernel.failing = "link"
-  expect planned(may_replace: true).problems.is_empty()
+  expect planned(replacing).problems.is_empty()
 
   Fs.files["d/db"] = [2]
-  expect planned(may_replace: true).problems == ["s/link: can't be followed: Input/output error"]
+  expect planned(replacing).problems == ["s/link: can't be followed: Input/output error"]
 }
 
 test "a policy file in the destination that might hide a mark is a problem" {
@@ -226,9 +213,9 @@ test "digging lowers the estimate, but not for a marked file or a disk without h
 
 test "an old file's room is counted on, unless another name keeps it" {
   for path in ["s/a", "s/b", "d/a"] { Fs.files[path] = List.filled(512, u8(1)) }
-  expect room.need(planned(may_replace: true)) == Need { bytes: growth + 1536, inodes: 1 }
+  expect room.need(planned(replacing)) == Need { bytes: growth + 1536, inodes: 1 }
   file_details.make_hard_link("d/a", "kept")
-  expect room.need(planned(may_replace: true)) == Need { bytes: growth + 2048, inodes: 2 }
+  expect room.need(planned(replacing)) == Need { bytes: growth + 2048, inodes: 2 }
 }
 
 // The fake disk has no mounts, so the destination is opened as if for another source.
@@ -236,7 +223,7 @@ test "a folder that's mounted as both the source and the destination is refused"
   Fs.files["d/a"] = [1]
   to = destination.open("d", empty_source("s"))
   disk = Geometry { block_size: 4, keeps_holes: true }
-  expect make(source.open("d"), to, disk, Request { may_replace: true }) fails problem.Problem {
+  expect make(source.open("d"), to, disk, replacing) fails problem.Problem {
     message: "d: it's the source's own folder, by another name",
   }
 }
@@ -244,17 +231,6 @@ test "a folder that's mounted as both the source and the destination is refused"
 test "the draft's name can't be copied to" {
   Fs.files["s/.holecopy-draft"] = []
   expect planned().problems == ["s/.holecopy-draft: this name is kept for unfinished copies"]
-}
-
-// The plan waits for 2 s at the first file that has only just been made. `change` is called then.
-fn planned_during(excluded: [Text] = [], change: fn() fails io.Error) -> Plan {
-  tasks.all(
-    () => planned_without(excluded),
-    () => {
-      _ = tasks.sleep(1s)
-      change()
-    },
-  ).0
 }
 
 type Disturbance = written | cut | replaced | removed
@@ -288,7 +264,8 @@ test "a file that's gone by its turn is busy" {
 test "a policy file that changes is a problem, even if it's excluded" {
   Fs.files["s/sub/.holecopy"] = copy "keep".bytes
   disturbance = each(Disturbance.all)
-  plan = planned_during([each("nothing", ".*")], () => disturbance.apply("s/sub/.holecopy"))
+  plan =
+    planned_during(excluding([each("nothing", ".*")]), () => disturbance.apply("s/sub/.holecopy"))
   expect plan.problems == ["s/sub/.holecopy: it has changed since it was read"]
   expect plan.busy.is_empty()
 }
@@ -298,23 +275,8 @@ test "a link that's busy still protects its file" {
   link_to("db")
 
   // It's gone when its turn comes, and the fake kernel finds it again, as if it had been remade.
-  (plan, _) = tasks.all(
-    () => planned(may_replace: true),
-    () => {
-      _ = tasks.sleep(1s)
-      io.remove("s/link")
-    },
-  )
+  plan = planned_during(replacing, () => io.remove("s/link"))
   expect plan.busy == ["link"] and plan.problems == [leads_to_db]
-}
-
-fn planned_refresh() -> Plan {
-  make(
-    source.open("s"),
-    destination.open("d", source.open("s")),
-    Geometry { block_size: 4, keeps_holes: true },
-    Request { may_replace: true, refresh: :times },
-  )
 }
 
 fn Plan.standings(self) -> List<Text> { @steps.map(step => "{step.standing().name} {step.path}") }
@@ -324,14 +286,14 @@ test "what's current takes no room and frees none, and isn't mapped to be dug" {
   for path in ["s/.holecopy", "d/.holecopy"] { Fs.files[path] = copy "dig".bytes }
   file_details.make_symlink("z", "s/link")
   file_details.make_symlink("z", "d/link")
-  plan = planned_refresh()
+  plan = planned(refreshing)
   expect plan.steps.all(step => step.standing() is :current) and plan.steps.size == 5
   expect room.need(plan) == Need { bytes: 0, inodes: 0 }
     and room.need_if_none_freed(plan) == room.need(plan)
   expect Kernel.map never called
 
   Fs.files["d/z"] = [1]
-  expect room.need(planned_refresh()) == Need { bytes: 1024, inodes: 1 }
+  expect room.need(planned(refreshing)) == Need { bytes: 1024, inodes: 1 }
 }
 
 test "a link is only current if it's a link with the same target" {
@@ -340,63 +302,45 @@ test "a link is only current if it's a link with the same target" {
   for name in ["file", "moved", "new", "same"] { file_details.make_symlink("x", "s/{name}") }
   file_details.make_symlink("y", "d/moved")
   file_details.make_symlink("x", "d/same")
-  expect planned_refresh().standings()
+  expect planned(refreshing).standings()
     == ["changed file", "changed moved", "new new", "current same"]
 }
 
 test "a copy with holes isn't current if either side marks it, or its folder is filled" {
   for path in ["s/a", "d/a"] { Fs.files[path] = [0] }
   Kernel.data["a"] = []
-  expect planned_refresh().standings() == ["current a"]
+  expect planned(refreshing).standings() == ["current a"]
 
   (path, line) = each(("s", "allocated a"), ("d", "allocated a"), ("s", "fill"))
   io.save("./{path}/.holecopy", line)
-  expect planned_refresh().standings().last() == "holes a"
+  expect planned(refreshing).standings().last() == "holes a"
 }
 
 test "a file that changes is busy, even if its copy looked current" {
   for path in ["s/a", "d/a"] { Fs.files[path] = [1] }
-  (plan, _) = tasks.all(
-    () => planned_refresh(),
-    () => {
-      _ = tasks.sleep(1s)
-      Disturbance.written.apply("s/a")
-    },
-  )
+  plan = planned_during(refreshing, () => Disturbance.written.apply("s/a"))
   expect plan.busy == ["a"] and plan.steps.is_empty()
 }
 
 test "a file that's open for writing is busy, unless the system can't tell" {
   for path in ["s/a", "d/a"] { Fs.files[path] = [1] }
   _writer = io.open_to_write("s/a")
-  plan = planned_refresh()
+  plan = planned(refreshing)
   expect plan.busy == ["a"] and plan.steps.is_empty() and plan.problems.is_empty()
 
   FileInfo.has_writer_in.answer_next(:unknown)
-  expect planned_refresh().standings() == ["current a"]
+  expect planned(refreshing).standings() == ["current a"]
 }
 
 // A write in the tick of the last change leaves the times alone.
 test "a writer is looked for after the wait for changes to show" {
   Fs.files["s/a"] = [1]
-  (plan, _) = tasks.all(
-    () => planned(),
-    () => {
-      _ = tasks.sleep(1s)
-      _writer = io.open_to_write("s/a")
-      _ = tasks.sleep(10s)
-    },
-  )
-  expect plan.busy == ["a"]
-}
+  plan = planned_during(() => {
+    _writer = io.open_to_write("s/a")
+    _ = tasks.sleep(10s)
+  })
 
-fn planned_without(patterns: [Text], may_replace: Bool = false) -> Plan {
-  make(
-    source.open("s"),
-    destination.open("d", source.open("s")),
-    Geometry { block_size: 4, keeps_holes: true },
-    Request { may_replace, exclusions: Exclusions(patterns) },
-  )
+  expect plan.busy == ["a"]
 }
 
 fn Plan.paths(self) -> List<Text> { @steps.map(step => step.path) }
@@ -406,9 +350,9 @@ test "a name is excluded at any depth and counts once, as does a folder with all
     Fs.files["s/{path}"] = [1]
   }
 
-  plan = planned_without(["*.lck", "vm*", "sub*s", "d"])
+  plan = planned(excluding(["*.lck", "vm*", "sub*s", "d"]))
   expect plan.paths() == ["a", "sub", "sub/s"] and plan.excluded == 3
-  expect planned_without(["s"]).excluded == 1 and planned_without(["*"]).excluded == 4
+  expect planned(excluding(["s"])).excluded == 1 and planned(excluding(["*"])).excluded == 4
 }
 
 type Nuisance = unreadable_file | unreadable_folder | bad_policy | too_long | link | pipe
@@ -432,7 +376,7 @@ test "what's excluded takes no room and is no problem, whatever either side has 
   each(Nuisance.all).make_at("s/x")
   if each(true, false) { each(Nuisance.all).make_at("d/x") }
 
-  plan = planned_without(["x"], may_replace: each(false, true))
+  plan = planned(excluding(["x"], may_replace: each(false, true)))
   expect plan.excluded == 1 and room.need(plan) == Need { bytes: 0, inodes: 0 }
   expect plan.steps.is_empty() and plan.problems + plan.skipped + plan.busy == []
 }
@@ -440,31 +384,25 @@ test "what's excluded takes no room and is no problem, whatever either side has 
 test "an excluded file that changes isn't busy" {
   for name in ["a", "b"] { Fs.files["s/{name}"] = [1] }
   (name, disturbance) = (each("a", "b"), each(Disturbance.all))
-  (plan, _) = tasks.all(
-    () => planned_without([name]),
-    () => {
-      _ = tasks.sleep(1s)
-      disturbance.apply("s/{name}")
-    },
-  )
+  plan = planned_during(excluding([name]), () => disturbance.apply("s/{name}"))
   expect plan.busy + plan.problems == [] and plan.steps.size == 1 and plan.excluded == 1
 }
 
 test "a mark may name anything that a pattern matches, even if it's missing" {
   Fs.files["s/.holecopy"] = copy "allocated x".bytes
-  expect problem.attempt(() => { _ = planned_without(["y*"]) })
+  expect problem.attempt(() => { _ = planned(excluding(["y*"])) })
     == "s/.holecopy: x is marked, but isn't a file in this folder"
 
   is_there = each(false, true)
   if is_there { each(Nuisance.all).make_at("s/x") }
-  plan = planned_without([each("x", "x*")])
+  plan = planned(excluding([each("x", "x*")]))
   expect plan.paths() == [".holecopy"] and plan.excluded == if is_there { 1 } else { 0 }
 }
 
 test "no pattern excuses a mark that could never be a name" {
   name = each("./a", "sub/a", ".", "..")
   Fs.files["s/.holecopy"] = copy "allocated {name}".bytes
-  expect problem.attempt(() => { _ = planned_without(["*"]) })
+  expect problem.attempt(() => { _ = planned(excluding(["*"])) })
     == "s/.holecopy: {name} is marked, but isn't a file in this folder"
 }
 
@@ -472,7 +410,7 @@ test "an excluded name doesn't lose the mark that the destination has for it" {
   Fs.files["s/sub/.holecopy"] = copy "dig".bytes
   for path in ["s/sub/db", "d/sub/db"] { Fs.files[path] = [0] }
   io.save("d/sub/.holecopy", "allocated db")
-  expect planned_without(["db"], may_replace: true).problems
+  expect planned(excluding(["db"], may_replace: true)).problems
     == ["d/sub/.holecopy: db would lose its mark. Mark it in the source too, or unmark it here"]
 }
 
@@ -480,7 +418,7 @@ test "on a disk that ignores case, nothing lands on an excluded name" {
   Fs.files["s/CACHE"] = [1]
   Fs.files["d/cache"] = [2]
   Fs.ignores_case = true
-  expect planned_without(["cache"], may_replace: true).problems
+  expect planned(excluding(["cache"], may_replace: true)).problems
     == ["d/CACHE: the destination has this name with another spelling, and can't hold both"]
 }
 
@@ -490,7 +428,7 @@ test "an excluded policy file isn't copied, so the destination's keeps its marks
   io.save("s/sub/.holecopy", "dig 8\n allocated ours ")
   io.save("d/sub/.holecopy", "keep\nallocated theirs")
 
-  plan = planned_without([".*"], may_replace: each(false, true))
+  plan = planned(excluding([".*"], may_replace: each(false, true)))
   expect plan.problems.is_empty() and plan.excluded == 1
   expect plan.paths() == ["sub", "sub/other", "sub/ours", "sub/theirs"]
   expect plan.file("sub/ours").policy == :fill and plan.file("sub/theirs").policy == :fill
@@ -508,7 +446,7 @@ fn Plan.verdict(self) -> List<Text> {
 }
 
 fn verdict_without(patterns: [Text]) -> List<Text> {
-  planned_without(patterns, may_replace: true).verdict()
+  planned(excluding(patterns, may_replace: true)).verdict()
 }
 
 table Line     | words: Str {
@@ -542,7 +480,7 @@ test "a policy file that's a problem on either side is the same problem if it's 
   io.remove("./{side}/sub/.holecopy")
   each(Nuisance.all).make_at("./{side}/sub/.holecopy")
 
-  problems = planned_without([".*", others]).problems
+  problems = planned(excluding([".*", others])).problems
   expect problems.size == 1 and problems[0].starts_with("{side}/sub/.holecopy: ")
   expect problems == verdict_without([others])
 }

@@ -75,7 +75,8 @@ proof fn changes_cover(steps: [Step], changes: [Change], disk: Geometry, count: 
   if count > 0 { changes_cover(steps, changes, disk, count - 1) }
 }
 
-// Without holes, and if nothing is given back, the full lengths are all in use during the last step.
+// Without holes, and if nothing is given back, the full lengths are all in use during the last
+// step.
 proof fn lengths_add_up(steps: [Step], disk: Geometry) {
   spec last = steps.size - 1
   claim if last >= 0 and not disk.keeps_holes and steps.all(step => given_back(step) == 0) {
@@ -101,6 +102,7 @@ pub fn need(plan: Plan) -> Need {
 
   changes = plan.steps.map(step => bytes_of(step, plan.disk))
   proof changes_cover(plan.steps, changes, plan.disk, plan.steps.size)
+
   // The prover can do without this, but only by a long search.
   proof lengths_add_up(plan.steps, plan.disk)
   Need {

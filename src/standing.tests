@@ -1,15 +1,12 @@
 import file_details
 import system { FakeDisk, FileTime }
 import ./fakes { FakeKernel }
+import ./fixtures { metadata }
 import ./kernel { FileMap, Kernel }
 import ./samples { extents_of }
 import ./space
 
 with Kernel = FakeKernel {}, Fs, Disk, FileInfo, FileControl = FakeDisk.new()
-
-fn metadata(path: Path) -> Metadata {
-  file_details.metadata(path, follow: false) else panic("it's missing")
-}
 
 // Judges d/a as a copy of s/a.
 fn judged(basis: Basis = :times, is_filled: Bool = false) -> Standing {
