@@ -5,6 +5,7 @@ import tasks
 import unix { Metadata }
 import ./destination
 import ./exclusions { Exclusions }
+import ./file_work { FileWork }
 import ./plan { Plan, Request }
 import ./planner
 import ./source { Source }
@@ -40,4 +41,26 @@ pub fn planned_during(request: Request = Request {}, change: fn() fails io.Error
       change()
     },
   ).0
+}
+
+pub fn file_in(made: Plan, path: Str) -> FileWork {
+  step = made.steps.first_where(step => step.path == path) else panic("no such step")
+  :file(work, _) = step.work else panic("not a file")
+  work
+}
+
+pub fn paths_of(made: Plan) -> List<Text> { made.steps.map(step => step.path) }
+
+pub type Nuisance = unreadable_file | unreadable_folder | bad_policy | too_long | link | pipe
+
+pub fn Nuisance.make_at(self, path: Path) {
+  match self {
+    :unreadable_file | :too_long => io.save(path, [1, 2])
+    :unreadable_folder | :bad_policy => io.make_folders(path)
+    :link => file_details.make_symlink("a", path)
+    :pipe => file_details.make_pipe(path, 0o600)
+  }
+
+  if self is :unreadable_file | :unreadable_folder { file_details.chmod(path, 0) }
+  if self is :bad_policy { io.save("{path}/.holecopy", "fil") }
 }
