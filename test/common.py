@@ -1,6 +1,7 @@
 """Helpers for the scripts that run the built program, $PROGRAM, in an empty folder."""
 import errno
 import os
+import re
 import resource
 import stat
 import struct
@@ -14,6 +15,11 @@ def run(*arguments, code=0):
     done = subprocess.run([os.environ["PROGRAM"], *arguments], capture_output=True, text=True)
     assert done.returncode == code, (arguments, done.returncode, done.stdout, done.stderr)
     return done
+
+
+def needed_room(*arguments):
+    """Runs the program, and returns the bytes that its forecast says the copy needs."""
+    return int(re.search(r"^Room: (\d+) needed", run("--bytes", *arguments).stdout, re.MULTILINE)[1])
 
 
 def seconds_to_plan(*arguments):

@@ -84,12 +84,11 @@ def test_an_acl_reaches_a_current_file_but_not_last_weeks_backup():
         os.link(f"{d}/linked", week)
         old_acl, inode = acl_of(week), os.stat(f"{d}/alone").st_ino
 
-        needed = lambda: int(run("-n", "-b", "--refresh", s, d).stdout.splitlines()[1].split()[1])
-        assert needed() == 4 * KIB + 516 + (8 * KIB if ours else 0)
+        assert needed_room("-n", "--refresh", s, d) == 4 * KIB + 516 + (8 * KIB if ours else 0)
         assert brief(s, d) == "changed linked\n1 copied, 1 current\n"
         assert acl_of(f"{d}/alone") == acl_of(f"{d}/linked") == acl_of(f"{s}/alone")
         assert acl_of(week) == old_acl and os.stat(f"{d}/alone").st_ino == inode
-        assert needed() == 0
+        assert needed_room("-n", "--refresh", s, d) == 0
 
 
 def test_a_source_that_is_linked_into_the_destination_is_not_altered():
