@@ -26,7 +26,7 @@ test "a byte that isn't UTF-8 doesn't match part of a character" {
 
 test "many stars don't take long" { expect not matches("{"*a".repeat(100)}*b*", "a".repeat(255)) }
 
-// The rule in the ticket's words, slowly.
+// A slow, plain matcher: `*` takes any run of characters, and any other character only itself.
 fn plainly_matches(pattern: [Char], name: [Char]) -> Bool {
   if pattern.is_empty() { return name.is_empty() }
 

@@ -9,7 +9,7 @@ def excluding(*patterns):
     return [word for pattern in patterns for word in ["--exclude", pattern]]
 
 
-def test_the_tickets_swap_files():
+def test_a_pattern_matches_whole_names_at_any_depth():
     write_all({"s/top.vswp": "swap one\n", "s/vm/disk.img": "disk\n", "s/vm/disk.vswp": "swap two\n"})
     write_all({"s/vm/disk.vswp.txt": "about swap\n", "s/vm/LOUD.VSWP": "loud\n"})
     assert brief(*excluding("*.vswp"), "s", "d") == (
@@ -19,7 +19,7 @@ def test_the_tickets_swap_files():
     assert brief("-n", "--by-content", *excluding("vm"), "s", "d") == "0 to copy, 1 current, 1 excluded\n"
 
 
-def test_the_tickets_patterns():
+def test_only_a_star_is_special_and_a_folder_counts_once():
     write_all({"s/.lck": "lock\n", "s/a?.img": "odd\n", "s/a1.img": "one\n", "s/aba": "short\n"})
     write_all({"s/abba": "four\n", "s/abbaba": "six\n", "s/vm.lck/owner": "me\n", "s/vm.lck/inner.lck": "lock\n"})
     report = brief(*excluding("*.lck", "vm*", "a?.img", "ab*ba"), "s", "d")
@@ -27,7 +27,7 @@ def test_the_tickets_patterns():
     assert sorted(os.listdir("d")) == ["a1.img", "aba"]
 
 
-def test_the_tickets_names_that_the_destination_has():
+def test_the_destination_keeps_what_it_has_under_an_excluded_name():
     write_all({"s/a.img": "alpha\n", "s/cache": "a file here\n", "s/old.img": "newer and longer\n"})
     write_all({"d/cache/kept.txt": "kept\n", "d/old.img": "older\n"})
     write_all({"t/a.img": "alpha\n", "t/cache/kept.txt": "kept\n", "t/old.img": "older\n"})
@@ -37,7 +37,7 @@ def test_the_tickets_names_that_the_destination_has():
     assert brief("-n", "--by-content", "t", "d") == "0 to copy, 3 current\n"
 
 
-def test_the_tickets_refusals():
+def test_a_pattern_that_is_empty_or_has_a_slash_is_refused():
     write("s/vm/disk.vswp", "swap\n")
     for pattern in ["vm/disk.vswp", ""]:
         assert "--exclude" in refusal(*excluding(pattern), "s", "d") and not os.path.exists("d")

@@ -157,7 +157,7 @@ def details_for_copy(path):
 
 
 def standing_of(s, d, path, source, before, policy, by_content):
-    """The ticket's rule."""
+    """Why the path is copied, or that it's current, by "Refreshing a copy" in README.md."""
     if path not in before:
         return "new"
     ours, theirs = source[path][0], before[path][0]
@@ -227,7 +227,7 @@ def test_random_refreshes():
 
 
 def is_excluded(path, patterns):
-    """The ticket's rule: a pattern matches the name, or a folder above it."""
+    """Whether a pattern matches the name, or a folder above it."""
     expressions = [".*".join(map(re.escape, pattern.split("*"))) for pattern in patterns]
     return any(re.fullmatch(expression, name) for expression in expressions for name in path.split("/"))
 

@@ -2,13 +2,12 @@
 """Refreshes real copies."""
 import resource
 import shutil
-import threading
 from common import *
 
 skip_unless_holes_work()
 
 
-def test_the_tickets_nightly_runs():
+def test_a_refresh_copies_only_what_is_new_or_changed():
     write_all({"s/a.img": "alpha\n", "s/vm/b.img": "beta\n", "t/a.img": "ALPHA\n", "t/vm/b.img": "beta\n"})
     write_all({"u/a.img": "alpha, grown\n", "u/c.img": "gamma\n"})
     assert brief("s", "d") == "new a.img\nnew vm/b.img\n2 copied, 0 current\n"
@@ -23,7 +22,7 @@ def test_the_tickets_nightly_runs():
     assert snapshot("d")["vm/b.img"] == before["vm/b.img"]
 
 
-def test_the_tickets_file_that_gets_a_mark():
+def test_a_file_that_gets_a_mark_is_copied_again_without_holes():
     for top in ["s", "m"]:
         write_all({f"{top}/a.img": "alpha\n", f"{top}/z.img": "\0" * 4096 + "end\n"})
     write("m/.holecopy", "dig 4K\nallocated z.img\n")
@@ -33,7 +32,7 @@ def test_the_tickets_file_that_gets_a_mark():
     assert data_ranges("d/z.img") == [(0, 4100)]
 
 
-def test_the_tickets_refusals():
+def test_a_lost_mark_and_by_content_without_refresh_are_refused():
     write_all({"s/.holecopy": "dig\n", "s/db.img": "rows\n"})
     write_all({"d/.holecopy": "allocated db.img\n", "d/db.img": "rows\n"})
     for options, word in [(["--refresh", "--brief"], "mark"), ([], "--refresh")]:
@@ -99,28 +98,6 @@ def test_a_source_that_is_linked_into_the_destination_is_not_altered():
         os.link(f"s/{name}", f"d/{name}")
     assert brief("s", "d") == "changed tool\n1 copied, 1 current\n"
     assert os.stat("s/tool").st_mode & 0o7777 == 0o4755
-
-
-def test_a_running_machine_does_not_stop_the_run():
-    """Whether the plan or the copy sees the change depends on timing, but the outcome doesn't."""
-    write_all({"s/a": "first", "s/z": "last", "d/vm": "yesterday"})
-    make("s/vm", 0, [(0, os.urandom(32 * MIB))])
-    is_stopped = threading.Event()
-
-    def machine():
-        with open("s/vm", "r+b") as disk:
-            while not is_stopped.is_set():
-                os.pwrite(disk.fileno(), b"x", 0)
-
-    thread = threading.Thread(target=machine)
-    thread.start()
-    try:
-        done = run("--refresh", "--brief", "--policy", "dig", "s", "d", code=1)
-    finally:
-        is_stopped.set()
-        thread.join()
-    assert done.stdout == "new a\nnew z\n2 copied, 0 current\n" and "s/vm: it has changed" in done.stderr
-    assert open("d/vm").read() == "yesterday"
 
 
 run_tests(globals())

@@ -114,6 +114,28 @@ def test_a_file_is_busy_just_if_it_has_a_writer():
         assert after.get("vm/disk") == before.get("vm/disk") if is_busy else after["vm/disk"][0] == b"new", number
 
 
+def test_a_running_machine_does_not_stop_the_run():
+    """It has its disk open for writing throughout, so the plan finds the disk busy."""
+    write_all({"s/a": "first", "s/z": "last", "d/vm": "yesterday"})
+    make("s/vm", 0, [(0, os.urandom(32 * MIB))])
+    is_stopped = threading.Event()
+
+    def machine(disk):
+        while not is_stopped.is_set():
+            os.pwrite(disk.fileno(), b"x", 0)
+
+    with open("s/vm", "r+b") as disk:
+        thread = threading.Thread(target=machine, args=(disk,))
+        thread.start()
+        try:
+            done = run("--refresh", "--brief", "--policy", "dig", "s", "d", code=1)
+        finally:
+            is_stopped.set()
+            thread.join()
+    assert done.stdout == "new a\nnew z\n2 copied, 0 current\n" and "s/vm: it has changed" in done.stderr
+    assert open("d/vm").read() == "yesterday"
+
+
 def test_a_writer_is_not_held_up_and_does_not_stop_the_run():
     """It opens the file again and again, so some opens meet the run's question."""
     write("s/disk", "bytes")
