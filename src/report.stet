@@ -3,6 +3,7 @@ import printf
 import unicode
 import unix { Metadata }
 import ./plan { Plan, Step }
+import ./policy { Policy }
 import ./space { Free, Geometry, Need }
 import ./standing { Standing }
 
@@ -15,15 +16,20 @@ pub fn sizes_of(file: Metadata) -> Sizes {
 // A file or a link that's copied or passed over. The table has no row for a link.
 pub data Item { path: Text, standing: Standing, row: Row? }
 
-pub data Row { policy: Text, original: Sizes, copied: Sizes }
+// Only a file that's copied has a policy.
+pub data Row { policy: Policy?, original: Sizes, copied: Sizes }
 
 pub fn link_item(step: Step) -> Item {
   Item { path: step.path, standing: step.standing(), row: none }
 }
 
 pub fn file_item(step: Step, copied: Sizes) -> Item {
-  policy = if step.work is :file(work, _) { work.policy.word() } else { "" }
-  row = Row { policy, original: sizes_of(step.original), copied }
+  row = Row {
+    policy: if step.work is :file(work, _) { work.policy } else { none },
+    original: sizes_of(step.original),
+    copied,
+  }
+
   Item { path: step.path, standing: step.standing(), row }
 }
 
@@ -85,13 +91,14 @@ fn total(sizes: [Sizes]) -> Sizes {
 
 fn Row.cells(self, label: Str, units: Units) -> List<Text> {
   sizes = [@original.apparent, @original.occupied, @copied.apparent, @copied.occupied]
-  sizes.map(bytes => units.show(bytes)) + [@policy, printf.replace_control_chars(label)]
+  sizes.map(bytes => units.show(bytes))
+    + [@policy?.word() else "", printf.replace_control_chars(label)]
 }
 
 // The line that sums up these rows. `label` words the number of files.
 fn sum_cells(rows: [Row], units: Units, label: fn(Str) -> Text) -> List<Text> {
   sum = Row {
-    policy: "",
+    policy: none,
     original: total(rows.map(row => row.original)),
     copied: total(rows.map(row => row.copied)),
   }

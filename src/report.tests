@@ -15,7 +15,7 @@ test "the forecast says what's short" {
 
 test "a total may be past 64 bits, and a name can't break the table" {
   huge = Sizes { apparent: 1 << 61, occupied: 0 }
-  row = Row { policy: "keep", original: huge, copied: huge }
+  row = Row { policy: :keep, original: huge, copied: huge }
   items = List.filled(8, Item { path: "a\nb", standing: :new, row })
   lines = table_of(items, :finished, is_refresh: false, excluded: 0, units: :rounded).lines()
   expect lines.size == 11
